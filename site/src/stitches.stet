@@ -1,0 +1,20 @@
+// An accent is knitted in the yarn that the drawing didn't ask for. A stitch can only choose
+// between its band's two yarns, so there's no way to write down a row with three.
+pub data Stitch { is_motif: Bool, is_accent: Bool = false }
+
+// A row lists its stitches in the order that they're knitted, which is from right to left.
+pub type Row = List<Stitch>
+
+pub fn Stitch.takes_motif_yarn(self) -> Bool { @is_motif != @is_accent }
+
+// A row that's all in one yarn doesn't carry the other, so it has no floats.
+pub fn is_stranded(row: [Stitch]) -> Bool {
+  row.any(stitch => stitch.takes_motif_yarn()) and row.any(stitch => not stitch.takes_motif_yarn())
+}
+
+pub fn is_rectangle(rows: [Row]) -> Bool { rows.all(row => row.size == rows[0].size) }
+
+// A drawing is a repeat before any accents have been added.
+pub fn is_drawing(rows: [Row]) -> Bool {
+  is_rectangle(rows) and rows.all(row => row.all(stitch => not stitch.is_accent))
+}
