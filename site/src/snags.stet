@@ -9,7 +9,7 @@ import ./stitches { Row, Stitch, is_stranded }
 pub type FloatLimit = Int where 4 <= it <= 12
 
 // Whether the stitch at this position takes the motif's yarn, when `second` follows `first`.
-fn yarn_at(first: [Stitch], second: [Stitch], at: Int) -> Bool {
+pub fn yarn_at(first: [Stitch], second: [Stitch], at: Int) -> Bool {
   require 0 <= at < first.size + second.size
 
   stitch = if at < first.size { first[at] } else { second[at - first.size] }
@@ -38,7 +38,7 @@ pub fn is_in_snag(rows: [Row], row: Int, column: Int, limit: FloatLimit) -> Bool
     or (row > 0 and snags_over(rows[row - 1], here, here.size + column, limit))
 }
 
-fn snags_over(first: Row, second: Row, at: Int, limit: FloatLimit) -> Bool {
+pub fn snags_over(first: Row, second: Row, at: Int, limit: FloatLimit) -> Bool {
   require at >= 0
   claim result == any start in at - limit..=at { snags_at(first, second, start, limit) }
 
