@@ -1,0 +1,16 @@
+import ./pictures { lines_of }
+import ./stitches { is_stranded }
+
+test "a repeat lays its copies side by side, between plain rounds" {
+  drawn = Motif.path.draw(:respaced([art.tuft]), Fit { width: 9, copies: 2 })
+  expect lines_of(drawn) == [".........", "..#...#..", ".#.#.#.#.", "........."]
+}
+
+test "every shape fills its repeat at its tightest, and shows something" {
+  motif = each(Motif.all)
+  for shape in motif.shapes() {
+    width = shape.room().least
+    drawn = motif.draw(shape, Fit { width, copies: 1 })
+    expect drawn.all(row => row.size == width) and drawn.any(row => is_stranded(row))
+  }
+}
