@@ -74,8 +74,8 @@ fn add_accent(edit rows: List<Row>, row: Int, column: Int, limit: FloatLimit) {
 }
 
 // Whether every stitch that's ever knitted just before or after this one is in the same yarn.
-fn is_flanked(rows: [Row], row: Int, column: Int) -> Bool {
-  proved require is_rectangle(rows)
+pub fn is_flanked(rows: [Row], row: Int, column: Int) -> Bool {
+  require is_rectangle(rows)
 
   if not (0 <= row < rows.size and 0 <= column < rows[row].size) { return false }
   (here, last) = (rows[row][..], rows[row].size - 1)

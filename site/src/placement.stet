@@ -1,0 +1,96 @@
+// Suggests where accents would look best: evenly spaced, centered, and clear of outlines and of
+// each other, so that they read as falling snow. This is only taste. mending.stet keeps the rules.
+import ./mending { Place, is_flanked }
+import ./snags { FloatLimit, snags_over }
+import ./stitches { Row, Stitch }
+
+// Stitches of one yarn in a line. A run may go off the end of its row and on at the beginning.
+data Run { row: Int, start: Int, length: Int, is_motif: Bool }
+
+pub fn suggest(drawn: List<Row>, limit: FloatLimit) -> List<Place> {
+  var rows = copy drawn, wishes = List<Place>()
+  for row, stitches in drawn {
+    for run in runs_of(stitches, row).filter(run => run.length > limit) {
+      best = spacings(run.length, limit).min_by(offsets => ugliness(rows, run, offsets, limit))
+      for offset in best else continue {
+        column = (run.start + offset) % stitches.size
+        rows[row][column].is_accent = true
+        wishes.push(Place { row, column })
+      }
+    }
+  }
+
+  wishes
+}
+
+fn runs_of(stitches: [Stitch], row: Int) -> List<Run> {
+  width = stitches.size
+  starts =
+    List.filled_by(width, at => at).filter(at => stitches[at] != stitches[(at + width - 1) % width])
+  List.filled_by(starts.size, index => {
+    start = starts[index]
+    end = starts.get(index + 1) else (starts[0] + width)
+    Run { row, start, length: end - start, is_motif: stitches[start].is_motif }
+  })
+}
+
+// Every way to break a run with evenly spaced accents, none of which could be left out.
+fn spacings(length: Int, limit: FloatLimit) -> List<List<Int>> {
+  var found = List<List<Int>>()
+  for first in 1..=min(limit, length - 2) {
+    if length - first - 1 <= limit {
+      found.push([first])
+      continue
+    }
+
+    for step in max(limit + 1 - first, 2)..=limit + 1 {
+      count = 1 + (length - first - 1 - limit).ceil_div(step)
+      if first + (count - 1) * step < length - 1 and (count == 2 or 2 * step - 1 > limit) {
+        found.push(List.filled_by(count, index => first + index * step))
+      }
+    }
+  }
+
+  found
+}
+
+fn ugliness(rows: [Row], run: Run, offsets: [Int], limit: FloatLimit) -> Int {
+  columns = offsets.map(offset => (run.start + offset) % rows[run.row].size)
+  (before, after) = (offsets[0], run.length - 1 - offsets[offsets.size - 1])
+  between = if offsets.size > 1 { offsets[1] - offsets[0] - 1 } else { before }
+
+  // A motif is looked at more closely than the sky, so an extra or lopsided accent costs more
+  // there.
+  care = if run.is_motif { 3 } else { 1 }
+  care * (4 * offsets.size + (before - after).abs())
+    + (between - min(before, after)).abs() / 2
+    + columns.sum(column => crowding(rows, run.row, column))
+    + (if snags_at_join(rows, run, columns, limit) { 100 } else { 0 })
+}
+
+// An accent that touches its own yarn in the next row blurs an outline, or starts a stripe.
+fn crowding(rows: [Row], row: Int, column: Int) -> Int {
+  if not is_flanked(rows, row, column) { return 200 }
+  width = rows[row].size
+  var cost = 0
+  for (rise, shift, weight) in [
+    (-1, 0, 10), (1, 0, 10), (-1, -1, 3), (-1, 1, 3), (1, -1, 3), (1, 1, 3),
+  ] {
+    near = rows.get(row + rise) else continue
+    if near[(column + shift + width) % width].takes_motif_yarn() != rows[row][column].is_motif {
+      cost += weight
+    }
+  }
+
+  cost
+}
+
+// Whether these accents would leave a long float coming up from the round below.
+fn snags_at_join(rows: [Row], run: Run, columns: [Int], limit: FloatLimit) -> Bool {
+  width = rows[run.row].size
+  if run.row == 0 or (run.start > 0 and run.start + run.length <= width) { return false }
+  var tried = copy rows[run.row]
+  for column in columns { tried[column].is_accent = true }
+
+  snags_over(rows[run.row - 1], tried, width, limit)
+}
