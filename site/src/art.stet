@@ -1,25 +1,24 @@
 // The figures, drawn as they stand. "#" is the motif, and "." is its background.
 
 pub const ewe = """
-  ...........#...
-  ..##.##.#.####.
-  .########.#####
-  ##########.####
-  ###########....
-  ###########....
-  .#########.....
-  ..#.#..#.#.....
-  ..#.#..#.#.....
+  ..........##..
+  ..##.##..####.
+  .########.####
+  ###########.##
+  ###########...
+  ###########...
+  .#########....
+  ..#.#..#.#....
+  ..#.#..#.#....
   """
 
 pub const lamb = """
-  .....#..
-  .....###
-  .####.##
+  .....##.
+  .###.###
   ######..
-  .#####..
-  .#...#..
-  .#...#..
+  ######..
+  .#..#...
+  .#..#...
   """
 
 pub const staring_ewe = """
@@ -78,30 +77,31 @@ pub const sapling = """
   """
 
 pub const cottage = """
-  .........##..
-  ...########..
+  ........##...
+  ...#######...
   ..#########..
   .###########.
-  #############
-  .#.........#.
-  .#.##..###.#.
-  .#.##..###.#.
-  .#.....###.#.
-  .#.....###.#.
+  ######.######
+  .............
+  .###########.
+  .#..#...#..#.
+  .#..#.#.#..#.
+  .####.#.####.
+  .####.#.####.
   """
 
 pub const gable = """
   ....#....
-  ...###.#.
-  ..##.###.
+  ...###...
+  ..#####..
   .###.###.
   #########
   .#######.
   .#..#..#.
   .#..#..#.
   .#######.
-  .###.###.
-  .###.###.
+  .##...##.
+  .##...##.
   """
 
 pub const stag = """
@@ -122,14 +122,16 @@ pub const stag = """
   """
 
 pub const hare = """
-  ....#.#.
-  ....#.#.
-  ....###.
-  ....#.##
-  ..#####.
-  .#####..
-  ######..
-  .###.##.
+  ....##.##.
+  ....##.##.
+  .....#.#..
+  .....####.
+  .....##.##
+  ...######.
+  ..#####...
+  .#######..
+  ########..
+  ..####.##.
   """
 
 pub const tulip = """
@@ -144,64 +146,51 @@ pub const tulip = """
   """
 
 pub const daisy = """
+  .##.##.
+  .#####.
   ..#.#..
+  .#####.
   .##.##.
   ...#...
-  .##.##.
-  ..#.#..
-  ...#...
-  .#.#.#.
-  ..###..
-  """
-
-pub const tuft = """
-  #.#
-  .#.
+  ##.#.##
+  .#####.
   """
 
 pub const trout = """
-  .....###...
-  #..#######.
-  ########.##
-  #..#######.
-  .....###...
+  .##...####...
+  ..##.####.#..
+  ...#########.
+  ..##.######..
+  .##...####...
   """
 
 pub const boat = """
-  .....#.....
-  .....##....
-  ...#.###...
-  ..##.####..
-  .###.#####.
-  .....#.....
-  ###########
-  .#########.
-  ..#######..
+  ......#......
+  ......##.....
+  ....#.###....
+  ...##.####...
+  ..###.#####..
+  ......#......
+  .###########.
+  ..#########..
+  ...#######...
   """
 
-pub const goose = """
-  ...#.........
+pub const dove = """
   ...##........
   ...###.......
-  ....###...##.
-  #############
-  ..######.....
-  ....##.......
-  ...##........
+  ....###..##..
+  ....####.###.
+  .##..######..
+  ..########...
+  .##..####....
   """
 
 pub const gull = """
-  .##...##.
-  #..#.#..#
-  ....#....
-  .........
-  .........
-  .........
-  """
-
-pub const far_gull = """
-  ##.##
-  ..#..
+  ..###...###..
+  .#####.#####.
+  .#...###...#.
+  ......#......
   """
 
 pub const cloud = """
@@ -210,7 +199,7 @@ pub const cloud = """
   .##.######...
   ###########..
   #############
-  .###########.
+  .#####.#####.
   """
 
 pub const star = """
@@ -228,22 +217,21 @@ pub const star = """
   """
 
 pub const moon = """
-  ...###.
+  ..####.
   .###...
-  .##....
   ###....
   ###....
   ###....
-  .###..#
-  .#####.
-  ...##..
+  ####..#
+  .######
+  ..####.
   """
 
 pub const twinkle = """
   ..#..
-  ..#..
-  ##.##
-  ..#..
+  .###.
+  #####
+  .###.
   ..#..
   .....
   .....

@@ -4,7 +4,7 @@ import ./stitches { Row, Stitch }
 
 pub table Contour | height: Int | least: Int | natural: Int {
   downs           | 7           | 14         | 24
-  far_hills       | 11          | 16         | 24
+  knolls          | 6           | 10         | 16
   furrows         | 10          | 12         | 18
   snowcaps        | 13          | 16         | 24
   ridges          | 12          | 16         | 24
@@ -28,7 +28,7 @@ fn Contour.covers(self, row: Int, column: Int, width: Int) -> Bool {
   slope = 1.0 - F64((2 * column - width).abs()) / F64(width)
   match self {
     :downs => row <= wave(slope, 6)
-    :far_hills => row <= wave(slope, 5) or (0 <= 4 + wave(1.0 - slope, 6) - row <= 1)
+    :knolls => row <= rise(1.0 - (1.0 - slope) * (1.0 - slope), 5)
     :furrows => row <= 5 + wave(slope, 4) and (5 + wave(slope, 4) - row) % 3 != 2
     :snowcaps => is_snowcap_rock(row, slope, width)
     :ridges => is_ridge_rock(row, column, slope, width)

@@ -2,7 +2,7 @@
 import ./fit { Room }
 import ./stitches { Row, Stitch }
 
-const usual_gap = 3
+const usual_gap = 2
 
 pub fn room(figures: [Text]) -> Room {
   solid = figures.sum(figure => width_of(figure))

@@ -2,7 +2,7 @@ import ./art
 import ./pictures { lines_of }
 
 test "a figure is centered, and its rows run from the bottom up" {
-  expect lines_of(draw([art.tuft], 7)) == ["...#...", "..#.#.."]
+  expect lines_of(draw(["#.#\n.#."], 7)) == ["...#...", "..#.#.."]
 }
 
 test "more width goes to the gaps, and the figures keep their shapes" {
@@ -11,7 +11,7 @@ test "more width goes to the gaps, and the figures keep their shapes" {
 }
 
 test "figures of different heights stand on the same row" {
-  expect lines_of(draw([art.tuft, "#"], 6)) == ["..#..#", ".#.#.."]
+  expect lines_of(draw(["#.#\n.#.", "#"], 6)) == ["..#..#", ".#.#.."]
 }
 
-expect room([art.fir, art.sapling]) == Room { least: 16, natural: 20 }
+expect room([art.fir, art.sapling]) == Room { least: 16, natural: 18 }

@@ -36,9 +36,11 @@ fn fill(width: Int, room: Room) -> Fit {
 }
 
 // The percentage by which the motif is stretched or squeezed, plus a charge for each copy.
+// Squeezing counts double, since crowded figures run into each other.
 fn Fit.strain(self, room: Room) -> Int {
   wanted = @copies * room.natural
-  100 * (@width - wanted).abs() / wanted + 15 * @copies
+  change = if @width < wanted { 2 * (wanted - @width) } else { @width - wanted }
+  100 * change / wanted + 20 * @copies
 }
 
 // Shares the repeat's stitches among its copies, as evenly as whole stitches allow.

@@ -34,13 +34,9 @@ pub type Shape = respaced(List<Text>) | stretched(Contour)
 pub fn Motif.shapes(self) -> List<Shape> {
   match self {
     :trout => [:respaced([art.trout]), :respaced([art.trout, art.pebble])]
-    :boats => [:respaced([art.boat]), :respaced([art.boat, art.gull])]
-    :flowers => [
-      :respaced([art.tulip]),
-      :respaced([art.daisy, art.tuft]),
-      :respaced([art.tulip, art.daisy]),
-    ]
-    :hares => [:respaced([art.hare, art.tuft]), :respaced([art.hare, art.daisy])]
+    :boats => [:respaced([art.boat]), :respaced([art.boat, art.trout])]
+    :flowers => [:respaced([art.tulip]), :respaced([art.daisy]), :respaced([art.tulip, art.daisy])]
+    :hares => [:respaced([art.hare]), :respaced([art.hare, art.tulip])]
     :sheep => [:respaced([art.staring_ewe]), :respaced([art.ewe]), :respaced([art.lamb, art.ewe])]
     :cottages => [
       :respaced([art.cottage, art.sapling]),
@@ -54,10 +50,10 @@ pub fn Motif.shapes(self) -> List<Shape> {
       :respaced([art.fir, art.sapling]),
       :respaced([art.spruce, art.sapling]),
     ]
-    :hills => [:stretched(:downs), :stretched(:far_hills), :stretched(:furrows)]
+    :hills => [:stretched(:downs), :stretched(:knolls), :stretched(:furrows)]
     :mountains => [:stretched(:snowcaps), :stretched(:ridges)]
-    :birds => [:respaced([art.goose]), :respaced([art.gull, art.far_gull])]
-    :clouds => [:respaced([art.cloud]), :respaced([art.cloud, art.far_gull])]
+    :birds => [:respaced([art.dove]), :respaced([art.gull])]
+    :clouds => [:respaced([art.cloud]), :respaced([art.cloud, art.moon])]
     :stars => [
       :respaced([art.star]),
       :respaced([art.moon, art.twinkle]),

@@ -2,7 +2,7 @@ import ./pictures { lines_of }
 import ./stitches { is_stranded }
 
 test "a repeat lays its copies side by side, between plain rounds" {
-  drawn = Motif.path.draw(:respaced([art.tuft]), Fit { width: 9, copies: 2 })
+  drawn = Motif.path.draw(:respaced(["#.#\n.#."]), Fit { width: 9, copies: 2 })
   expect lines_of(drawn) == [".........", "..#...#..", ".#.#.#.#.", "........."]
 }
 

@@ -7,6 +7,9 @@ import ./stitches { Row, Stitch }
 // Stitches of one yarn in a line. A run may go off the end of its row and on at the beginning.
 data Run { row: Int, start: Int, length: Int, is_motif: Bool }
 
+// The stitches that touch one in the rows above and below: rows up, columns along, and a weight.
+const touching = [(-1, 0, 12), (1, 0, 12), (-1, -1, 4), (-1, 1, 4), (1, -1, 4), (1, 1, 4)]
+
 pub fn suggest(drawn: List<Row>, limit: FloatLimit) -> List<Place> {
   var rows = copy drawn, wishes = List<Place>()
   for row, stitches in drawn {
@@ -59,12 +62,12 @@ fn ugliness(rows: [Row], run: Run, offsets: [Int], limit: FloatLimit) -> Int {
   (before, after) = (offsets[0], run.length - 1 - offsets[offsets.size - 1])
   between = if offsets.size > 1 { offsets[1] - offsets[0] - 1 } else { before }
 
-  // A motif is looked at more closely than the sky, so an extra or lopsided accent costs more
-  // there.
+  // Accents that touch are worse inside a motif, where they look like a crack.
   care = if run.is_motif { 3 } else { 1 }
-  care * (4 * offsets.size + (before - after).abs())
+  5 * offsets.size
+    + (before - after).abs()
     + (between - min(before, after)).abs() / 2
-    + columns.sum(column => crowding(rows, run.row, column))
+    + care * columns.sum(column => crowding(rows, run.row, column))
     + (if snags_at_join(rows, run, columns, limit) { 100 } else { 0 })
 }
 
@@ -73,9 +76,7 @@ fn crowding(rows: [Row], row: Int, column: Int) -> Int {
   if not is_flanked(rows, row, column) { return 200 }
   width = rows[row].size
   var cost = 0
-  for (rise, shift, weight) in [
-    (-1, 0, 10), (1, 0, 10), (-1, -1, 3), (-1, 1, 3), (1, -1, 3), (1, 1, 3),
-  ] {
+  for (rise, shift, weight) in touching {
     near = rows.get(row + rise) else continue
     if near[(column + shift + width) % width].takes_motif_yarn() != rows[row][column].is_motif {
       cost += weight
