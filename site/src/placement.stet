@@ -14,8 +14,9 @@ pub fn suggest(drawn: List<Row>, limit: FloatLimit) -> List<Place> {
   var rows = copy drawn, wishes = List<Place>()
   for row, stitches in drawn {
     for run in runs_of(stitches, row).filter(run => run.length > limit) {
-      best = spacings(run.length, limit).min_by(offsets => ugliness(rows, run, offsets, limit))
-      for offset in best else continue {
+      choices = spacings(run.length, limit)
+      best = choices.min_by(offsets => ugliness(rows, run, offsets, limit)) else continue
+      for offset in best {
         column = (run.start + offset) % stitches.size
         rows[row][column].is_accent = true
         wishes.push(Place { row, column })

@@ -1,0 +1,26 @@
+import ./yarns { Colorway, Letter, Yarn }
+
+fn basket_of(held: [Yarn]) -> Basket {
+  var basket = Basket()
+  for index, yarn in held { basket[Letter.all[index]] = yarn }
+
+  basket
+}
+
+test "a motif can be made out in every colorway" (
+  colorway: Colorway,
+  motif: Motif,
+  seed: u8,
+  below: List<Pair>,
+) {
+  basket = basket_of(colorway.yarns())
+  var rng = random.new(seed)
+  expect pick(motif, basket, below, edit rng).contrast(basket) >= 2.5
+}
+
+test "with two yarns, sheep are the pale one and firs the dark one" (seed: u8) {
+  basket = basket_of(Colorway.folk.yarns())
+  var rng = random.new(seed)
+  expect pick(:sheep, basket, [], edit rng) == Pair { motif: :a, background: :b }
+  expect pick(:firs, basket, [], edit rng) == Pair { motif: :b, background: :a }
+}
