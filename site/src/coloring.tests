@@ -1,11 +1,4 @@
-import ./yarns { Colorway, Letter, Yarn }
-
-fn basket_of(held: [Yarn]) -> Basket {
-  var basket = Basket()
-  for index, yarn in held { basket[Letter.all[index]] = yarn }
-
-  basket
-}
+import ./yarns { Colorway }
 
 test "a motif can be made out in every colorway" (
   colorway: Colorway,
@@ -13,13 +6,13 @@ test "a motif can be made out in every colorway" (
   seed: u8,
   below: List<Pair>,
 ) {
-  basket = basket_of(colorway.yarns())
+  basket = colorway.basket()
   var rng = random.new(seed)
   expect pick(motif, basket, below, edit rng).contrast(basket) >= 2.5
 }
 
 test "with two yarns, sheep are the pale one and firs the dark one" (seed: u8) {
-  basket = basket_of(Colorway.folk.yarns())
+  basket = Colorway.folk.basket()
   var rng = random.new(seed)
   expect pick(:sheep, basket, [], edit rng) == Pair { motif: :a, background: :b }
   expect pick(:firs, basket, [], edit rng) == Pair { motif: :b, background: :a }

@@ -40,7 +40,14 @@ pub table Colorway | label: Str {
   folk             | "Folk"
 }
 
-pub fn Colorway.yarns(self) -> List<Yarn> {
+pub fn Colorway.basket(self) -> Basket {
+  var basket = Basket()
+  for index, held in @yarns() { basket[Letter.all[index]] = held }
+
+  basket
+}
+
+fn Colorway.yarns(self) -> List<Yarn> {
   match self {
     :dale => [
       yarn("Fleece", "#f5eedc"), yarn("Midnight", "#1f3550"), yarn("Pine", "#2d5c46"),

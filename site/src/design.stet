@@ -1,0 +1,69 @@
+// All that the knitter has chosen. The stitches aren't kept, since they follow from it.
+import json { Json }
+import ./fit { StitchCount }
+import ./snags { FloatLimit }
+import ./valley { Look }
+import ./yarns { Basket, Colorway }
+
+pub data Band { key id: Int, look: Look, is_locked: Bool = false }
+pub Band is Json
+
+// The bands run from the bottom up.
+pub type Design {
+  pub stitch_count: StitchCount = 96,
+  pub limit: FloatLimit = 7,
+  pub readonly seed: Text,
+  pub readonly basket: Basket,
+  pub readonly bands: List<Band>,
+}
+  claim not @bands.is_empty()
+  claim every band in @bands { band.look.yarns.is_in(@basket) }
+
+pub Design is Json
+
+const usual_band_count = 17
+
+pub fn Design.new(seed: Str) -> Design {
+  basket = Colorway.dale.basket()
+  looks = valley.grow(seed, usual_band_count, basket)
+  Design { seed, basket, bands: List.filled_by(looks.size, id => Band { id, look: looks[id] }) }
+}
+
+// Each band that was locked is in the same place, with the same motif, in the same colors.
+pub spec fn keeps_locked(after: Design, before: Design) -> Bool {
+  every at in 0..before.bands.size {
+    band = before.bands[at]
+    if band.is_locked {
+      after.bands.get(at) == band
+        and after.basket.get(band.look.yarns.motif) == before.basket.get(band.look.yarns.motif)
+        and after.basket.get(band.look.yarns.background)
+          == before.basket.get(band.look.yarns.background)
+    }
+  }
+}
+
+pub fn Design.reseed(edit self, seed: Str) {
+  claim keeps_locked(self, old self) and @seed == seed
+
+  @seed = seed
+  looks = valley.grow(seed, @bands.size, @basket)
+  @bands = restyled(@bands, looks)
+}
+
+// Gives each band its new look, unless it's locked.
+fn restyled(bands: [Band], looks: [Look]) -> List<Band> {
+  require looks.size == bands.size
+
+  List.filled_by(bands.size, at => if bands[at].is_locked {
+    bands[at]
+  } else {
+    Band { ..bands[at], look: looks[at] }
+  })
+}
+
+pub fn Design.position_of(self, id: Int) -> Int? { @bands.find_where(band => band.id == id) }
+
+pub fn Design.toggle_lock(edit self, id: Int) {
+  at = @position_of(id) else return
+  @bands[at].is_locked = not @bands[at].is_locked
+}

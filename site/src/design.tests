@@ -1,0 +1,16 @@
+test "a new seed changes the bands that aren't locked" {
+  first = Design("Eskdale")
+  second = Design("Wasdale")
+  expect first.bands[4].look != second.bands[4].look
+
+  var design = copy first
+  design.toggle_lock(4)
+  design.reseed("Wasdale")
+  for at, band in design.bands {
+    expect band.look == (if at == 4 { first.bands[at].look } else { second.bands[at].look })
+  }
+
+  design.toggle_lock(4)
+  design.reseed("Wasdale")
+  expect design == second
+}

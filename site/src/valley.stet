@@ -1,0 +1,74 @@
+// Grows a valley from a seed: which motifs it has, in what order, and in which yarns.
+import fnv
+import json { Json }
+import random { Rng }
+import ./coloring
+import ./motifs { Motif, Shape }
+import ./yarns { Basket, Pair }
+
+// What a band looks like. `way` picks one of the motif's shapes.
+pub data Look { motif: Motif, way: u8, yarns: Pair }
+pub Look is Json
+
+pub fn Look.shape(self) -> Shape { @motif.shapes()[@way % @motif.shapes().size] }
+
+const staples: List<Motif> = [:sheep, :firs, :hills]
+const borders = Motif.all.filter(motif => motif.zone == :border)
+const scenes = Motif.all.filter(motif => motif.zone != :border)
+
+// Returns `count` looks from the bottom up, of which every third is a border.
+pub fn grow(seed: Str, count: Size, basket: Basket) -> List<Look> {
+  claim result.size == count and every look in result { look.yarns.is_in(basket) }
+
+  var rng = dice(seed, 0), paint = dice(seed, 1), looks = List<Look>()
+  climb = choose_scenes(count - count.ceil_div(3), edit rng)
+  first_ways = Motif.all.map(_ => rng.below(12))
+  for at in 0..count {
+    motif = if at % 3 == 0 { choose_border(at, edit rng) } else { climb[at - at.ceil_div(3)] }
+
+    // A motif that comes again is drawn in its next way.
+    way = (first_ways[Int(motif)] + looks.count(look => look.motif == motif)) % motif.shapes().size
+    yarns = coloring.pick(motif, basket, looks.map(look => look.yarns), edit paint)
+    looks.push(Look { motif, way: u8(way), yarns })
+  }
+
+  looks
+}
+
+// Motifs and yarns have their own streams, so that a new basket doesn't change the landscape.
+pub fn dice(seed: Str, stream: Int) -> Rng { random.stream(fnv.hash_32(seed.trim()), stream) }
+
+// Every valley has its sheep, firs and hills, and climbs roughly from the river to the stars.
+fn choose_scenes(count: Int, edit rng: Rng) -> List<Motif> {
+  var chosen = staples
+  while chosen.size < count {
+    var more = scenes
+    rng.shuffle(edit more)
+    chosen.append(more)
+  }
+
+  heights = chosen[..count].map(
+    motif => (10 * Int(motif.zone) + rng.below(leeway(motif)) - leeway(motif) / 2, motif)
+  )
+  heights.sorted_by(((height, _)) => height).map(((_, motif)) => motif)
+}
+
+// How far a motif may stray from its zone, in tenths of one.
+fn leeway(motif: Motif) -> Int {
+  if staples.has(motif) { 36 } else { 10 }
+}
+
+fn choose_border(at: Int, edit rng: Rng) -> Motif {
+  if at == 0 { :water } else { borders[rng.below(borders.size)] }
+}
+
+// Another motif of the same size, for a band that the knitter wants to try again.
+pub fn another(look: Look, basket: Basket, below: [Pair], edit rng: Rng) -> Look {
+  claim result.motif != look.motif and result.yarns.is_in(basket)
+
+  kind = if look.motif.zone == :border { borders } else { scenes }
+  others = kind.filter(motif => motif != look.motif)
+  motif = others[rng.below(others.size)]
+  way = u8(rng.below(motif.shapes().size))
+  Look { motif, way, yarns: coloring.pick(motif, basket, below, edit rng) }
+}

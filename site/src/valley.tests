@@ -1,0 +1,22 @@
+import ./yarns { Colorway }
+
+fn motifs_of(seed: Str, colorway: Colorway = :dale) -> List<Motif> {
+  grow(seed, 17, colorway.basket()).map(look => look.motif)
+}
+
+test "another seed grows another valley" { expect motifs_of("Eskdale") != motifs_of("Wasdale") }
+
+test "a seed has the same landscape in any colors" (seed: Text, colorway: Colorway) {
+  expect motifs_of(seed, colorway) == motifs_of(" {seed} ")
+}
+
+test "every valley starts at the water, and has sheep, firs and hills" (seed: Text) {
+  found = motifs_of(seed)
+  expect found[0] == :water and found.has(:sheep) and found.has(:firs) and found.has(:hills)
+  if found.find(:stars) is some(at) { expect at == 16 }
+}
+
+test "a valley can be of any length" {
+  count = each(1..=45)
+  expect grow("", count, Colorway.folk.basket()).size == count
+}
