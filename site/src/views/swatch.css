@@ -1,0 +1,2 @@
+.swatch { display: block; width: 100%; overflow: visible }
+.definitions { position: absolute; width: 0; height: 0 }
