@@ -122,16 +122,15 @@ pub const stag = """
   """
 
 pub const hare = """
-  ....##.##.
-  ....##.##.
-  .....#.#..
-  .....####.
-  .....##.##
-  ...######.
-  ..#####...
-  .#######..
-  ########..
-  ..####.##.
+  ....#.#..
+  ....#.#..
+  ....#.#..
+  ....####.
+  .....#.##
+  ..######.
+  .#####...
+  #######..
+  .###.##..
   """
 
 pub const tulip = """

@@ -13,7 +13,7 @@ pub table Motif | label: Str  | zone: Zone | is_grounded: Bool {
   trout         | "Trout"     | :river     | false
   boats         | "Boats"     | :river     | false
   flowers       | "Flowers"   | :meadow    | true
-  hares         | "Hares"     | :meadow    | true
+  hares         | "Hares"     | :meadow    | false
   sheep         | "Sheep"     | :pasture   | false
   cottages      | "Cottages"  | :village   | true
   deer          | "Deer"      | :village   | true

@@ -24,7 +24,11 @@ pub fn grow(seed: Str, count: Size, basket: Basket) -> List<Look> {
   climb = choose_scenes(count - count.ceil_div(3), edit rng)
   first_ways = Motif.all.map(_ => rng.below(12))
   for at in 0..count {
-    motif = if at % 3 == 0 { choose_border(at, edit rng) } else { climb[at - at.ceil_div(3)] }
+    motif = if at % 3 == 0 {
+      choose_border(at, count, edit rng)
+    } else {
+      climb[at - at.ceil_div(3)]
+    }
 
     // A motif that comes again is drawn in its next way.
     way = (first_ways[Int(motif)] + looks.count(look => look.motif == motif)) % motif.shapes().size
@@ -47,19 +51,19 @@ fn choose_scenes(count: Int, edit rng: Rng) -> List<Motif> {
     chosen.append(more)
   }
 
-  heights = chosen[..count].map(
-    motif => (10 * Int(motif.zone) + rng.below(leeway(motif)) - leeway(motif) / 2, motif)
-  )
+  heights = chosen[..count].map(motif => (choose_height(motif, edit rng), motif))
   heights.sorted_by(((height, _)) => height).map(((_, motif)) => motif)
 }
 
-// How far a motif may stray from its zone, in tenths of one.
-fn leeway(motif: Motif) -> Int {
-  if staples.has(motif) { 36 } else { 10 }
+// Heights are in tenths of a zone. The staples may wander downhill, but never into the sky.
+fn choose_height(motif: Motif, edit rng: Rng) -> Int {
+  leeway = if staples.has(motif) { 8 * Int(motif.zone) } else { 10 }
+  10 * Int(motif.zone) - rng.below(leeway)
 }
 
-fn choose_border(at: Int, edit rng: Rng) -> Motif {
-  if at == 0 { :water } else { borders[rng.below(borders.size)] }
+fn choose_border(at: Int, count: Int, edit rng: Rng) -> Motif {
+  is_path = rng.chance(0.5)
+  if at == 0 { :water } else if is_path or 3 * at > 2 * count { :path } else { :fence }
 }
 
 // Another motif of the same size, for a band that the knitter wants to try again.

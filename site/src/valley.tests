@@ -20,3 +20,9 @@ test "a valley can be of any length" {
   count = each(1..=45)
   expect grow("", count, Colorway.folk.basket()).size == count
 }
+
+test "nothing that stands on the ground is above the clouds" (seed: Text) {
+  found = motifs_of(seed)
+  sky = found.find(:clouds) else return
+  expect not found[sky..].any(motif => motif.is_grounded or motif == :sheep)
+}
