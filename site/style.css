@@ -25,3 +25,4 @@ h2 { font-size: 1.25rem; font-weight: 600 }
 .masthead { grid-column: 1 / -1; display: flex; flex-wrap: wrap; align-items: center; justify-content: space-between; gap: 0.75rem }
 .controls { display: grid; gap: 1.5rem }
 main { padding: 1rem 1.25rem 1.5rem; border: 1px solid var(--border); border-radius: 0.75rem; background: var(--paper) }
+[role=tabpanel] { padding-top: 1rem }

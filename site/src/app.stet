@@ -1,7 +1,16 @@
+import widgets/tabs
 import widgets/tooltips
 import ./views/band_list { BandList }
+import ./views/inside { Inside }
 import ./views/settings { SeedSettings, TubeSettings }
 import ./views/swatch { WoolTexture }
+
+table Tab | label: Str {
+  bands   | "Bands"
+  floats  | "Floats"
+}
+
+var open_view = Tab.bands
 
 view Page() {
   <div class="page">
@@ -12,8 +21,28 @@ view Page() {
       </hgroup>
     </header>
     <aside class="controls" aria-label="Settings"><SeedSettings/><TubeSettings/></aside>
-    <main><BandList/></main>
+    <Worktable/>
     <WoolTexture/>
     <tooltips.Tooltips/>
   </div>
+}
+
+view Worktable() {
+  <main>
+    <tabs.Tabs
+      id="views"
+      aria-label="Views"
+      items={Tab.all}
+      selected={@open_view}
+      on.select={@open_view = value}
+    >
+      view label(item) { {item.label} }
+    </tabs.Tabs>
+    <tabs.Panel id="views">
+      match @open_view {
+        :bands => <BandList/>
+        :floats => <Inside/>
+      }
+    </tabs.Panel>
+  </main>
 }

@@ -47,3 +47,8 @@ pub fn Fabric.stitch(self, row: Int, at: Int) -> Stitch {
 pub fn Fabric.count(self, is_wanted: fn(Stitch) -> Bool) -> Int {
   @repeats() * @rows.sum(row => row.count(stitch => is_wanted(stitch)))
 }
+
+// The repeat as it was before its accents were added.
+pub fn Fabric.as_drawn(self) -> List<Row> {
+  @rows.map(row => row.map(stitch => Stitch { is_motif: stitch.is_motif }))
+}

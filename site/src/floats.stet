@@ -28,6 +28,4 @@ fn carry(edit found: List<Float>, position: Int, is_motif_yarn: Bool) {
   }
 }
 
-pub fn longest(rows: [Row], stitch_count: Int) -> Int {
-  trace_floats(rows, stitch_count).map(float => float.length).max() else 0
-}
+pub fn longest(found: [Float]) -> Int { found.map(float => float.length).max() else 0 }

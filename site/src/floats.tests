@@ -9,8 +9,10 @@ test "a float runs on over the join" {
 }
 
 test "a round in one yarn has no floats, and ends those before it" {
-  expect longest(rows_of(["....", "####"]), 8) == 0
-  expect longest(rows_of(["#...", "....", "...#"]), 8) == 3
+  expect longest(trace_floats(rows_of(["....", "####"]), 8)) == 0
+  expect longest(trace_floats(rows_of(["#...", "....", "...#"]), 8)) == 3
 }
 
-test "an accent ends a float" { expect longest(rows_of(["##o##..*..."]), 22) == 3 }
+test "an accent ends a float" {
+  expect longest(trace_floats(rows_of(["##o##..*..."]), 22)) == 3
+}

@@ -11,5 +11,5 @@ test "every motif knits on any tube" (
   fabric = knit(motif, shapes[way % shapes.size], stitch_count, limit)
   longest = longest_float(fabric.rows, fabric.repeats())
   expect 1 <= longest <= limit
-  expect floats.longest(fabric.rows, stitch_count) == longest
+  expect floats.longest(floats.trace_floats(fabric.rows, stitch_count)) == longest
 }

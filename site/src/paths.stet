@@ -1,6 +1,7 @@
 // Writes stitches as SVG paths, in which one stitch is one unit. A path holds many stitches, which
 // keeps a scarf of twenty thousand down to a few dozen elements.
 import ./fabric { Fabric }
+import ./floats { Float }
 import ./stitches { Stitch }
 
 // Some stitches of every round: `count` of them, starting `from` stitches after the join.
@@ -31,6 +32,20 @@ pub fn motif_bars(fabric: Fabric, span: Span) -> List<Bar> {
   bars(fabric, span, stitch => stitch.takes_motif_yarn())
 }
 
+pub fn accent_bars(fabric: Fabric, span: Span) -> List<Bar> {
+  bars(fabric, span, stitch => stitch.is_accent)
+}
+
+pub fn squares(found: [Bar]) -> Text {
+  found.map(bar => "M{bar.x} {bar.y}h{bar.length}v1h-{bar.length}z").join("")
+}
+
+// A small circle in the middle of each stitch.
+pub fn rings(found: [Bar]) -> Text {
+  ring = "m.28 .5a.22 .22 0 1 0 .44 0a.22 .22 0 1 0-.44 0m.72-.5"
+  found.map(bar => "M{bar.x} {bar.y}{ring.repeat(bar.length)}").join("")
+}
+
 // Each stitch is a V, whose point dips half a unit into the round below.
 pub fn chevrons(found: [Bar], height: Int = 1) -> Text {
   found
@@ -39,4 +54,28 @@ pub fn chevrons(found: [Bar], height: Int = 1) -> Text {
       "M{bar.x} {bar.y}{top}v{height}{bottom}z"
     })
     .join("")
+}
+
+// Draws the floats behind a span that has the join in it. One that crosses the join climbs a round.
+pub fn strands(fabric: Fabric, span: Span, found: [Float]) -> Text {
+  around = fabric.stitch_count
+  var path = ""
+  for float in found {
+    round = float.start / around
+    for join in [round * around, (round + 1) * around] {
+      left_edge = join + span.from + span.count
+      (start, end) =
+        (max(float.start, join + span.from), min(float.start + float.length, left_edge))
+      if start >= end { continue }
+
+      sag = F64(end - start) * (if float.length > fabric.limit { 0.22 } else { 0.07 })
+      y = fabric.rows.size - 1 - start / around
+      climb = (end - 1) / around - start / around
+      path.add(
+        "M{left_edge - start} {y}.4q{F64(start - end) / 2.0} {sag.to_fixed(2)} {start - end} {-climb}"
+      )
+    }
+  }
+
+  path
 }

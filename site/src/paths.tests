@@ -6,3 +6,13 @@ test "the first stitch of the first round is drawn at the bottom right" {
     == [Bar { x: 1, y: 0, length: 2 }, Bar { x: 3, y: 1, length: 1 }]
   expect motif_bars(fabric, Span { from: -1, count: 2 }) == [Bar { x: 0, y: 1, length: 1 }]
 }
+
+test "a strand climbs where it crosses the join, and is cut at the edge of the picture" {
+  fabric = Fabric(rows_of(["#...", ".##."]), 4, 32, 7)
+  span = Span { from: -4, count: 8 }
+  expect strands(fabric, span, [Float { start: 29, length: 5, is_motif_yarn: true }])
+    == "M7 1.4q-2.5 0.35 -5 -1"
+  expect strands(fabric, span, [Float { start: 35, length: 2, is_motif_yarn: true }])
+    == "M1 0.4q-0.5 0.07 -1 0"
+  expect strands(fabric, span, [Float { start: 9, length: 3, is_motif_yarn: true }]) == ""
+}

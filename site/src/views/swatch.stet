@@ -2,28 +2,49 @@
 import ../paths { Bar, Span }
 import ../scarf { KnitBand }
 
-const widest = 56
+const widest = 64
 
-pub view Swatch(band: KnitBand) {
-  live count = min(band.fabric.stitch_count, widest)
-  live span = Span { from: -(@count / 2), count: @count }
-  live height = band.fabric.rows.size
-  live outline = paths.chevrons([Bar { x: 0, y: 0, length: @count }], @height)
+// The stitches on either side of the join, which are all of them on a narrow tube.
+pub fn span_of(band: KnitBand) -> Span {
+  count = min(band.fabric.stitch_count, widest)
+  Span { from: -(count / 2), count }
+}
+
+// A picture of a band's span, in which a stitch is the same size whatever the tube.
+pub view Frame(band: KnitBand, label: Str, children: view()) {
+  left = (span_of(band).count - widest) / 2
 
   <svg
-    class="swatch"
-    viewBox="{(@count - widest) / 2} 0 {widest} {@height}"
+    class="frame"
+    viewBox="{left} 0 {widest} {band.fabric.rows.size}"
+    preserveAspectRatio="none"
     role="img"
-    aria-label="{band.look.motif.label}, knitted"
+    aria-label={label}
   >
-    <path class="background" d={@outline} fill={band.background_color}/>
+    children()
+  </svg>
+}
+
+pub view Swatch(band: KnitBand) {
+  span = span_of(band)
+  outline = paths.chevrons([Bar { x: 0, y: 0, length: span.count }], band.fabric.rows.size)
+
+  <Frame band={band} label="{band.look.motif.label}, knitted">
+    // The stroke closes the hairline between one band and the next.
+    <path
+      class="background"
+      d={outline}
+      fill={band.background_color}
+      stroke={band.background_color}
+      stroke-width="0.15"
+    />
     <path
       class="motif"
-      d={paths.chevrons(paths.motif_bars(band.fabric, @span))}
+      d={paths.chevrons(paths.motif_bars(band.fabric, span))}
       fill={band.motif_color}
     />
-    <path d={@outline} fill="url(#wool)"/>
-  </svg>
+    <path d={outline} fill="url(#wool)"/>
+  </Frame>
 }
 
 // The shadows between the legs of the stitches. It's drawn once, and every swatch refers to it.
