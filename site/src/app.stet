@@ -1,6 +1,8 @@
 import widgets/tabs
+import widgets/toasts
 import widgets/tooltips
 import ./views/band_list { BandList }
+import ./views/basket { BasketSettings }
 import ./views/inside { Inside }
 import ./views/settings { SeedSettings, TubeSettings }
 import ./views/swatch { WoolTexture }
@@ -20,10 +22,13 @@ view Page() {
         <p>"Grow a landscape, lock the bands you like, and print a chart for a tubular scarf."</p>
       </hgroup>
     </header>
-    <aside class="controls" aria-label="Settings"><SeedSettings/><TubeSettings/></aside>
+    <aside class="controls" aria-label="Settings">
+      <SeedSettings/><TubeSettings/><BasketSettings/>
+    </aside>
     <Worktable/>
     <WoolTexture/>
     <tooltips.Tooltips/>
+    <toasts.ToastList/>
   </div>
 }
 

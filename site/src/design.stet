@@ -3,7 +3,7 @@ import json { Json }
 import ./fit { StitchCount }
 import ./snags { FloatLimit }
 import ./valley { Look }
-import ./yarns { Basket, Colorway }
+import ./yarns { Basket, Colorway, Letter, Yarn }
 
 pub data Band { key id: Int, look: Look, is_locked: Bool = false }
 pub Band is Json
@@ -66,4 +66,60 @@ pub fn Design.position_of(self, id: Int) -> Int? { @bands.find_where(band => ban
 pub fn Design.toggle_lock(edit self, id: Int) {
   at = @position_of(id) else return
   @bands[at].is_locked = not @bands[at].is_locked
+}
+
+// Whether a locked band is knitted with this yarn.
+pub fn Design.is_reserved(self, letter: Letter) -> Bool {
+  @bands.any(band => band.is_locked and band.look.yarns.has(letter))
+}
+
+// Swaps the basket for another, apart from the yarns that are reserved, and colors the unlocked
+// bands afresh. Nothing changes if that would leave fewer than two yarns.
+pub fn Design.use_basket(edit self, offered: Basket) {
+  claim keeps_locked(self, old self)
+
+  basket = @with_reserved(offered)
+  if basket.size < 2 { return }
+  looks = valley.recolor(@seed, @bands.map(band => band.look), basket)
+  @bands = restyled(@bands, looks)
+  @basket = basket
+}
+
+fn Design.with_reserved(self, offered: Basket) -> Basket {
+  claim every letter: Letter {
+    if @is_reserved(letter) { result.get(letter) == @basket.get(letter) }
+  }
+
+  var basket = offered
+  for letter, yarn in @basket {
+    invariant every done, held in @basket {
+      _rest.has(done) or not @is_reserved(done) or basket.get(done) == held
+    }
+
+    if @is_reserved(letter) { basket[letter] = yarn }
+  }
+
+  basket
+}
+
+pub fn Design.add_yarn(edit self) {
+  claim keeps_locked(self, old self)
+
+  letter = Letter.all.first_where(free => not @basket.has(free)) else return
+  var basket = copy @basket
+  basket[letter] = yarns.spare(@basket)
+  @use_basket(basket)
+}
+
+pub fn Design.remove_yarn(edit self, letter: Letter) {
+  claim keeps_locked(self, old self)
+
+  var basket = copy @basket
+  basket.retain((other, _) => other != letter)
+  @use_basket(basket)
+}
+
+// It's still the same yarn, so this shows in locked bands too.
+pub fn Design.edit_yarn(edit self, letter: Letter, yarn: Yarn) {
+  if @basket.has(letter) { @basket[letter] = yarn }
 }

@@ -14,3 +14,11 @@ test "a new seed changes the bands that aren't locked" {
   design.reseed("Wasdale")
   expect design == second
 }
+
+test "it makes no difference whether the seed or the basket is chosen first" (colorway: Colorway) {
+  var one = Design("Eskdale"), other = Design("Wasdale")
+  one.use_basket(colorway.basket())
+  one.reseed("Wasdale")
+  other.use_basket(colorway.basket())
+  expect one == other
+}

@@ -39,6 +39,19 @@ pub fn grow(seed: Str, count: Size, basket: Basket) -> List<Look> {
   looks
 }
 
+// Gives the same motifs the yarns that `grow` would have picked from this basket.
+pub fn recolor(seed: Str, looks: [Look], basket: Basket) -> List<Look> {
+  claim result.size == looks.size and every look in result { look.yarns.is_in(basket) }
+
+  var paint = dice(seed, 1), painted = List<Look>()
+  for look in looks {
+    yarns = coloring.pick(look.motif, basket, painted.map(below => below.yarns), edit paint)
+    painted.push(Look { ..look, yarns })
+  }
+
+  painted
+}
+
 // Motifs and yarns have their own streams, so that a new basket doesn't change the landscape.
 pub fn dice(seed: Str, stream: Int) -> Rng { random.stream(fnv.hash_32(seed.trim()), stream) }
 

@@ -1,0 +1,48 @@
+import test_tabs { BrowserTab, css, open_tab }
+import ../reading { picture_of, pictures }
+
+with test_tabs
+
+// Counts the bands that have this color, which the page writes with its opacity.
+fn uses(tab: BrowserTab, color: Str) -> Int { tab.count(css(".band path[fill='{color}ff']")) }
+
+test "a new color goes wherever that yarn was" {
+  tab = open_tab("/")
+  before = uses(tab, "#2d5c46")
+  tab.type("Color of yarn C", "#112233")
+  expect before > 0 and uses(tab, "#112233") == before and uses(tab, "#2d5c46") == 0
+}
+
+test "a yarn that's removed leaves the scarf, and one that's added is put to use" {
+  tab = open_tab("/")
+  tab.click("Remove yarn C")
+  expect uses(tab, "#2d5c46") == 0 and tab.value("Name of yarn D") == "Sky"
+  tab.click("Add a yarn")
+  expect tab.value("Name of yarn C") == "Plum" and uses(tab, "#68345c") > 0
+  for _ in 0..2 { tab.click("Add a yarn") }
+
+  expect tab.is_disabled("Add a yarn")
+}
+
+test "the last two yarns stay" {
+  tab = open_tab("/")
+  tab.click("Folk")
+  tab.click("Remove yarn A")
+  expect tab.is_visible("A pattern needs at least two yarns.")
+  expect uses(tab, "#f7f0e1") == 17 and uses(tab, "#a82128") == 17
+}
+
+test "a locked band holds on to its yarns" {
+  tab = open_tab("/")
+  tab.click("Folk")
+  tab.click("Lock band 3")
+  kept = picture_of(tab, 3)
+  tab.click("Heather")
+  expect picture_of(tab, 3) == kept and tab.value("Name of yarn C") == "Moss"
+  expect tab.is_visible("The yarns of your locked bands have stayed in the basket.")
+
+  before = pictures(tab)
+  tab.click("Remove yarn B")
+  expect tab.is_visible("Yarn B is in a locked band. Unlock that first.")
+    and pictures(tab) == before
+}
