@@ -1,9 +1,12 @@
 // All that the knitter has chosen. The stitches aren't kept, since they follow from it.
 import json { Json }
+import random
 import ./fit { StitchCount }
 import ./snags { FloatLimit }
 import ./valley { Look }
 import ./yarns { Basket, Colorway, Letter, Yarn }
+
+part band_edits
 
 pub data Band { key id: Int, look: Look, is_locked: Bool = false }
 pub Band is Json
@@ -16,7 +19,11 @@ pub type Design {
   pub readonly basket: Basket,
   pub readonly bands: List<Band>,
 }
-  claim not @bands.is_empty()
+  claim 1 <= @bands.size <= most_bands
+  // allow(slow-guard): the claim above keeps the list short.
+  claim every later in 0..@bands.size {
+    every earlier in 0..later { @bands[earlier].id != @bands[later].id }
+  }
   claim every band in @bands { band.look.yarns.is_in(@basket) }
 
 pub Design is Json
@@ -59,13 +66,6 @@ fn restyled(bands: [Band], looks: [Look]) -> List<Band> {
   } else {
     Band { ..bands[at], look: looks[at] }
   })
-}
-
-pub fn Design.position_of(self, id: Int) -> Int? { @bands.find_where(band => band.id == id) }
-
-pub fn Design.toggle_lock(edit self, id: Int) {
-  at = @position_of(id) else return
-  @bands[at].is_locked = not @bands[at].is_locked
 }
 
 // Whether a locked band is knitted with this yarn.

@@ -22,3 +22,13 @@ test "it makes no difference whether the seed or the basket is chosen first" (co
   other.use_basket(colorway.basket())
   expect one == other
 }
+
+test "the last band stays, and bands stop being added at the most" {
+  var design = Design("Eskdale")
+  for id in 0..17 { design.remove_band(id) }
+
+  expect design.bands.map(band => band.id) == [16]
+  for luck in 0..70 { design.add_band(luck) }
+
+  expect design.bands.size == 60
+}

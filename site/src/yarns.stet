@@ -20,6 +20,15 @@ pub fn Letter.capital(self) -> Text { @name.upper_ascii() }
 
 pub fn Pair.has(self, letter: Letter) -> Bool { letter == @motif or letter == @background }
 
+// Choosing the yarn that the other part has makes the two change places.
+pub fn Pair.with_motif(self, letter: Letter) -> Pair {
+  Pair { motif: letter, background: if letter == @background { @motif } else { @background } }
+}
+
+pub fn Pair.with_background(self, letter: Letter) -> Pair {
+  Pair { motif: if letter == @motif { @background } else { @motif }, background: letter }
+}
+
 pub fn Pair.is_in(self, basket: Basket) -> Bool { basket.has(@motif) and basket.has(@background) }
 
 pub fn letters_in(basket: Basket) -> List<Letter> {

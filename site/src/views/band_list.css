@@ -1,6 +1,14 @@
-.bands { display: block; margin: 0; padding: 0; list-style: none }
+.intro { display: flex; align-items: center; justify-content: space-between; gap: 1rem; margin-bottom: 0.75rem }
+.intro p { margin: 0 }
+.intro button { flex: none }
+
+/* The rows lose their frames, so that the bands meet as one fabric. */
+.bands { display: block }
+.bands :global(.sortable-row) { gap: 0; margin: 0; padding: 0; border: 0; border-radius: 0; background: none }
+.bands :global(.sortable-handle) { margin-inline-start: -0.75rem; opacity: 0.6 }
 
 .band {
+  position: relative;
   display: grid;
   grid-template-columns: minmax(0, 1fr) 5.5rem auto;
   align-items: center;
@@ -12,3 +20,4 @@
 .caption strong { font-family: var(--font-heading); font-weight: 600 }
 .buttons { display: flex }
 .locked .lock { background: var(--primary); color: var(--primary-foreground) }
+.badge { position: absolute; top: 0.5rem; left: 0.5rem; background: var(--paper) }

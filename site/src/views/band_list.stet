@@ -1,13 +1,38 @@
 // The bands, stacked as they're knitted, each with its buttons.
 import icons { Icon }
+import palette
+import extra/sortable { Sortable }
+import widgets/menus
+import ../coloring { clear_contrast }
+import ../design { most_bands }
 import ../scarf { KnitBand }
 import ../workbench
+import ./band_editor { BandEditor }
 import ./swatch { Swatch }
 
 pub view BandList() {
-  <ul class="bands" aria-label="Bands">
-    for band in workbench.bands.reversed() { <li><BandRow band={band}/></li> }
-  </ul>
+  live count = workbench.bands.size
+
+  <div class="intro">
+    <p class="muted">"A locked band stays as it is when you grow a new valley."</p>
+    <button
+      class="small"
+      disabled={@count == most_bands}
+      on.click={workbench.change(it => it.add_band(luck()))}
+    >
+      <Icon name={icons.plus}/>"Add a band"
+    </button>
+  </div>
+  <Sortable
+    class="bands"
+    label="Bands"
+    items={workbench.bands.reversed()}
+    id={band => band.id}
+    name={band => "band {band.number}, {band.look.motif.label}"}
+    on.move={workbench.change(it => it.move_band(value.id, it.bands.size - 1 - value.to.index))}
+  >
+    view row(band) { <BandRow band={band}/> }
+  </Sortable>
 }
 
 view BandRow(band: KnitBand) {
@@ -17,16 +42,44 @@ view BandRow(band: KnitBand) {
       <strong>{band.look.motif.label}</strong>
       <small class="muted">"{band.fabric.repeats()} × {band.fabric.width} sts"</small>
     </div>
-    <div class="buttons">
-      <button
-        class="ghost icon small lock"
-        aria-label="Lock band {band.number}"
-        aria-pressed={band.is_locked}
-        data-tip={if band.is_locked { "Unlock" } else { "Keep this band" }}
-        on.click={workbench.change(it => it.toggle_lock(band.id))}
-      >
-        <Icon name={if band.is_locked { icons.lock } else { icons.lock_open }}/>
-      </button>
-    </div>
+    <BandButtons band={band}/>
+    if palette.contrast(band.motif_color, band.background_color) < clear_contrast {
+      <span class="badge warning">"Low contrast"</span>
+    }
   </div>
 }
+
+view BandButtons(band: KnitBand) {
+  <div class="buttons">
+    <button
+      class="ghost icon small"
+      aria-label="Another motif for band {band.number}"
+      data-tip="Try another motif"
+      disabled={band.is_locked}
+      on.click={workbench.change(it => it.reroll(band.id, luck()))}
+    >
+      <Icon name={icons.dices}/>
+    </button>
+    <menus.Popover
+      class="ghost icon small"
+      aria-label="Edit band {band.number}"
+      data-tip="Choose the motif and yarns"
+      popup_label="Band {band.number}"
+      disabled={band.is_locked}
+    >
+      view label() { <Icon name={icons.pencil}/> }
+      <BandEditor band={band}/>
+    </menus.Popover>
+    <button
+      class="ghost icon small lock"
+      aria-label="Lock band {band.number}"
+      aria-pressed={band.is_locked}
+      data-tip={if band.is_locked { "Unlock" } else { "Lock this band" }}
+      on.click={workbench.change(it => it.toggle_lock(band.id))}
+    >
+      <Icon name={if band.is_locked { icons.lock } else { icons.lock_open }}/>
+    </button>
+  </div>
+}
+
+fn luck() -> Int { Random.below(1 << 30) }

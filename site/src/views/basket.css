@@ -11,5 +11,7 @@ button:hover .stripes { outline: 2px solid var(--primary) }
 /* The color field is invisible, and lies over a picture of a ball of yarn. */
 .ball { position: relative; width: 2rem; height: 2rem; border-radius: 50%; box-shadow: inset -3px -3px 6px #0003, inset 2px 2px 5px #fff5 }
 .ball:has(:focus-visible) { outline: 2px solid var(--primary); outline-offset: 2px }
-.ball :global(svg) { position: absolute; inset: -8%; width: 116%; max-width: none; height: 116%; color: #0006; stroke-width: 0.8 }
-.ball input { position: absolute; inset: 0; width: 100%; height: 100%; min-height: 0; opacity: 0; cursor: pointer }
+.ball::before, .ball::after { content: ""; position: absolute; inset: 0; border-radius: 50% }
+.ball::before { background: repeating-radial-gradient(circle at -30% -30%, #0000 0 3px, #0004 4px); clip-path: polygon(0 0, 100% 0, 0 100%) }
+.ball::after { background: repeating-radial-gradient(circle at -30% 130%, #0000 0 3px, #0004 4px); clip-path: polygon(100% 100%, 100% 0, 0 100%) }
+.ball input { position: absolute; z-index: 1; inset: 0; width: 100%; height: 100%; min-height: 0; opacity: 0; cursor: pointer }

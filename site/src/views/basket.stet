@@ -36,7 +36,6 @@ pub view BasketSettings() {
 view YarnRow(letter: Letter, yarn: Yarn) {
   <li>
     <span class="ball" style.background-color={yarn.color} data-tip="Change this color">
-      <Icon name={icons.volleyball}/>
       <input
         type="color"
         aria-label="Color of yarn {letter.capital()}"

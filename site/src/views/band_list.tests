@@ -1,0 +1,58 @@
+import test_tabs { BrowserTab, css, open_tab }
+import ../reading { picture_of, pictures }
+
+with test_tabs
+
+test "trying another motif changes that band alone" {
+  tab = open_tab("/")
+  before = pictures(tab)
+  tab.click("Another motif for band 5")
+  for at, picture in pictures(tab) { expect (picture == before[at]) == (at != 4) }
+}
+
+test "a locked band can't be tried again or edited" {
+  tab = open_tab("/")
+  tab.click("Lock band 5")
+  expect tab.is_disabled("Another motif for band 5") and tab.is_disabled("Edit band 5")
+  expect tab.is_enabled("Edit band 6")
+}
+
+test "a band takes the motif and the yarns that are chosen, and never one yarn twice" {
+  tab = open_tab("/")
+  tab.click("Edit band 2")
+  tab.type("Motif", "Deer")
+  tab.type("Motif yarn", "F · Rowan")
+  tab.type("Background yarn", "A · Fleece")
+  expect tab.texts(css("#band-2 strong")) == ["Deer"]
+  expect picture_of(tab, 2)[1..] == [some("#a8402fff"), some("#f5eedcff")]
+  tab.type("Background yarn", "F · Rowan")
+  expect picture_of(tab, 2)[1..] == [some("#f5eedcff"), some("#a8402fff")]
+}
+
+test "two yarns that are too alike get a warning" {
+  tab = open_tab("/")
+  expect not tab.is_visible("Low contrast")
+  tab.click("Edit band 2")
+  tab.type("Motif yarn", "D · Sky")
+  tab.type("Background yarn", "E · Gorse")
+  expect tab.is_visible("Low contrast")
+}
+
+test "a band is removed from the middle, and added at the top" {
+  tab = open_tab("/")
+  before = pictures(tab)
+  tab.click("Edit band 2")
+  tab.click("Remove this band")
+  expect pictures(tab) == before[..1] + before[2..]
+  tab.click("Add a band")
+  expect pictures(tab).size == 17 and pictures(tab)[..16] == before[..1] + before[2..]
+}
+
+test "a band is moved up by the keys" {
+  tab = open_tab("/")
+  before = pictures(tab)
+  tab.press_in(css("li:has(#band-1) > button"), "space")
+  tab.press("up")
+  tab.press("space")
+  expect pictures(tab) == [before[1], before[0]] + before[2..]
+}
