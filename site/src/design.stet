@@ -2,6 +2,7 @@
 import json { Json }
 import random
 import ./fit { StitchCount }
+import ./gauge { Weight }
 import ./snags { FloatLimit }
 import ./valley { Look }
 import ./yarns { Basket, Colorway, Letter, Yarn }
@@ -15,6 +16,7 @@ pub Band is Json
 pub type Design {
   pub stitch_count: StitchCount = 96,
   pub limit: FloatLimit = 7,
+  pub weight: Weight = :dk,
   pub readonly seed: Text,
   pub readonly basket: Basket,
   pub readonly bands: List<Band>,

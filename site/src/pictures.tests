@@ -1,5 +1,10 @@
 // Helpers that let tests write rows as text, and measure floats the slow and obvious way.
+import ./fabric { Fabric }
+import ./fit { StitchCount }
+import ./scarf { KnitBand }
 import ./stitches { Row, Stitch }
+import ./valley { Look }
+import ./yarns { Pair, hex }
 
 // "." is background and "#" is motif. An accent is "*" in the background, and "o" in the motif.
 pub fn rows_of(lines: [Str]) -> List<Row> {
@@ -7,6 +12,20 @@ pub fn rows_of(lines: [Str]) -> List<Row> {
     is_motif: c is '#' | 'o',
     is_accent: c is '*' | 'o',
   }))
+}
+
+// A band with this drawing, mended so that no float is longer than five stitches.
+pub fn band_of(lines: [Str], stitch_count: StitchCount, pair: Pair) -> KnitBand {
+  KnitBand {
+    id: 0,
+    number: 1,
+    first_round: 1,
+    look: Look { motif: :path, way: 0, yarns: pair },
+    is_locked: false,
+    motif_color: hex("#000000"),
+    background_color: hex("#ffffff"),
+    fabric: Fabric(rows_of(lines), lines[0].size, stitch_count, 5),
+  }
 }
 
 pub fn lines_of(rows: [Row]) -> List<Text> {

@@ -55,3 +55,6 @@ pub fn KnitBand.yarn_for(self, stitch: Stitch) -> Letter {
 
   if stitch.takes_motif_yarn() { @look.yarns.motif } else { @look.yarns.background }
 }
+
+// The yarn that the band begins with. The bottom band's is used to cast on, and for the fringe.
+pub fn KnitBand.first_yarn(self) -> Letter { @yarn_for(@fabric.stitch(0, 0)) }

@@ -1,5 +1,6 @@
 // The seed, and the measurements of the tube.
 import icons { Icon }
+import ../gauge { Weight }
 import ../workbench
 
 pub view SeedSettings() {
@@ -35,6 +36,16 @@ pub view TubeSettings() {
         value={@design.stitch_count}
         on.change={workbench.change(it => it.stitch_count = value)}
       />
+    </label>
+    <label>
+      "Yarn weight"
+      <select
+        aria-label="Yarn weight"
+        value={@design.weight}
+        on.change={workbench.change(it => it.weight = value)}
+      >
+        for weight in Weight.all { <option value={weight.name}>{weight.label}</option> }
+      </select>
     </label>
     <label>
       <span>"Longest float: " <output>"{@design.limit} stitches"</output></span>

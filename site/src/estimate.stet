@@ -1,0 +1,61 @@
+// Works out how much of each yarn the whole scarf takes.
+import ./gauge { Weight, halves }
+import ./scarf { KnitBand }
+import ./stitches { is_stranded }
+import ./yarns { Letter }
+
+// A knitted loop takes about four times its own width in yarn. A float takes just its width.
+const widths_in_a_loop = 4
+const tails_mm = 300
+const tassel_mm = 1000
+pub const spare_percent = 10
+
+pub data Estimate { letter: Letter, stitches: Int, meters: Int, balls: Int }
+
+// Has a line for each yarn that some band uses. `bands` is one half of the scarf.
+pub fn estimate_yarns(bands: [KnitBand], weight: Weight) -> List<Estimate> {
+  Letter.all.filter(letter => bands.any(band => band.look.yarns.has(letter))).map(letter => {
+    half_mm = bands.sum(band => band_mm(band, letter, weight)) + fringe_mm(bands[0], letter)
+    (meters, balls) = to_buy(halves * half_mm, weight)
+    Estimate {
+      letter,
+      stitches: halves * bands.sum(band => stitches_in(band, letter)),
+      meters,
+      balls,
+    }
+  })
+}
+
+// Returns meters and balls. Running out is worse than having some left, so both round up.
+fn to_buy(needed_mm: Int, weight: Weight) -> (Int, Int) {
+  claim result.0 * 1000 * 100 >= needed_mm * 110 > (result.0 - 1) * 1000 * 100
+  claim result.1 * weight.ball_meters >= result.0 > (result.1 - 1) * weight.ball_meters
+
+  meters = (needed_mm * (100 + spare_percent)).ceil_div(100 * 1000)
+  (meters, meters.ceil_div(weight.ball_meters))
+}
+
+fn band_mm(band: KnitBand, letter: Letter, weight: Weight) -> Int {
+  if not band.look.yarns.has(letter) { return 0 }
+  widths = widths_in_a_loop * stitches_in(band, letter) + stitches_passed(band, letter)
+  (widths * 100).ceil_div(weight.stitches) + tails_mm
+}
+
+fn stitches_in(band: KnitBand, letter: Letter) -> Int {
+  band.fabric.count(stitch => band.yarn_for(stitch) == letter)
+}
+
+// The stitches that this yarn is carried behind.
+fn stitches_passed(band: KnitBand, letter: Letter) -> Int {
+  stranded = band.fabric.rows.filter(row => is_stranded(row))
+  band.fabric.repeats() * stranded.sum(row => row.count(stitch => band.yarn_for(stitch) != letter))
+}
+
+fn fringe_mm(first: KnitBand, letter: Letter) -> Int {
+  if letter == first.first_yarn() { tassels(first.fabric.stitch_count) * tassel_mm } else { 0 }
+}
+
+// How many tassels close each end.
+pub fn tassels(stitch_count: Int) -> Int { stitch_count / 8 }
+
+pub fn Estimate.yards(self) -> Int { (@meters * 10_000).ceil_div(9144) }

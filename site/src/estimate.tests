@@ -1,0 +1,23 @@
+import ./pictures { band_of }
+import ./yarns { Pair }
+
+// An aran stitch is 5 mm wide, and each half has 5 tassels of 1 m.
+// A: 10 stitches and 30 passed make 350 mm. With tails, twice over and 10% more, that's 1.43 m.
+// B: 70 stitches and 10 passed make 1,450 mm. With tails and tassels, it comes to 14.85 m.
+test "an estimate counts stitches, floats, tails and tassels, for both halves" {
+  band = band_of(["....", "#..."], 40, Pair { motif: :a, background: :b })
+  expect band_mm(band, :a, :aran) == 650 and band_mm(band, :b, :aran) == 1750
+  expect estimate_yarns([band], :aran) == [
+    Estimate { letter: :a, stitches: 20, meters: 2, balls: 1 },
+    Estimate { letter: :b, stitches: 140, meters: 15, balls: 1 },
+  ]
+}
+
+test "an accent is counted in the yarn that it's knitted with" {
+  band = band_of(["#......."], 40, Pair { motif: :c, background: :a })
+  expect estimate_yarns([band], :dk).map(line => line.stitches) == [60, 20]
+}
+
+test "one meter over a ball is another ball" {
+  expect to_buy(77_272, :aran) == (85, 1) and to_buy(77_273, :aran) == (86, 2)
+}
