@@ -26,3 +26,15 @@ h2 { font-size: 1.25rem; font-weight: 600 }
 .controls { display: grid; gap: 1.5rem }
 main { padding: 1rem 1.25rem 1.5rem; border: 1px solid var(--border); border-radius: 0.75rem; background: var(--paper) }
 [role=tabpanel] { padding-top: 1rem }
+
+@media screen {
+  .paper-only { display: none }
+}
+
+@media print {
+  @page { margin: 14mm }
+  body { background: none }
+  .page { display: block; padding: 0 }
+  .masthead, aside, [role=tablist], .screen-only { display: none !important }
+  main, [role=tabpanel] { padding: 0; border: 0; background: none }
+}

@@ -4,12 +4,14 @@ import widgets/tooltips
 import ./views/band_list { BandList }
 import ./views/basket { BasketSettings }
 import ./views/inside { Inside }
+import ./views/pattern { Pattern }
 import ./views/settings { SeedSettings, TubeSettings }
 import ./views/swatch { WoolTexture }
 
 table Tab | label: Str {
   bands   | "Bands"
   floats  | "Floats"
+  pattern | "Pattern"
 }
 
 var open_view = Tab.bands
@@ -44,10 +46,11 @@ view Worktable() {
       view label(item) { {item.label} }
     </tabs.Tabs>
     <tabs.Panel id="views">
-      match @open_view {
-        :bands => <BandList/>
-        :floats => <Inside/>
-      }
+      if @open_view == :bands { <div class="screen-only"><BandList/></div> }
+      if @open_view == :floats { <div class="screen-only"><Inside/></div> }
+
+      // The pattern is always there, so that it's what the browser prints from any tab.
+      <div class.paper-only={@open_view != :pattern}><Pattern/></div>
     </tabs.Panel>
   </main>
 }

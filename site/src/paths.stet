@@ -40,6 +40,13 @@ pub fn squares(found: [Bar]) -> Text {
   found.map(bar => "M{bar.x} {bar.y}h{bar.length}v1h-{bar.length}z").join("")
 }
 
+// The lines between a chart's squares.
+pub fn rules(width: Int, height: Int) -> Text {
+  across = List.filled_by(height + 1, y => "M0 {y}h{width}")
+  down = List.filled_by(width + 1, x => "M{x} 0v{height}")
+  (across + down).join("")
+}
+
 // A small circle in the middle of each stitch.
 pub fn rings(found: [Bar]) -> Text {
   ring = "m.28 .5a.22 .22 0 1 0 .44 0a.22 .22 0 1 0-.44 0m.72-.5"

@@ -1,0 +1,102 @@
+// These read the charts off the page, square by square, as a knitter would.
+import test_tabs { BrowserTab, css, open_tab }
+import ../pictures { longest_float, rows_of }
+import ../reading { enter }
+
+with test_tabs
+
+fn numbers_in(text: Str) -> List<Int> {
+  text.bytes
+    .map(c => if c.is_digit() { c } else { ' ' })
+    .utf8_lossy()
+    .split(' ')
+    .list()
+    .filter_map(word => word.to_int())
+}
+
+// A chart's rounds in knitting order, with "#" for the motif's yarn.
+fn read_chart(tab: BrowserTab, number: Int) -> List<Text> {
+  var rounds = List<Text>()
+  for piece in 1..=tab.count(css("#chart-{number} > svg")) {
+    for row, line in read_piece(tab, "#chart-{number} > svg:nth-of-type({piece})") {
+      if piece == 1 { rounds.push(line) } else { rounds[row] += line }
+    }
+  }
+
+  rounds
+}
+
+fn read_piece(tab: BrowserTab, grid: Str) -> List<Text> {
+  size = ["width", "height"].flat_map(
+    name => numbers_in(tab.attribute(css("{grid} rect"), name) else "")
+  )
+  var squares = List.filled(size[1], List.filled(size[0], u8('.')))
+  for bar in numbers_in(tab.attribute(css("{grid} .squares"), "d") else "").chunks(5) {
+    for x in bar[0]..bar[0] + bar[2] { squares[bar[1]][x] = '#' }
+  }
+
+  squares.reversed().map(line => line.reversed().utf8_lossy())
+}
+
+fn open_with_bottom_band(motif: Str) -> BrowserTab {
+  tab = open_tab("/")
+  tab.click("Edit band 1")
+  tab.type("Motif", motif)
+  tab.type("Motif yarn", "C · Pine")
+  tab.type("Background yarn", "A · Fleece")
+  tab.press("escape")
+  tab.click("Pattern")
+  tab
+}
+
+test "the printed charts go round exactly, and have no long float" {
+  (count, limit) = each((96, 7), (97, 4), (110, 5))
+  tab = open_tab("/")
+  enter(tab, "Stitches around", "{count}")
+  tab.type("Longest float", "{limit}")
+  tab.click("Pattern")
+  for number in 1..=17 {
+    rounds = read_chart(tab, number)
+    said = numbers_in(tab.texts(css("#chart-{number} .repeat"))[0])
+    expect said[0] == rounds[0].size and said[0] * said[1] == count
+    expect 1 <= longest_float(rows_of(rounds.map(line => line[..])), 2) <= limit
+  }
+}
+
+test "a chart shows its motif upright, in the colors of its key" {
+  tab = open_with_bottom_band("Fir trees")
+  tab.type("Longest float", "12")
+  expect read_chart(tab, 1)[..6] == [
+    "############", "############", "......#.....", "......#.....", "..#########.", "...#######..",
+  ]
+  expect tab.texts(css("#chart-1 .yarn")) == ["A Fleece", "C Pine"]
+  for color in ["#2d5c46ff", "#444444ff"] {
+    expect tab.attribute(css("#chart-1 .squares"), "fill") == color
+    expect tab.attribute(css("#chart-1 .yarn:last-child rect"), "fill") == color
+    tab.click("Black and white")
+  }
+}
+
+test "the rounds in words say what the chart shows" {
+  tab = open_with_bottom_band("Deer")
+  tab.click("Rounds in words")
+  spelled = tab.texts(css("#chart-1 li")).map(line => {
+    runs = line.replace("all", "16")
+      .split(',')
+      .list()
+      .map(run => (if run.ends_with("C") { "#" } else { "." }).repeat(numbers_in(run)[0]))
+    runs.join("")
+  })
+
+  expect spelled == read_chart(tab, 1)
+}
+
+test "rounds are numbered on through the bands, and stitches through the pieces" {
+  tab = open_tab("/")
+  enter(tab, "Stitches around", "43")
+  tab.click("Pattern")
+  rounds = tab.texts(css(".chart .grid:last-of-type .round"))
+  expect rounds.size > 150 and rounds == List.filled_by(rounds.size, at => "{at + 1}")
+  expect tab.count(css("#chart-1 .grid")) == 2
+  expect tab.texts(css("#chart-1 .stitch")).join(" ") == "1 5 10 15 20 25 30 35 40"
+}
