@@ -1,3 +1,4 @@
+import icons { Icon }
 import widgets/tabs
 import widgets/toasts
 import widgets/tooltips
@@ -23,6 +24,9 @@ view Page() {
         <h1>"A Valley to Knit"</h1>
         <p>"Grow a landscape, lock the bands you like, and print a chart for a tubular scarf."</p>
       </hgroup>
+      <div class="row">
+        <button on.click={Window.print()}><Icon name={icons.printer}/>"Print pattern"</button>
+      </div>
     </header>
     <aside class="controls" aria-label="Settings">
       <SeedSettings/><TubeSettings/><BasketSettings/>

@@ -15,6 +15,17 @@ const endings = [
 pub var current = Design("Eskdale")
 pub live bands = scarf.knit_bands(@current)
 
+pub live title = if @current.seed.is_blank() {
+  "A nameless valley"
+} else {
+  "{@current.seed.trim()}"
+}
+
+// The rounds in one half of the scarf.
+pub live rounds = scarf.count_rounds(@bands)
+pub live width_mm = @current.weight.flat_width_mm(@current.stitch_count)
+pub live length_mm = @current.weight.length_mm(@rounds)
+
 pub fn change(make_change: fn(edit Design)) { make_change(edit @current) }
 
 pub fn new_valley() {

@@ -1,6 +1,9 @@
 // The pattern, as it's printed.
+import ../estimate { tassels }
+import ../gauge { show_size }
 import ../workbench
 import ./chart { Chart }
+import ./materials { Materials }
 
 pub view Pattern() {
   var is_plain = false
@@ -13,6 +16,15 @@ pub view Pattern() {
     </label>
   </div>
   <article class="pattern">
+    <hgroup>
+      <h2>{workbench.title}</h2>
+      <p>"A valley to knit: a tubular scarf in stranded colorwork"</p>
+    </hgroup>
+    <Facts/>
+    <h3>"Yarn"</h3>
+    <Materials/>
+    <h3>"To knit it"</h3>
+    <Steps/>
     <h3>"Charts"</h3>
     <p>
       "Read every round from right to left, and from the bottom up. A ring marks an accent: knit it in the color of its square, like any other stitch."
@@ -23,4 +35,38 @@ pub view Pattern() {
       }
     </div>
   </article>
+}
+
+view Facts() {
+  weight = workbench.current.weight
+
+  <dl class="facts">
+    <dt>"Width, flat"</dt><dd>{show_size(workbench.width_mm)}</dd>
+    <dt>"Length"</dt><dd>{show_size(workbench.length_mm)}</dd>
+    <dt>"Weight"</dt><dd>"{weight.label}, on about {weight.needle} needles"</dd>
+    <dt>"Gauge"</dt><dd>"{weight.stitches} sts and {weight.rounds} rounds to 10 cm"</dd>
+  </dl>
+}
+
+view Steps() {
+  design = workbench.current
+  first = workbench.bands[0].first_yarn().capital()
+
+  <ol class="steps">
+    <li>
+      "With {first}, cast on {design.stitch_count} stitches. Place a marker, and join without twisting."
+    </li>
+    <li>
+      "Knit the charts in order, as rounds 1 to {workbench.rounds}. Carry the resting yarn loosely behind. It never passes more than {design.limit} stitches."
+    </li>
+    <li>
+      "On a round in one color, leave the other yarn at the marker. Always twist a yarn in there when you leave it or take it up."
+    </li>
+    <li>
+      "Put the stitches on a holder, and knit a second half just the same. Graft the two together, so that the valley stands upright on both ends."
+    </li>
+    <li>
+      "Block it flat. Close each end with {tassels(design.stitch_count)} tassels of {first}, each of four 25 cm strands, knotted through both layers."
+    </li>
+  </ol>
 }

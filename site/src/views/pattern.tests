@@ -1,0 +1,53 @@
+import test_tabs { BrowserTab, css, open_tab }
+import ../reading { enter }
+
+with test_tabs
+
+// Leaves one band: a plain round, three rounds of a zigzag in 1, 2 and 1 of every 4 stitches, and
+// another plain round.
+fn open_zigzag() -> BrowserTab {
+  tab = open_tab("/")
+  for _ in 0..16 {
+    tab.click("Edit band 2")
+    tab.click("Remove this band")
+  }
+
+  tab.click("Edit band 1")
+  tab.type("Motif", "Path")
+  tab.type("Motif yarn", "C · Pine")
+  tab.type("Background yarn", "A · Fleece")
+  tab.press("escape")
+  enter(tab, "Stitches around", "240")
+  tab.type("Yarn weight", "Aran")
+  tab.click("Pattern")
+  tab
+}
+
+// In each half, at 5 mm a stitch, A knits 960 and passes 240, which is 20.4 m. Its tails and 30
+// tassels make that 50.7 m. C knits 240 and passes 480, which is 7.5 m with its tails.
+test "the pattern's figures match those worked out by hand" {
+  set_time_limit(120s)
+  tab = open_zigzag()
+  expect tab.texts(css(".materials td")) == [
+    "A Fleece", "1,920", "112", "123", "2",
+    "C Pine", "480", "17", "19", "1",
+  ]
+  expect tab.texts(css(".facts dd")) == [
+    "60 cm (24 in)",
+    "5 cm (2 in)",
+    "Aran, on about 5 mm needles",
+    "20 sts and 22 rounds to 10 cm",
+  ]
+  expect tab.has_text(css(".steps"), "With A, cast on 240 stitches")
+  expect tab.has_text(css(".steps"), "rounds 1 to 5.")
+  expect tab.has_text(css(".steps"), "with 30 tassels of A")
+}
+
+test "it's the pattern that's printed, whichever tab is open" {
+  tab = open_tab("/")
+  tab.click(each("Bands", "Floats"))
+  expect tab.is_visible("New valley") and not tab.is_visible(css("#chart-1"))
+  tab.set_printing(true)
+  expect tab.is_visible(css("#chart-1")) and tab.is_visible(css(".materials"))
+  expect not tab.is_visible("New valley") and not tab.is_visible(css("#band-1, #inside-1"))
+}
