@@ -15,7 +15,7 @@ h2 { font-size: 1.25rem; font-weight: 600 }
 
 .page {
   display: grid;
-  grid-template-columns: 16.5rem minmax(0, 1fr);
+  grid-template-columns: 15.5rem minmax(0, 1fr) clamp(13rem, 22vw, 21rem);
   align-items: start;
   gap: 1.25rem 1.75rem;
   max-width: 92rem;
@@ -25,8 +25,22 @@ h2 { font-size: 1.25rem; font-weight: 600 }
 
 .masthead { grid-column: 1 / -1; display: flex; flex-wrap: wrap; align-items: center; justify-content: space-between; gap: 0.75rem }
 .controls { display: grid; gap: 1.5rem }
-main { padding: 1rem 1.25rem 1.5rem; border: 1px solid var(--border); border-radius: 0.75rem; background: var(--paper) }
+.preview { position: sticky; top: 1rem; display: grid; gap: 0.6rem }
+main { padding: 0.5rem 1.25rem 1.5rem; border: 1px solid var(--border); border-radius: 0.75rem; background: var(--paper) }
 [role=tabpanel] { padding-top: 1rem }
+
+@media screen and (width < 70rem) {
+  .page { grid-template-columns: 15rem minmax(0, 1fr); grid-template-rows: auto auto 1fr }
+  main { grid-area: 2 / 2 / span 2 }
+}
+
+/* On a phone, the fabric comes straight after the seed, and the other settings follow it. */
+@media screen and (width < 50rem) {
+  .page { display: flex; flex-direction: column; align-items: stretch; padding-inline: 0.75rem }
+  .controls { display: contents }
+  .controls > :not(:first-child), .preview { order: 1; position: static }
+  main { padding-inline: 0.75rem }
+}
 
 @media screen {
   .paper-only { display: none }

@@ -4,10 +4,11 @@ import widgets/toasts
 import widgets/tooltips
 import ./views/band_list { BandList }
 import ./views/basket { BasketSettings }
+import ./views/hanging { Preview }
 import ./views/inside { Inside }
 import ./views/pattern { Pattern }
 import ./views/settings { SeedSettings, TubeSettings }
-import ./views/swatch { WoolTexture }
+import ./views/textures { Textures }
 
 table Tab | label: Str {
   bands   | "Bands"
@@ -32,7 +33,8 @@ view Page() {
       <SeedSettings/><TubeSettings/><BasketSettings/>
     </aside>
     <Worktable/>
-    <WoolTexture/>
+    <aside class="preview" aria-label="Preview"><Preview/></aside>
+    <Textures/>
     <tooltips.Tooltips/>
     <toasts.ToastList/>
   </div>

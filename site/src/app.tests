@@ -46,3 +46,13 @@ test "a stitch count that can't be used leaves the scarf alone" {
   enter(tab, "Stitches around", each("31", "241", "", "-96", "96.5"))
   expect pictures(tab) == before
 }
+
+test "every view fits a phone, even with the widest charts" {
+  tab = open_tab("/")
+  tab.resize(360, 740)
+  enter(tab, "Stitches around", "239")
+  for name in ["Bands", "Floats", "Pattern"] {
+    tab.click(name)
+    expect not tab.overflows_horizontally(css("html"))
+  }
+}

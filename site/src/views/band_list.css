@@ -9,6 +9,7 @@
 
 .band {
   position: relative;
+  align-self: stretch;
   display: grid;
   grid-template-columns: minmax(0, 1fr) 5.5rem auto;
   align-items: center;
@@ -21,3 +22,9 @@
 .buttons { display: flex }
 .locked .lock { background: var(--primary); color: var(--primary-foreground) }
 .badge { position: absolute; top: 0.5rem; left: 0.5rem; background: var(--paper) }
+
+/* There's no room for a caption on a phone. */
+@media (width < 36rem) {
+  .band { grid-template-columns: minmax(0, 1fr) auto; column-gap: 0.25rem }
+  .caption { display: none }
+}

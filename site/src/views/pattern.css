@@ -8,3 +8,6 @@ h2 { font-size: 1.9rem; overflow-wrap: anywhere }
 .facts dt, .facts dd { margin: 0 }
 .facts dt { color: var(--muted-foreground) }
 .steps { display: grid; gap: 0.3rem; padding-inline-start: 1.25rem }
+
+.cover { float: right; width: 36%; margin: 0 0 1rem 2rem }
+.new-sheet { clear: both; break-before: page }

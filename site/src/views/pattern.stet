@@ -3,6 +3,7 @@ import ../estimate { tassels }
 import ../gauge { show_size }
 import ../workbench
 import ./chart { Chart }
+import ./hanging { Hanging }
 import ./materials { Materials }
 
 pub view Pattern() {
@@ -16,6 +17,7 @@ pub view Pattern() {
     </label>
   </div>
   <article class="pattern">
+    <div class="cover paper-only"><Hanging/></div>
     <hgroup>
       <h2>{workbench.title}</h2>
       <p>"A valley to knit: a tubular scarf in stranded colorwork"</p>
@@ -25,7 +27,7 @@ pub view Pattern() {
     <Materials/>
     <h3>"To knit it"</h3>
     <Steps/>
-    <h3>"Charts"</h3>
+    <h3 class="new-sheet">"Charts"</h3>
     <p>
       "Read every round from right to left, and from the bottom up. A ring marks an accent: knit it in the color of its square, like any other stitch."
     </p>

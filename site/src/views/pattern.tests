@@ -38,6 +38,7 @@ test "the pattern's figures match those worked out by hand" {
     "Aran, on about 5 mm needles",
     "20 sts and 22 rounds to 10 cm",
   ]
+  expect tab.texts(css(".sizes dd")) == ["5 cm (2 in)", "60 cm (24 in)", "about 129 m"]
   expect tab.has_text(css(".steps"), "With A, cast on 240 stitches")
   expect tab.has_text(css(".steps"), "rounds 1 to 5.")
   expect tab.has_text(css(".steps"), "with 30 tassels of A")

@@ -1,0 +1,1 @@
+.definitions { position: absolute; width: 0; height: 0 }
