@@ -12,6 +12,7 @@ body { background: var(--linen) }
 h1, h2, h3 { font-family: var(--font-heading) }
 h1 { font-size: 2.1rem; font-weight: 600 }
 h2 { font-size: 1.25rem; font-weight: 600 }
+button.outlined { border: 1px solid var(--primary); background: var(--paper); color: var(--primary-text) }
 
 .page {
   display: grid;

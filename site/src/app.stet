@@ -1,4 +1,4 @@
-import icons { Icon }
+import widgets/shortcuts
 import widgets/tabs
 import widgets/toasts
 import widgets/tooltips
@@ -6,9 +6,11 @@ import ./views/band_list { BandList }
 import ./views/basket { BasketSettings }
 import ./views/hanging { Preview }
 import ./views/inside { Inside }
+import ./views/masthead { Masthead }
 import ./views/pattern { Pattern }
 import ./views/settings { SeedSettings, TubeSettings }
 import ./views/textures { Textures }
+import ./workbench
 
 table Tab | label: Str {
   bands   | "Bands"
@@ -16,19 +18,29 @@ table Tab | label: Str {
   pattern | "Pattern"
 }
 
+type Step = undo | redo
+
+const commands = [
+  shortcuts.Command { id: Step.undo, label: "Undo", keys: "mod+z" },
+  shortcuts.Command { id: Step.redo, label: "Redo", keys: "mod+shift+z" },
+]
+
 var open_view = Tab.bands
 
 view Page() {
-  <div class="page">
-    <header class="masthead">
-      <hgroup>
-        <h1>"A Valley to Knit"</h1>
-        <p>"Grow a landscape, lock the bands you like, and print a chart for a tubular scarf."</p>
-      </hgroup>
-      <div class="row">
-        <button on.click={Window.print()}><Icon name={icons.printer}/>"Print pattern"</button>
-      </div>
-    </header>
+  var listener = shortcuts.Listener()
+
+  <div
+    class="page"
+    on.keydown={
+      step = @listener.press(event, commands) else return
+      match step {
+        :undo => workbench.step_back()
+        :redo => workbench.step_forward()
+      }
+    }
+  >
+    <Masthead/>
     <aside class="controls" aria-label="Settings">
       <SeedSettings/><TubeSettings/><BasketSettings/>
     </aside>

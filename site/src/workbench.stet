@@ -1,18 +1,18 @@
 // The design that's being worked on. Every change to it goes through `change`.
+import storage
+import extra/undo
 import ./design { Design }
+import ./names
 import ./scarf
 
-const places = [
-  "Alder", "Birk", "Bram", "Cold", "Dove", "Ember", "Fern", "Glen", "Hazel", "Kestrel", "Lark",
-  "Moss", "Otter", "Raven", "Rowan", "Sorrel", "Thistle", "Wether", "Winter", "Yarrow",
-]
+pub var history = undo.History<Design>.new()
 
-const endings = [
-  "beck", "combe", "dale", "fell", "fold", "garth", "holm", "lea", "mere", "shaw", "thwaite",
-  "vale",
-]
+// The field that made the latest change, if a field did.
+var busy_field: Text? = none
 
-pub var current = Design("Eskdale")
+live saved = storage.slot("design", Design("Eskdale"), on.outside_change: forget_history())
+
+pub live current = @saved.value
 pub live bands = scarf.knit_bands(@current)
 
 pub live title = if @current.seed.is_blank() {
@@ -26,12 +26,36 @@ pub live rounds = scarf.count_rounds(@bands)
 pub live width_mm = @current.weight.flat_width_mm(@current.stitch_count)
 pub live length_mm = @current.weight.length_mm(@rounds)
 
-pub fn change(make_change: fn(edit Design)) { make_change(edit @current) }
+// Changes that one `field` makes in a row, such as the letters of a word, are undone together.
+pub fn change(make_change: fn(edit Design), field: Text? = none) {
+  var next = copy @current
+  make_change(edit next)
+  if next == @current { return }
+
+  if field is none or field != @busy_field { @history.record(@current) }
+  @busy_field = field
+  @saved.set(next)
+}
+
+pub fn step_back() {
+  var design = copy @current
+  if @history.undo(edit design) { @saved.set(design) }
+  @busy_field = none
+}
+
+pub fn step_forward() {
+  var design = copy @current
+  if @history.redo(edit design) { @saved.set(design) }
+  @busy_field = none
+}
+
+// Once another tab has changed the design, Undo here would erase its work.
+fn forget_history() {
+  @history.clear()
+  @busy_field = none
+}
 
 pub fn new_valley() {
-  names = places
-    .flat_map(place => endings.map(ending => "{place}{ending}"))
-    .filter(name => name != @current.seed)
-  seed = names[Random.below(names.size)]
-  change(it => it.reseed(seed))
+  seeds = names.all().filter(name => name != @current.seed)
+  change(it => it.reseed(seeds[Random.below(seeds.size)]))
 }

@@ -12,7 +12,7 @@ pub view SeedSettings() {
         autocomplete="off"
         spellcheck="false"
         value={workbench.current.seed}
-        on.input={workbench.change(it => it.reseed(value))}
+        on.input={workbench.change(it => it.reseed(value), field: "seed")}
       />
       <small>"Any word grows a valley. Try a name."</small>
     </label>
@@ -55,7 +55,7 @@ pub view TubeSettings() {
         min="4"
         max="12"
         value={@design.limit}
-        on.input={workbench.change(it => it.limit = value)}
+        on.input={workbench.change(it => it.limit = value, field: "limit")}
       />
       <small>"Shorter floats snag less, and need more accents."</small>
     </label>
