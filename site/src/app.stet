@@ -2,6 +2,7 @@ import widgets/shortcuts
 import widgets/tabs
 import widgets/toasts
 import widgets/tooltips
+import ./sharing
 import ./views/band_list { BandList }
 import ./views/basket { BasketSettings }
 import ./views/hanging { Preview }
@@ -49,6 +50,7 @@ view Page() {
     <Textures/>
     <tooltips.Tooltips/>
     <toasts.ToastList/>
+    <sharing.Offer/>
   </div>
 }
 

@@ -12,6 +12,7 @@ var busy_field: Text? = none
 
 live saved = storage.slot("design", Design("Eskdale"), on.outside_change: forget_history())
 
+pub live is_saved = @saved.found is not none
 pub live current = @saved.value
 pub live bands = scarf.knit_bands(@current)
 

@@ -1,5 +1,6 @@
 // The page's title, and the buttons that act on the whole design.
 import icons { Icon }
+import ../sharing
 import ../workbench
 
 pub view Masthead() {
@@ -26,6 +27,9 @@ pub view Masthead() {
         on.click={workbench.step_forward()}
       >
         <Icon name={icons.redo_2}/>
+      </button>
+      <button class="ghost" on.click={sharing.copy_link()}>
+        <Icon name={icons.link}/>"Copy link"
       </button>
       <button class="outlined" on.click={Window.print()}>
         <Icon name={icons.printer}/>"Print pattern"
