@@ -25,10 +25,16 @@ button.outlined { border: 1px solid var(--primary); background: var(--paper); co
 }
 
 .masthead { grid-column: 1 / -1; display: flex; flex-wrap: wrap; align-items: center; justify-content: space-between; gap: 0.75rem }
-.controls { display: grid; gap: 1.5rem }
+.controls { display: grid; gap: 1.25rem }
+.controls .stack { gap: 0.6rem }
 .preview { position: sticky; top: 1rem; display: grid; gap: 0.6rem }
 main { padding: 0.5rem 1.25rem 1.5rem; border: 1px solid var(--border); border-radius: 0.75rem; background: var(--paper) }
 [role=tabpanel] { padding-top: 1rem }
+
+/* "New valley" stays in reach while the lower bands are being locked. */
+@media screen and (width >= 70rem) {
+  .controls { position: sticky; top: 0; max-height: 100dvh; margin: -0.5rem; padding: 0.5rem; overflow-y: auto; scrollbar-width: thin }
+}
 
 @media screen and (width < 70rem) {
   .page { grid-template-columns: 15rem minmax(0, 1fr); grid-template-rows: auto auto 1fr }

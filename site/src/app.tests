@@ -56,3 +56,10 @@ test "every view fits a phone, even with the widest charts" {
     expect not tab.overflows_horizontally(css("html"))
   }
 }
+
+test "an awkward stitch count is knitted, and an easier one is offered" {
+  tab = open_tab("/")
+  enter(tab, "Stitches around", "119")
+  tab.click("Use 120")
+  expect tab.value("Stitches around") == "120" and not tab.is_visible("Use 120")
+}

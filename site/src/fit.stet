@@ -67,3 +67,21 @@ pub fn share(total: Size, parts: Size) -> List<Int> {
 
   shares
 }
+
+// If this count makes for long repeats, returns the nearest one that doesn't.
+pub fn easier_count(stitch_count: StitchCount) -> StitchCount? {
+  if is_easy(stitch_count) { return none }
+  for distance in 1..most_stitches {
+    for nearby in [stitch_count - distance, stitch_count + distance] {
+      if StitchCount.of(nearby) is some(count) and is_easy(count) { return count }
+    }
+  }
+
+  none
+}
+
+// A count is easy if it has one divisor that suits a border, and one that suits a figure.
+fn is_easy(stitch_count: StitchCount) -> Bool {
+  [4, 5, 6].any(width => stitch_count % width == 0)
+    and [10, 12, 13, 14, 15, 16, 17, 18].any(width => stitch_count % width == 0)
+}

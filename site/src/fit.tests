@@ -22,3 +22,4 @@ test "no copy gets less room than it needs" (stitch_count: StitchCount, room: Ro
 }
 
 expect share(10, 4) == [2, 3, 2, 3]
+expect easier_count(96) is none and easier_count(97) == 96 and easier_count(239) == 240

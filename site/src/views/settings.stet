@@ -1,5 +1,6 @@
 // The seed, and the measurements of the tube.
 import icons { Icon }
+import ../fit
 import ../gauge { Weight }
 import ../workbench
 
@@ -27,37 +28,55 @@ pub view TubeSettings() {
 
   <section class="stack">
     <h2>"The tube"</h2>
-    <label>
-      "Stitches around"
-      <input
-        type="number"
-        min="32"
-        max="240"
-        value={@design.stitch_count}
-        on.change={workbench.change(it => it.stitch_count = value)}
-      />
-    </label>
-    <label>
-      "Yarn weight"
-      <select
-        aria-label="Yarn weight"
-        value={@design.weight}
-        on.change={workbench.change(it => it.weight = value)}
-      >
-        for weight in Weight.all { <option value={weight.name}>{weight.label}</option> }
-      </select>
-    </label>
-    <label>
-      <span>"Longest float: " <output>"{@design.limit} stitches"</output></span>
-      <input
-        type="range"
-        aria-label="Longest float"
-        min="4"
-        max="12"
-        value={@design.limit}
-        on.input={workbench.change(it => it.limit = value, field: "limit")}
-      />
-      <small>"Shorter floats snag less, and need more accents."</small>
-    </label>
+    <div class="pair">
+      <label>
+        "Stitches around"
+        <input
+          type="number"
+          min={fit.fewest_stitches}
+          max={fit.most_stitches}
+          value={@design.stitch_count}
+          on.change={workbench.change(it => it.stitch_count = value)}
+        />
+      </label>
+      <label>
+        "Yarn weight"
+        <select
+          aria-label="Yarn weight"
+          value={@design.weight}
+          on.change={workbench.change(it => it.weight = value)}
+        >
+          for weight in Weight.all { <option value={weight.name}>{weight.label}</option> }
+        </select>
+      </label>
+    </div>
+    if fit.easier_count(@design.stitch_count) is some(easier) {
+      <small class="muted">
+        "{@design.stitch_count} works, but it doesn't divide well, so some repeats are long. "
+        <button class="link" on.click={workbench.change(it => it.stitch_count = easier)}>
+          "Use {easier}"
+        </button>
+      </small>
+    }
+    <LimitSlider/>
   </section>
+}
+
+view LimitSlider() {
+  limit = workbench.current.limit
+
+  <label>
+    <span>"Longest float: " <output>"{limit} stitches"</output></span>
+    <input
+      type="range"
+      aria-label="Longest float"
+      min="4"
+      max="12"
+      value={limit}
+      on.input={workbench.change(it => it.limit = value, field: "limit")}
+    />
+    <small>
+      "A float is the unused yarn, trailing behind the work. Accent stitches break any that are longer."
+    </small>
+  </label>
 }
