@@ -21,7 +21,8 @@ pub fn Design.reroll(edit self, id: Int, luck: Int) {
   claim keeps_locked(self, old self)
 
   at = @position_of(id) else return
-  @restyle(id, @unlike(@bands[at].look, at, luck))
+  motif = @bands[at].look.motif
+  @restyle(id, valley.another(motif, motif.zone == :border, @basket, @yarns_below(at), luck))
 }
 
 pub fn Design.add_band(edit self, luck: Int) {
@@ -31,8 +32,14 @@ pub fn Design.add_band(edit self, luck: Int) {
   var id = 0
   while @bands.any(band => band.id == id) { id += 1 }
 
-  // Every third band is a border, so the one three below says which kind comes next.
-  look = @unlike(@bands[max(@bands.size - 3, 0)].look, @bands.size, luck)
+  at = @bands.size
+  look = valley.another(
+    @bands[at - 1].look.motif,
+    valley.is_border_at(at),
+    @basket,
+    @yarns_below(at),
+    luck,
+  )
   @bands.push(Band { id, look })
 }
 
@@ -56,8 +63,4 @@ pub fn Design.move_band(edit self, id: Int, to: Int) {
 
 fn Design.position_of(self, id: Int) -> Int? { @bands.find_where(band => band.id == id) }
 
-// A look for position `at`, whose motif is of the same size as this one's but isn't the same.
-fn Design.unlike(self, look: Look, at: Int, luck: Int) -> Look {
-  var rng = random.new(luck)
-  valley.another(look, @basket, @bands[..at].map(band => band.look.yarns), edit rng)
-}
+fn Design.yarns_below(self, at: Int) -> List<Pair> { @bands[..at].map(band => band.look.yarns) }

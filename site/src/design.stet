@@ -1,11 +1,10 @@
 // All that the knitter has chosen. The stitches aren't kept, since they follow from it.
 import json { Json }
-import random
 import ./fit { StitchCount }
 import ./gauge { Weight }
 import ./snags { FloatLimit }
 import ./valley { Look }
-import ./yarns { Basket, Colorway, Letter, Yarn }
+import ./yarns { Basket, Colorway, Letter, Pair, Yarn }
 
 part band_edits
 

@@ -32,3 +32,12 @@ test "the last band stays, and bands stop being added at the most" {
 
   expect design.bands.size == 60
 }
+
+test "a valley that's built up again from its first border isn't all borders" {
+  var design = Design("Eskdale")
+  for id in 1..17 { design.remove_band(id) }
+
+  for luck in 0..3 { design.add_band(luck) }
+
+  expect design.bands.map(band => band.look.motif.zone == :border) == [true, false, false, true]
+}

@@ -16,6 +16,8 @@ const staples: List<Motif> = [:sheep, :firs, :hills]
 const borders = Motif.all.filter(motif => motif.zone == :border)
 const scenes = Motif.all.filter(motif => motif.zone != :border)
 
+pub fn is_border_at(position: Int) -> Bool { position % 3 == 0 }
+
 // Returns `count` looks from the bottom up, of which every third is a border.
 pub fn grow(seed: Str, count: Size, basket: Basket) -> List<Look> {
   claim result.size == count and every look in result { look.yarns.is_in(basket) }
@@ -24,7 +26,7 @@ pub fn grow(seed: Str, count: Size, basket: Basket) -> List<Look> {
   climb = choose_scenes(count - count.ceil_div(3), edit rng)
   first_ways = Motif.all.map(_ => rng.below(12))
   for at in 0..count {
-    motif = if at % 3 == 0 {
+    motif = if is_border_at(at) {
       choose_border(at, count, edit rng)
     } else {
       climb[at - at.ceil_div(3)]
@@ -79,12 +81,12 @@ fn choose_border(at: Int, count: Int, edit rng: Rng) -> Motif {
   if at == 0 { :water } else if is_path or 3 * at > 2 * count { :path } else { :fence }
 }
 
-// Another motif of the same size, for a band that the knitter wants to try again.
-pub fn another(look: Look, basket: Basket, below: [Pair], edit rng: Rng) -> Look {
-  claim result.motif != look.motif and result.yarns.is_in(basket)
+// A border or a scene that's picked at random, but isn't `unwanted`.
+pub fn another(unwanted: Motif, is_border: Bool, basket: Basket, below: [Pair], luck: Int) -> Look {
+  claim result.motif != unwanted and result.yarns.is_in(basket)
 
-  kind = if look.motif.zone == :border { borders } else { scenes }
-  others = kind.filter(motif => motif != look.motif)
+  var rng = random.new(luck)
+  others = (if is_border { borders } else { scenes }).filter(motif => motif != unwanted)
   motif = others[rng.below(others.size)]
   way = u8(rng.below(motif.shapes().size))
   Look { motif, way, yarns: coloring.pick(motif, basket, below, edit rng) }
