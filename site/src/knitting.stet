@@ -4,9 +4,11 @@ import ./fit { StitchCount }
 import ./motifs { Motif, Shape }
 import ./placement
 import ./snags { FloatLimit }
+import ./stitches { has_plain_edges }
 
 pub fn knit(motif: Motif, shape: Shape, stitch_count: StitchCount, limit: FloatLimit) -> Fabric {
   claim result.stitch_count == stitch_count and result.limit == limit
+  claim has_plain_edges(result.rows)
 
   repeat = fit.best(stitch_count, shape.room())
   drawn = motif.draw(shape, repeat)

@@ -3,7 +3,7 @@ import ./art
 import ./contours { Contour }
 import ./figures
 import ./fit { Fit, Room }
-import ./stitches { Row, Stitch }
+import ./stitches { Row, Stitch, has_plain_edges }
 
 // The valley's zones, from the bottom up. A border goes between any two.
 pub type Zone = river | meadow | pasture | village | forest | uplands | peaks | sky | night | border
@@ -74,6 +74,8 @@ pub fn Shape.room(self) -> Room {
 
 // Draws one repeat, with plain rounds below and above it.
 pub fn Motif.draw(self, shape: Shape, repeat: Fit) -> List<Row> {
+  claim has_plain_edges(result)
+
   copies = repeat.shares().map(width => shape.draw(width))
   open = List.filled(repeat.width, Stitch { is_motif: false })
   ground = List.filled(repeat.width, Stitch { is_motif: @is_grounded })

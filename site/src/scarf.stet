@@ -3,7 +3,7 @@ import colors { Color }
 import ./design { Band, Design }
 import ./fabric { Fabric }
 import ./knitting
-import ./stitches { Stitch }
+import ./stitches { Stitch, has_plain_edges }
 import ./valley { Look }
 import ./yarns { Letter }
 
@@ -24,6 +24,8 @@ pub fn knit_bands(design: Design) -> List<KnitBand> {
   claim every band in result {
     band.fabric.stitch_count == design.stitch_count and band.fabric.limit == design.limit
   }
+
+  claim every band in result { has_plain_edges(band.fabric.rows) }
 
   var knitted = List<KnitBand>()
   for index, band in design.bands {

@@ -18,3 +18,8 @@ pub fn is_rectangle(rows: [Row]) -> Bool { rows.all(row => row.size == rows[0].s
 pub fn is_drawing(rows: [Row]) -> Bool {
   is_rectangle(rows) and rows.all(row => row.all(stitch => not stitch.is_accent))
 }
+
+// A band that begins and ends with a round in one yarn has no float that runs on into the next.
+pub spec fn has_plain_edges(rows: [Row]) -> Bool {
+  rows.size >= 2 and not is_stranded(rows[0]) and not is_stranded(rows[rows.size - 1])
+}
