@@ -13,13 +13,9 @@ const square_pixels = 15
 const ink = hex("#444444")
 const paper = hex("#ffffff")
 
-pub view Chart(band: KnitBand, is_plain: Bool, is_written: Bool) {
+pub view Chart(band: KnitBand, is_monochrome: Bool, is_written: Bool) {
   fabric = band.fabric
-  (motif, background) = if is_plain {
-    (ink, paper)
-  } else {
-    (band.motif_color, band.background_color)
-  }
+  (motif, background) = square_colors(band, is_monochrome)
 
   <figure class="chart" id="chart-{band.number}" class.written={is_written}>
     <figcaption>
@@ -44,6 +40,13 @@ pub view Chart(band: KnitBand, is_plain: Bool, is_written: Bool) {
       </ol>
     }
   </figure>
+}
+
+// The motif's color and the background's. In black and white, the darker yarn gets the ink.
+fn square_colors(band: KnitBand, is_monochrome: Bool) -> (Color, Color) {
+  (motif, background) = (band.motif_color, band.background_color)
+  if not is_monochrome { return (motif, background) }
+  if motif.to_oklab().0 <= background.to_oklab().0 { (ink, paper) } else { (paper, ink) }
 }
 
 fn pieces(width: Int) -> List<Span> {

@@ -9,5 +9,8 @@ h2 { font-size: 1.9rem; overflow-wrap: anywhere }
 .facts dt { color: var(--muted-foreground) }
 .steps { display: grid; gap: 0.3rem; padding-inline-start: 1.25rem }
 
-.cover { float: right; width: 36%; margin: 0 0 1rem 2rem }
-.new-sheet { clear: both; break-before: page }
+@media print {
+  .cover { display: grid; grid-template-columns: minmax(0, 1fr) 36%; gap: 2rem }
+  .cover :global(.hanging) { max-height: 12cm }
+  .new-sheet { margin-top: 0; break-before: page }
+}

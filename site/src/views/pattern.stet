@@ -7,24 +7,19 @@ import ./hanging { Hanging }
 import ./materials { Materials }
 
 pub view Pattern() {
-  var is_plain = false
+  var is_monochrome = false
   var is_written = false
 
   <div class="options screen-only">
-    <label><input type="checkbox" role="switch" checked={edit @is_plain}/>"Black and white"</label>
+    <label>
+      <input type="checkbox" role="switch" checked={edit @is_monochrome}/>"Black and white"
+    </label>
     <label>
       <input type="checkbox" role="switch" checked={edit @is_written}/>"Rounds in words"
     </label>
   </div>
   <article class="pattern">
-    <div class="cover paper-only"><Hanging/></div>
-    <hgroup>
-      <h2>{workbench.title}</h2>
-      <p>"A valley to knit: a tubular scarf in stranded colorwork"</p>
-    </hgroup>
-    <Facts/>
-    <h3>"Yarn"</h3>
-    <Materials/>
+    <Cover/>
     <h3>"To knit it"</h3>
     <Steps/>
     <h3 class="new-sheet">"Charts"</h3>
@@ -33,10 +28,25 @@ pub view Pattern() {
     </p>
     <div class="charts">
       for band in workbench.bands {
-        <Chart band={band} is_plain={@is_plain} is_written={@is_written}/>
+        <Chart band={band} is_monochrome={@is_monochrome} is_written={@is_written}/>
       }
     </div>
   </article>
+}
+
+view Cover() {
+  <div class="cover">
+    <div>
+      <hgroup>
+        <h2>{workbench.title}</h2>
+        <p>"A valley to knit: a tubular scarf in stranded colorwork"</p>
+      </hgroup>
+      <Facts/>
+      <h3>"Yarn"</h3>
+      <Materials/>
+    </div>
+    <div class="paper-only"><Hanging/></div>
+  </div>
 }
 
 view Facts() {
@@ -62,7 +72,7 @@ view Steps() {
       "Knit the charts in order, as rounds 1 to {workbench.rounds}. Carry the resting yarn loosely behind. It never passes more than {design.limit} stitches."
     </li>
     <li>
-      "On a round in one color, leave the other yarn at the marker. Always twist a yarn in there when you leave it or take it up."
+      "Don't carry a yarn behind a round in one color. Leave it at the marker, and twist it in there when you drop it and when you take it up."
     </li>
     <li>
       "Put the stitches on a holder, and knit a second half just the same. Graft the two together, so that the valley stands upright on both ends."
