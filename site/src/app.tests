@@ -63,3 +63,8 @@ test "an awkward stitch count is knitted, and an easier one is offered" {
   tab.click("Use 120")
   expect tab.value("Stitches around") == "120" and not tab.is_visible("Use 120")
 }
+
+test "random use doesn't break the page" {
+  set_time_limit(180s)
+  open_tab("/").run_random_steps(60)
+}

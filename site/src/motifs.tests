@@ -14,3 +14,14 @@ test "every shape fills its repeat at its tightest, and shows something" {
     expect drawn.all(row => row.size == width) and drawn.any(row => is_stranded(row))
   }
 }
+
+test "every shape can be drawn for every stitch count" {
+  set_time_limit(120s)
+  motif = each(Motif.all)
+  for shape in motif.shapes() {
+    for stitch_count in 32..=240 {
+      repeat = fit.best(stitch_count, shape.room())
+      expect motif.draw(shape, repeat).all(row => row.size == repeat.width)
+    }
+  }
+}

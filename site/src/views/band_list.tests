@@ -56,3 +56,14 @@ test "a band is moved up by the keys" {
   tab.press("space")
   expect pictures(tab) == [before[1], before[0]] + before[2..]
 }
+
+test "a band is dragged, and a move that's abandoned changes nothing" {
+  tab = open_tab("/")
+  before = pictures(tab)
+  tab.press_in(css("li:has(#band-17) > button"), "space")
+  tab.press("down")
+  tab.press("escape")
+  expect pictures(tab) == before
+  tab.drag(css("#band-16 .frame"), css("#band-17 .frame"))
+  expect pictures(tab) == before[..15] + [before[16], before[15]]
+}

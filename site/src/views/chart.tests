@@ -1,7 +1,7 @@
 // These read the charts off the page, square by square, as a knitter would.
 import test_tabs { BrowserTab, css, open_tab }
 import ../pictures { longest_float, rows_of }
-import ../reading { enter }
+import ../reading { enter, open_one_band }
 
 with test_tabs
 
@@ -38,17 +38,6 @@ fn read_piece(tab: BrowserTab, grid: Str) -> List<Text> {
   squares.reversed().map(line => line.reversed().utf8_lossy())
 }
 
-fn open_with_bottom_band(motif: Str) -> BrowserTab {
-  tab = open_tab("/")
-  tab.click("Edit band 1")
-  tab.type("Motif", motif)
-  tab.type("Motif yarn", "C · Pine")
-  tab.type("Background yarn", "A · Fleece")
-  tab.press("escape")
-  tab.click("Pattern")
-  tab
-}
-
 test "the printed charts go round exactly, and have no long float" {
   (count, limit) = each((96, 7), (97, 4), (110, 5))
   tab = open_tab("/")
@@ -64,7 +53,8 @@ test "the printed charts go round exactly, and have no long float" {
 }
 
 test "a chart shows its motif upright, in the colors of its key" {
-  tab = open_with_bottom_band("Fir trees")
+  tab = open_one_band(:firs)
+  tab.click("Pattern")
   tab.type("Longest float", "12")
   expect read_chart(tab, 1)[..6] == [
     "############", "############", "......#.....", "......#.....", "..#########.", "...#######..",
@@ -78,7 +68,8 @@ test "a chart shows its motif upright, in the colors of its key" {
 }
 
 test "the rounds in words say what the chart shows" {
-  tab = open_with_bottom_band("Deer")
+  tab = open_one_band(:deer)
+  tab.click("Pattern")
   tab.click("Rounds in words")
   spelled = tab.texts(css("#chart-1 li")).map(line => {
     runs = line.replace("all", "16")
@@ -97,6 +88,29 @@ test "rounds are numbered on through the bands, and stitches through the pieces"
   tab.click("Pattern")
   rounds = tab.texts(css(".chart .grid:last-of-type .round"))
   expect rounds.size > 150 and rounds == List.filled_by(rounds.size, at => "{at + 1}")
+  tab.click("Rounds in words")
+  expect tab.attribute(css("#chart-2 ol"), "start") == tab.texts(css("#chart-2 .round"))[0]
   expect tab.count(css("#chart-1 .grid")) == 2
   expect tab.texts(css("#chart-1 .stitch")).join(" ") == "1 5 10 15 20 25 30 35 40"
+}
+
+// Where each shape in a path begins, within the first 12 columns.
+fn corners(tab: BrowserTab, path: Str) -> List<(Int, Int)> {
+  drawn = tab.attribute(css(path), "d") else ""
+  starts = drawn.split('M').list()[1..].map(shape => numbers_in(shape))
+  starts.map(numbers => (numbers[0], numbers[1])).filter(((x, _)) => x < 12)
+}
+
+// A fir in 12 stitches has too much sky beside its rows of 1 and 3, and one row that's 9 wide.
+test "a chart rings its accents, and shows the same stitches as the pictures in wool" {
+  tab = open_one_band(:firs)
+
+  // With 48 stitches, every picture begins at the edge of a repeat.
+  enter(tab, "Stitches around", "48")
+  in_wool = corners(tab, "#band-1 .motif")
+  on_rail = corners(tab, ".preview .end-of-scarf:last-child > g:nth-child(2) path")
+  tab.click("Pattern")
+  expect corners(tab, "#chart-1 .squares") == in_wool and in_wool == on_rail
+  ringed = Set.of(corners(tab, "#chart-1 .accents").map(((_, y)) => y))
+  expect ringed == Set.of([2, 3, 4, 6, 11, 12, 13])
 }

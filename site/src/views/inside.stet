@@ -24,7 +24,7 @@ view MendedReport() {
     workbench.bands.sum(band => band.fabric.count(it => it.is_accent and it.is_motif))
   live in_all = workbench.bands.sum(band => band.fabric.count(it => it.is_accent))
 
-  "The rings are accents: {(@in_all - @in_motifs).with_commas()} in the background, and {@in_motifs.with_commas()} where a motif itself is too wide. "
+  "The rings are accents. Each half of the scarf has {(@in_all - @in_motifs).with_commas()} in the background, and {@in_motifs.with_commas()} where a motif itself is too wide. "
   "The dashed line is the join. Switch the accents off to see what they prevent."
 }
 
@@ -34,7 +34,7 @@ view UnmendedReport() {
       .count(float => float.length > band.fabric.limit)
   })
 
-  "Without accents, {@snagging.with_commas()} floats would pass behind more than {workbench.current.limit} stitches, and hang in loops that catch. "
+  "Without accents, {@snagging.with_commas()} floats in each half would pass behind more than {workbench.current.limit} stitches, and hang in loops that catch. "
   "This is only a look: your chart always has its accents."
 }
 

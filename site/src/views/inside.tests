@@ -1,4 +1,5 @@
 import test_tabs { BrowserTab, css, open_tab }
+import ../reading { open_one_band }
 
 with test_tabs
 
@@ -19,4 +20,16 @@ test "the floats follow the limit, and only snag with the accents switched off" 
   tab.click("Accent stitches")
   expect longest_floats(tab).any(length => length > 9)
   expect tab.count(css(".snags[d^=M]")) == longest_floats(tab).count(length => length > 9)
+}
+
+// There are 8 firs, each with 6 rows that have 9 or 11 stitches of sky, and one row 9 wide. The
+// join cuts one float of sky in each of those rows, but makes 3 long ones between rounds.
+test "the report counts the accents, and the floats that they break" {
+  tab = open_one_band(:firs)
+  tab.type("Longest float", "8")
+  tab.click("Floats")
+  expect tab.has_text(css("#float-report"), "has 48 in the background, and 8 where")
+  tab.click("Accent stitches")
+  expect tab.has_text(css("#float-report"), "Without accents, {6 * 7 + 3 + 8} floats")
+  expect longest_floats(tab) == [11]
 }

@@ -1,22 +1,12 @@
 import test_tabs { BrowserTab, css, open_tab }
-import ../reading { enter }
+import ../reading { enter, open_one_band }
 
 with test_tabs
 
 // Leaves one band: a plain round, three rounds of a zigzag in 1, 2 and 1 of every 4 stitches, and
 // another plain round.
 fn open_zigzag() -> BrowserTab {
-  tab = open_tab("/")
-  for _ in 0..16 {
-    tab.click("Edit band 2")
-    tab.click("Remove this band")
-  }
-
-  tab.click("Edit band 1")
-  tab.type("Motif", "Path")
-  tab.type("Motif yarn", "C · Pine")
-  tab.type("Background yarn", "A · Fleece")
-  tab.press("escape")
+  tab = open_one_band(:path)
   enter(tab, "Stitches around", "240")
   tab.type("Yarn weight", "Aran")
   tab.click("Pattern")
@@ -26,7 +16,6 @@ fn open_zigzag() -> BrowserTab {
 // In each half, at 5 mm a stitch, A knits 960 and passes 240, which is 20.4 m. Its tails and 30
 // tassels make that 50.7 m. C knits 240 and passes 480, which is 7.5 m with its tails.
 test "the pattern's figures match those worked out by hand" {
-  set_time_limit(120s)
   tab = open_zigzag()
   expect tab.texts(css(".materials td")) == [
     "A Fleece", "1,920", "112", "123", "2",
