@@ -21,3 +21,10 @@ test "an accent is counted in the yarn that it's knitted with" {
 test "one meter over a ball is another ball" {
   expect to_buy(77_272, :aran) == (85, 1) and to_buy(77_273, :aran) == (86, 2)
 }
+
+// Each band has 1,750 mm of its background and 650 mm of its motif, as in the first test.
+test "a yarn is added up over its bands, and the fringe is in the bottom one's" {
+  pairs = [Pair { motif: :a, background: :b }, Pair { motif: :c, background: :a }]
+  bands = pairs.map(pair => band_of(["....", "#..."], 40, pair))
+  expect estimate_yarns(bands, :aran).map(line => line.meters) == [6, 15, 2]
+}

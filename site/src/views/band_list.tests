@@ -1,5 +1,5 @@
-import test_tabs { BrowserTab, css, open_tab }
-import ../reading { picture_of, pictures }
+import test_tabs { css, open_tab }
+import ../reading { open_one_band, picture_of, pictures }
 
 with test_tabs
 
@@ -66,4 +66,13 @@ test "a band is dragged, and a move that's abandoned changes nothing" {
   expect pictures(tab) == before
   tab.drag(css("#band-16 .frame"), css("#band-17 .frame"))
   expect pictures(tab) == before[..15] + [before[16], before[15]]
+}
+
+test "another style redraws the motif, here with a lamb that needs a wider repeat" {
+  tab = open_one_band(:sheep)
+  expect tab.texts(css(".caption small")) == ["6 × 16 sts"]
+  tab.click("Edit band 1")
+  tab.click("Style 3")
+  expect tab.texts(css(".caption small")) == ["4 × 24 sts"]
+  expect tab.is_disabled("Remove this band")
 }

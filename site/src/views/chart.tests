@@ -114,3 +114,19 @@ test "a chart rings its accents, and shows the same stitches as the pictures in 
   ringed = Set.of(corners(tab, "#chart-1 .accents").map(((_, y)) => y))
   expect ringed == Set.of([2, 3, 4, 6, 11, 12, 13])
 }
+
+test "the first round is numbered at the bottom, and the first stitch at the right" {
+  tab = open_one_band(:firs)
+  tab.click("Pattern")
+  expect tab.attribute(css(".round", text: "16"), "y") == "0.72"
+  expect tab.attribute(css(".stitch", text: "10"), "x") == "2.5"
+}
+
+test "in black and white, a pale motif stays pale" {
+  tab = open_one_band(:sheep)
+  tab.type("Color of yarn A", "#000000")
+  tab.click("Pattern")
+  tab.click("Black and white")
+  expect tab.attribute(css(".grid .squares"), "fill") == "#ffffffff"
+  expect tab.attribute(css(".grid rect"), "fill") == "#444444ff"
+}

@@ -33,3 +33,11 @@ test "the report counts the accents, and the floats that they break" {
   expect tab.has_text(css("#float-report"), "Without accents, {6 * 7 + 3 + 8} floats")
   expect longest_floats(tab) == [11]
 }
+
+// Three rounds of 16 zigzags are in view, and the background floats behind each of their stitches.
+test "a float is drawn in the yarn that's resting" {
+  tab = open_one_band(:path)
+  tab.click("Floats")
+  pale = tab.attribute(css(".floats path[stroke='#f5eedcff']"), "d") else ""
+  expect pale.bytes.count(c => c == 'M') == 16 * (1 + 2 + 1)
+}

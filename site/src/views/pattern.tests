@@ -41,3 +41,9 @@ test "it's the pattern that's printed, whichever tab is open" {
   expect tab.is_visible(css("#chart-1")) and tab.is_visible(css(".materials"))
   expect not tab.is_visible("New valley") and not tab.is_visible(css("#band-1, #inside-1"))
 }
+
+test "a scarf that begins with hills is cast on in their yarn" {
+  tab = open_one_band(:hills)
+  tab.click("Pattern")
+  expect tab.has_text(css(".steps"), "With C, cast on 96 stitches")
+}
