@@ -62,11 +62,5 @@ proof fn snag_stays(
     if yarn_at(first, second, at) and snags_at(first, second, start, limit) {
       snags_at(rival_first, rival_second, start, limit)
     }
-  } by {
-    prove every next in start..start + limit + 1 {
-      yarn_at(first, second, next) == yarn_at(first, second, start)
-    }
-
-    prove every next in start..start + limit + 1 { yarn_at(rival_first, rival_second, next) }
   }
 }
