@@ -13,9 +13,9 @@ pub Band is Json
 
 // The bands run from the bottom up.
 pub type Design {
-  pub stitch_count: StitchCount = 96,
-  pub limit: FloatLimit = 7,
-  pub weight: Weight = :dk,
+  pub readonly stitch_count: StitchCount = 96,
+  pub readonly limit: FloatLimit = 7,
+  pub readonly weight: Weight = :dk,
   pub readonly seed: Text,
   pub readonly basket: Basket,
   pub readonly bands: List<Band>,
@@ -26,6 +26,14 @@ pub type Design {
     every earlier in 0..later { @bands[earlier].id != @bands[later].id }
   }
   claim every band in @bands { band.look.yarns.is_in(@basket) }
+  // Each of her choices stays until she changes it. These bind an edit that's added later, too.
+  claim every method except [set_stitch_count] { @stitch_count == old @stitch_count }
+  claim every method except [set_limit] { @limit == old @limit }
+  claim every method except [set_weight] { @weight == old @weight }
+  claim every method except [reseed] { @seed == old @seed }
+  claim every method except [use_basket, add_yarn, remove_yarn, edit_yarn] {
+    identical(@basket, old @basket)
+  }
 
 pub Design is Json
 
@@ -35,6 +43,24 @@ pub fn Design.new(seed: Str) -> Design {
   basket = Colorway.dale.basket()
   looks = valley.grow(seed, usual_band_count, basket)
   Design { seed, basket, bands: List.filled_by(looks.size, id => Band { id, look: looks[id] }) }
+}
+
+pub fn Design.set_stitch_count(edit self, stitch_count: StitchCount) {
+  claim identical(self, Design { ..old self, stitch_count })
+
+  @stitch_count = stitch_count
+}
+
+pub fn Design.set_limit(edit self, limit: FloatLimit) {
+  claim identical(self, Design { ..old self, limit })
+
+  @limit = limit
+}
+
+pub fn Design.set_weight(edit self, weight: Weight) {
+  claim identical(self, Design { ..old self, weight })
+
+  @weight = weight
 }
 
 // Each band that was locked is in the same place, with the same motif, in the same colors.

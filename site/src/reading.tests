@@ -4,7 +4,7 @@ import test_tabs { BrowserTab, css, open_tab }
 import ./design { Design }
 import ./motifs { Motif }
 import ./valley { Look }
-import ./yarns { Pair }
+import ./yarns { Colorway, Pair, Yarn, hex }
 
 // All that's drawn for one band.
 pub fn picture_of(tab: BrowserTab, number: Int) -> List<Text?> {
@@ -30,7 +30,32 @@ pub fn open_one_band(motif: Motif) -> BrowserTab {
   for id in 1..17 { saved.remove_band(id) }
 
   saved.restyle(0, Look { motif, way: 0, yarns: Pair { motif: :c, background: :a } })
+  open_design(saved)
+}
+
+pub fn open_design(saved: Design) -> BrowserTab {
   tab = open_tab("/")
   tab.store(:local, "design", json.encode(saved))
   tab
+}
+
+pub fn saved_design(tab: BrowserTab) -> Design? {
+  json.try_decode<Design>(try tab.stored(:local, "design"))
+}
+
+// Nothing here is as a new design has it, so anything that's reset will show. Its five bands have
+// the ids 13, 14, 15, 12 and 16, and the third is locked.
+pub fn unusual_design() -> Design {
+  var unusual = Design("Wasdale")
+  for id in 0..12 { unusual.remove_band(id) }
+
+  unusual.move_band(12, 3)
+  unusual.use_basket(Colorway.nordic.basket())
+  unusual.edit_yarn(:b, Yarn { name: "Gran's \"best\" blå", color: hex("#123456") })
+  unusual.restyle(15, Look { motif: :sheep, way: 2, yarns: Pair { motif: :a, background: :b } })
+  unusual.toggle_lock(15)
+  unusual.set_stitch_count(43)
+  unusual.set_limit(5)
+  unusual.set_weight(:aran)
+  unusual
 }

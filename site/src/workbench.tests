@@ -1,5 +1,6 @@
-import test_tabs { css, open_tab }
-import ./reading { enter, pictures }
+import test_tabs { BrowserTab, css, open_tab }
+import ./reading { enter, open_design, pictures, saved_design, unusual_design }
+import ./yarns { Colorway, Yarn }
 
 with test_tabs
 
@@ -58,4 +59,91 @@ test "the page still works when nothing can be saved" {
   tab.click("Lock band 17")
   tab.click("Lock band 16")
   expect tab.count(css(".band.locked")) == 2
+}
+
+type Control =
+  | seed
+  | new_valley
+  | stitch_count
+  | easier_count
+  | limit
+  | weight
+  | colorway
+  | add_yarn
+  | remove_yarn
+  | rename_yarn
+  | lock
+  | unlock
+
+// Uses a control, and makes the one edit that it stands for to `wanted`.
+fn use_control(tab: BrowserTab, control: Control, edit wanted: Design) {
+  match control {
+    :seed => {
+      tab.type("Seed", "Mine")
+      wanted.reseed("Mine")
+    }
+    :new_valley => {
+      tab.click("New valley")
+      wanted.reseed(tab.value("Seed"))
+    }
+    :stitch_count => {
+      enter(tab, "Stitches around", "110")
+      wanted.set_stitch_count(110)
+    }
+    :easier_count => {
+      tab.click("Use 42")
+      wanted.set_stitch_count(42)
+    }
+    :limit => {
+      tab.type("Longest float", "11")
+      wanted.set_limit(11)
+    }
+    :weight => {
+      tab.type("Yarn weight", "Sport")
+      wanted.set_weight(:sport)
+    }
+    :colorway => {
+      tab.click("Harvest")
+      wanted.use_basket(Colorway.harvest.basket())
+    }
+    :add_yarn => {
+      tab.click("Add a yarn")
+      wanted.add_yarn()
+    }
+    :remove_yarn => {
+      tab.click("Remove yarn D")
+      wanted.remove_yarn(:d)
+    }
+    :rename_yarn => {
+      tab.type("Name of yarn C", "Sea")
+      wanted.edit_yarn(:c, Yarn { name: "Sea", color: wanted.basket[:c].color })
+    }
+    :lock => {
+      tab.click("Lock band 4")
+      wanted.toggle_lock(12)
+    }
+    :unlock => {
+      tab.click("Lock band 3")
+      wanted.toggle_lock(15)
+    }
+  }
+}
+
+test "a control saves its own edit and no other, which Undo and Redo take back and restore" {
+  set_time_limit(120s)
+  var wanted = unusual_design()
+  tab = open_design(wanted)
+  use_control(tab, each(Control.all), edit wanted)
+  expect saved_design(tab) == wanted and wanted != unusual_design()
+  tab.click("Undo")
+  expect saved_design(tab) == unusual_design()
+  tab.click("Redo")
+  expect saved_design(tab) == wanted
+}
+
+test "the fields show the settings that were saved" {
+  tab = open_design(unusual_design())
+  tab.reload()
+  expect tab.value("Stitches around") == "43" and tab.value("Yarn weight") == "aran"
+  expect tab.value("Longest float") == "5" and tab.texts(css("output")) == ["5 stitches"]
 }

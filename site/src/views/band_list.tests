@@ -1,5 +1,7 @@
 import test_tabs { css, open_tab }
-import ../reading { open_one_band, picture_of, pictures }
+import ../reading { open_design, open_one_band, picture_of, pictures, saved_design, unusual_design }
+import ../valley { Look }
+import ../yarns { Pair }
 
 with test_tabs
 
@@ -75,4 +77,30 @@ test "another style redraws the motif, here with a lamb that needs a wider repea
   tab.click("Style 3")
   expect tab.texts(css(".caption small")) == ["4 × 24 sts"]
   expect tab.is_disabled("Remove this band")
+}
+
+test "a band's controls find it by its id, and change nothing else in the design" {
+  set_time_limit(120s)
+  var wanted = unusual_design()
+  tab = open_design(wanted)
+  tab.click("Another motif for band 4")
+  tab.click("Edit band 4")
+  tab.type("Motif", "Fir trees")
+  tab.click("Style 4")
+  tab.type("Motif yarn", "E · Lingonberry")
+  tab.type("Background yarn", "D · Ice")
+  tab.press("escape")
+  wanted.restyle(12, Look { motif: :firs, way: 3, yarns: Pair { motif: :e, background: :d } })
+  expect saved_design(tab) == wanted
+
+  tab.click("Add a band")
+  tab.click("Edit band 6")
+  tab.click("Remove this band")
+  expect saved_design(tab) == wanted
+
+  tab.press_in(css("li:has(#band-1) > button"), "space")
+  tab.press("up")
+  tab.press("space")
+  wanted.move_band(13, 1)
+  expect saved_design(tab) == wanted
 }

@@ -36,7 +36,7 @@ pub view TubeSettings() {
           min={fit.fewest_stitches}
           max={fit.most_stitches}
           value={@design.stitch_count}
-          on.change={workbench.change(it => it.stitch_count = value)}
+          on.change={workbench.change(it => it.set_stitch_count(value))}
         />
       </label>
       <label>
@@ -44,7 +44,7 @@ pub view TubeSettings() {
         <select
           aria-label="Yarn weight"
           value={@design.weight}
-          on.change={workbench.change(it => it.weight = value)}
+          on.change={workbench.change(it => it.set_weight(value))}
         >
           for weight in Weight.all { <option value={weight.name}>{weight.label}</option> }
         </select>
@@ -53,7 +53,7 @@ pub view TubeSettings() {
     if fit.easier_count(@design.stitch_count) is some(easier) {
       <small class="muted">
         "{@design.stitch_count} works, but it doesn't divide well, so some repeats are long. "
-        <button class="link" on.click={workbench.change(it => it.stitch_count = easier)}>
+        <button class="link" on.click={workbench.change(it => it.set_stitch_count(easier))}>
           "Use {easier}"
         </button>
       </small>
@@ -73,7 +73,7 @@ view LimitSlider() {
       min="4"
       max="12"
       value={limit}
-      on.input={workbench.change(it => it.limit = value, field: "limit")}
+      on.input={workbench.change(it => it.set_limit(value), field: "limit")}
     />
     <small>
       "A float is the unused yarn, trailing behind the work. Accent stitches break any that are longer."
