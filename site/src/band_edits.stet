@@ -5,12 +5,22 @@ part of design
 pub const most_bands = 60
 
 pub fn Design.toggle_lock(edit self, id: Int) {
+  claim changes_only(id, @bands, old @bands)
+  claim every at, band in old @bands {
+    if band.id == id { @bands[at] == Band { ..band, is_locked: not band.is_locked } }
+  }
+
   at = @position_of(id) else return
   @bands[at].is_locked = not @bands[at].is_locked
 }
 
 pub fn Design.restyle(edit self, id: Int, look: Look) {
-  claim keeps_locked(self, old self)
+  claim changes_only(id, @bands, old @bands)
+  claim every at, band in old @bands {
+    if band.id == id and not band.is_locked and look.yarns.is_in(@basket) {
+      @bands[at] == Band { ..band, look }
+    }
+  }
 
   at = @position_of(id) else return
   if not @bands[at].is_locked and look.yarns.is_in(@basket) { @bands[at].look = look }
@@ -18,7 +28,12 @@ pub fn Design.restyle(edit self, id: Int, look: Look) {
 
 // `luck` is a random number, which decides what the band becomes.
 pub fn Design.reroll(edit self, id: Int, luck: Int) {
-  claim keeps_locked(self, old self)
+  claim changes_only(id, @bands, old @bands)
+  claim every at, band in old @bands {
+    if band.id == id and not band.is_locked {
+      @bands[at].look.motif != band.look.motif and not @bands[at].is_locked
+    }
+  }
 
   at = @position_of(id) else return
   motif = @bands[at].look.motif
@@ -26,7 +41,8 @@ pub fn Design.reroll(edit self, id: Int, luck: Int) {
 }
 
 pub fn Design.add_band(edit self, luck: Int) {
-  claim keeps_locked(self, old self)
+  claim @bands.size == min(old @bands.size + 1, 60) and (old @bands).is_prefix_of(@bands)
+  claim every at in old @bands.size..@bands.size { not @bands[at].is_locked }
 
   if @bands.size >= most_bands { return }
   var id = 0
@@ -48,6 +64,17 @@ pub fn Design.remove_band(edit self, id: Int) {
     if band.is_locked or band.id != id { @bands.has(band) }
   }
 
+  claim every at, band in old @bands {
+    if band.id == id {
+      @bands
+        == if band.is_locked or old @bands.size == 1 {
+          old @bands
+        } else {
+          (old @bands).without(at)
+        }
+    }
+  }
+
   at = @position_of(id) else return
   if not @bands[at].is_locked and @bands.size > 1 { _ = @bands.remove(at) }
 }
@@ -55,10 +82,24 @@ pub fn Design.remove_band(edit self, id: Int) {
 pub fn Design.move_band(edit self, id: Int, to: Int) {
   claim is_permutation(@bands, old @bands)
 
+  // The band ends up where she put it, and the rest keep their order.
+  claim every at, band in old @bands {
+    if band.id == id and 0 <= to < @bands.size {
+      @bands[to] == band and @bands.without(to) == (old @bands).without(at)
+    }
+  }
+
   at = @position_of(id) else return
   if not 0 <= to < @bands.size { return }
   band = @bands.remove(at)
   @bands.insert(to, band)
+}
+
+// Every band is where it was, and all but the one with this id are untouched.
+spec fn changes_only(id: Int, after: [Band], before: [Band]) -> Bool {
+  after.size == before.size and every at, band in before {
+    if band.id == id { after[at].id == id } else { after[at] == band }
+  }
 }
 
 fn Design.position_of(self, id: Int) -> Int? { @bands.find_where(band => band.id == id) }

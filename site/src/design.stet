@@ -34,6 +34,16 @@ pub type Design {
   claim every method except [use_basket, add_yarn, remove_yarn, edit_yarn] {
     identical(@basket, old @basket)
   }
+  // Until she unlocks a band, no edit can remove or restyle it.
+  claim every method except [toggle_lock] {
+    every band in old @bands {
+      if band.is_locked { @bands.has(band) }
+    }
+  }
+  // It only shifts when she moves or removes a band, and only changes color with a yarn's own edit.
+  claim every method except [toggle_lock, move_band, remove_band, edit_yarn] {
+    keeps_locked(self, old self)
+  }
 
 pub Design is Json
 
@@ -76,8 +86,28 @@ pub spec fn keeps_locked(after: Design, before: Design) -> Bool {
   }
 }
 
+// The bands are as they were, except that each unlocked one has taken the look in its place.
+spec fn has_looks(after: [Band], before: [Band], looks: [Look]) -> Bool {
+  after.size == before.size == looks.size and every at, band in before {
+    after[at].id == band.id
+      and after[at].is_locked == band.is_locked
+      and after[at].look == (if band.is_locked { band.look } else { looks[at] })
+  }
+}
+
+// The bands are as they were, in all but their yarns.
+spec fn keeps_landscape(after: [Band], before: [Band]) -> Bool {
+  after.size == before.size and every at, band in before {
+    after[at].id == band.id
+      and after[at].is_locked == band.is_locked
+      and after[at].look.motif == band.look.motif
+      and after[at].look.way == band.look.way
+  }
+}
+
 pub fn Design.reseed(edit self, seed: Str) {
-  claim keeps_locked(self, old self) and @seed == seed
+  claim @seed == seed
+  claim has_looks(@bands, old @bands, valley.grow(seed, @bands.size, @basket))
 
   @seed = seed
   looks = valley.grow(seed, @bands.size, @basket)
@@ -103,7 +133,17 @@ pub fn Design.is_reserved(self, letter: Letter) -> Bool {
 // Swaps the basket for another, apart from the yarns that are reserved, and colors the unlocked
 // bands afresh. Nothing changes if that would leave fewer than two yarns.
 pub fn Design.use_basket(edit self, offered: Basket) {
-  claim keeps_locked(self, old self)
+  claim keeps_landscape(@bands, old @bands)
+  claim if offered.size >= 2 {
+    every letter: Letter {
+      @basket.get(letter)
+        == if (old self).is_reserved(letter) {
+          (old @basket).get(letter)
+        } else {
+          offered.get(letter)
+        }
+    }
+  }
 
   basket = @with_reserved(offered)
   if basket.size < 2 { return }
@@ -114,8 +154,11 @@ pub fn Design.use_basket(edit self, offered: Basket) {
 
 fn Design.with_reserved(self, offered: Basket) -> Basket {
   claim every letter: Letter {
-    if @is_reserved(letter) { result.get(letter) == @basket.get(letter) }
+    result.get(letter)
+      == if @is_reserved(letter) { @basket.get(letter) } else { offered.get(letter) }
   }
+
+  claim result.size >= offered.size
 
   var basket = offered
   for letter, yarn in @basket {
@@ -130,16 +173,28 @@ fn Design.with_reserved(self, offered: Basket) -> Basket {
 }
 
 pub fn Design.add_yarn(edit self) {
-  claim keeps_locked(self, old self)
+  claim keeps_landscape(@bands, old @bands)
+  claim every letter, yarn in old @basket { @basket.get(letter) == yarn }
+  claim if any letter: Letter { not (old @basket).has(letter) } {
+    any letter: Letter { @basket.has(letter) and not (old @basket).has(letter) }
+  }
 
   letter = Letter.all.first_where(free => not @basket.has(free)) else return
   var basket = copy @basket
   basket[letter] = yarns.spare(@basket)
+
+  // Any band's yarn and the new one make two, so this basket isn't refused.
+  prove @basket.has(@bands[0].look.yarns.motif)
+  prove basket.size >= 2
   @use_basket(basket)
 }
 
 pub fn Design.remove_yarn(edit self, letter: Letter) {
-  claim keeps_locked(self, old self)
+  claim keeps_landscape(@bands, old @bands)
+  claim if old @basket.size > 2 and not old @is_reserved(letter) { not @basket.has(letter) }
+  claim every other: Letter {
+    other == letter or @basket.get(other) == (old @basket).get(other)
+  }
 
   var basket = copy @basket
   basket.retain((other, _) => other != letter)
@@ -148,5 +203,11 @@ pub fn Design.remove_yarn(edit self, letter: Letter) {
 
 // It's still the same yarn, so this shows in locked bands too.
 pub fn Design.edit_yarn(edit self, letter: Letter, yarn: Yarn) {
+  claim @bands == old @bands
+  claim if old @basket.has(letter) { @basket.get(letter) == yarn } else { not @basket.has(letter) }
+  claim every other: Letter {
+    other == letter or @basket.get(other) == (old @basket).get(other)
+  }
+
   if @basket.has(letter) { @basket[letter] = yarn }
 }

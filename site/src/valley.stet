@@ -44,6 +44,9 @@ pub fn grow(seed: Str, count: Size, basket: Basket) -> List<Look> {
 // Gives the same motifs the yarns that `grow` would have picked from this basket.
 pub fn recolor(seed: Str, looks: [Look], basket: Basket) -> List<Look> {
   claim result.size == looks.size and every look in result { look.yarns.is_in(basket) }
+  claim every at, look in looks {
+    result[at].motif == look.motif and result[at].way == look.way
+  }
 
   var paint = dice(seed, 1), painted = List<Look>()
   for look in looks {
