@@ -1,7 +1,30 @@
 // Proves that accents go in the background whenever that's enough. None of this file is compiled.
+import ./fabric { Fabric }
+import ./knitting { is_knitted_from }
 import ./mending { is_faithful }
 import ./snags { FloatLimit, is_in_snag, never_snags, snags_at, snags_over, yarn_at }
 import ./stitches { Row, Stitch, is_drawing, is_stranded }
+
+// If some rival chart changes only the background, and has no long float behind a stitch of the
+// motif, then that stitch isn't an accent. `knit_bands` claims the first condition for each band.
+pub proof fn background_comes_first(
+  fabric: Fabric,
+  drawn: [Row],
+  rival: [Row],
+  row: Int,
+  column: Int,
+) {
+  require is_knitted_from(fabric, drawn)
+  require rival.size == drawn.size
+    and every at in 0..drawn.size { spares_motif(rival[at], drawn[at]) }
+  require 0 <= row < drawn.size and 0 <= column < drawn[row].size and drawn[row][column].is_motif
+  require not is_in_snag(rival, row, column, fabric.limit)
+  claim fabric.rows[row][column] == Stitch { is_motif: true, is_accent: false }
+
+  if fabric.rows[row][column].is_accent {
+    motif_accent_is_forced(drawn, fabric.rows, rival, row, column, fabric.limit)
+  }
+}
 
 // Take any stitch of the motif that a mend has made an accent, and any rival chart that only
 // touches the background. The rival has a float that's too long, behind that very stitch.

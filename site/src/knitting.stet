@@ -1,16 +1,28 @@
 // Takes a motif all the way to a fabric: fits it to the tube, draws it, and mends its floats.
 import ./fabric { Fabric }
 import ./fit { StitchCount }
+import ./mending { is_faithful }
 import ./motifs { Motif, Shape }
 import ./placement
 import ./snags { FloatLimit }
-import ./stitches { has_plain_edges }
+import ./stitches { Row, has_plain_edges, is_drawing }
 
 pub fn knit(motif: Motif, shape: Shape, stitch_count: StitchCount, limit: FloatLimit) -> Fabric {
   claim result.stitch_count == stitch_count and result.limit == limit
   claim has_plain_edges(result.rows)
+  claim is_knitted_from(result, drawing(motif, shape, stitch_count))
 
   repeat = fit.best(stitch_count, shape.room())
   drawn = motif.draw(shape, repeat)
   Fabric(drawn, repeat.width, stitch_count, limit, placement.suggest(drawn, limit))
+}
+
+// One repeat of the motif, fitted to the tube, before any accents.
+pub spec fn drawing(motif: Motif, shape: Shape, stitch_count: StitchCount) -> [Row] {
+  motif.draw(shape, fit.best(stitch_count, shape.room()))
+}
+
+// The fabric is this drawing, but for accents on floats that were too long as it was drawn.
+pub spec fn is_knitted_from(fabric: Fabric, drawn: [Row]) -> Bool {
+  is_drawing(drawn) and is_faithful(fabric.rows, drawn, fabric.limit)
 }

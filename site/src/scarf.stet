@@ -2,10 +2,10 @@
 import colors { Color }
 import ./design { Band, Design }
 import ./fabric { Fabric }
-import ./knitting
+import ./knitting { drawing, is_knitted_from }
 import ./stitches { Stitch, has_plain_edges }
 import ./valley { Look }
-import ./yarns { Letter }
+import ./yarns { Basket, Letter }
 
 // Bands and rounds are both numbered from 1, at the bottom.
 pub data KnitBand {
@@ -26,6 +26,12 @@ pub fn knit_bands(design: Design) -> List<KnitBand> {
   }
 
   claim every band in result { has_plain_edges(band.fabric.rows) }
+  claim every at, band in result { is_as_designed(band, design.bands[at], design.basket) }
+  claim every band in result { shows_its_motif(band) }
+  claim every at, band in result {
+    band.number == at + 1
+      and band.first_round == 1 + result[..at].sum(below => below.fabric.rows.size)
+  }
 
   var knitted = List<KnitBand>()
   for index, band in design.bands {
@@ -33,6 +39,22 @@ pub fn knit_bands(design: Design) -> List<KnitBand> {
   }
 
   knitted
+}
+
+// It has the motif and the yarns that she chose, in the colors that her basket gives them.
+pub spec fn is_as_designed(band: KnitBand, chosen: Band, basket: Basket) -> Bool {
+  band.id == chosen.id
+    and band.look == chosen.look
+    and band.is_locked == chosen.is_locked
+    and band.motif_color == basket[chosen.look.yarns.motif].color
+    and band.background_color == basket[chosen.look.yarns.background].color
+}
+
+pub spec fn shows_its_motif(band: KnitBand) -> Bool {
+  is_knitted_from(
+    band.fabric,
+    drawing(band.look.motif, band.look.shape(), band.fabric.stitch_count),
+  )
 }
 
 fn knit_band(design: Design, band: Band, number: Int, first_round: Int) -> KnitBand {

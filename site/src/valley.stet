@@ -10,7 +10,11 @@ import ./yarns { Basket, Pair }
 pub data Look { motif: Motif, way: u8, yarns: Pair }
 pub Look is Json
 
-pub fn Look.shape(self) -> Shape { @motif.shapes()[@way % @motif.shapes().size] }
+pub fn Look.shape(self) -> Shape {
+  claim if @motif.shapes().get(@way) is some(chosen) { result == chosen }
+
+  @motif.shapes()[@way % @motif.shapes().size]
+}
 
 const staples: List<Motif> = [:sheep, :firs, :hills]
 const borders = Motif.all.filter(motif => motif.zone == :border)
