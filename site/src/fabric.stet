@@ -1,6 +1,6 @@
 // A band's stitches, ready to knit. Its claims hold for every band that the page can show.
 import ./fit { StitchCount }
-import ./mending { Place }
+import ./mending { Place, keeps_outlines }
 import ./snags { FloatLimit, never_snags }
 import ./stitches { Row, Stitch, is_drawing }
 
@@ -14,6 +14,7 @@ pub type Fabric {
   claim @width >= 1 and every row in @rows { row.size == @width }
   claim @stitch_count % @width == 0
   claim never_snags(@rows, @limit)
+  claim keeps_outlines(@rows)
 
 pub fn Fabric.new(
   drawn: List<Row>,

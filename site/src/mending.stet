@@ -3,7 +3,7 @@
 // It all rests on one move. An accent only goes where its neighbors share its yarn, so it cuts one
 // float in two and can't lengthen any other.
 import ./snags { FloatLimit, is_clear, is_in_snag, never_snags, snags_at }
-import ./stitches { Row, is_drawing, is_rectangle, is_stranded }
+import ./stitches { Row, Stitch, is_drawing, is_rectangle, is_stranded }
 
 pub data Place { row: Int, column: Int }
 
@@ -13,6 +13,7 @@ pub fn mend(drawn: List<Row>, limit: FloatLimit, wishes: [Place]) -> List<Row> {
   require is_drawing(drawn)
   claim never_snags(result, limit)
   claim is_faithful(result, drawn, limit)
+  claim keeps_outlines(result)
 
   var rows = drawn
   for wish in wishes {
@@ -96,6 +97,20 @@ pub spec fn is_faithful(rows: [Row], drawn: [Row], limit: FloatLimit) -> Bool {
   }
 }
 
+// Every accent is a lone stitch, between two that are as they were drawn and of its own kind. So
+// accents can't nibble at an outline, make a patch, or wipe out a row.
+pub spec fn keeps_outlines(rows: [Row]) -> Bool {
+  every row in rows {
+    every column, stitch in row {
+      if stitch.is_accent {
+        plain = Stitch { is_motif: stitch.is_motif }
+        row[if column == 0 { row.size - 1 } else { column - 1 }] == plain
+          and row[if column == row.size - 1 { 0 } else { column + 1 }] == plain
+      }
+    }
+  }
+}
+
 spec fn adds_no_snag(rows: [Row], before: [Row], limit: FloatLimit) -> Bool {
   rows.size == before.size and every first in 0..rows.size {
     every second in first..min(first + 2, rows.size) {
@@ -109,5 +124,8 @@ spec fn adds_no_snag(rows: [Row], before: [Row], limit: FloatLimit) -> Bool {
 }
 
 spec fn is_on_course(rows: [Row], drawn: [Row], limit: FloatLimit) -> Bool {
-  is_rectangle(rows) and is_faithful(rows, drawn, limit) and adds_no_snag(rows, drawn, limit)
+  is_rectangle(rows)
+    and is_faithful(rows, drawn, limit)
+    and adds_no_snag(rows, drawn, limit)
+    and keeps_outlines(rows)
 }

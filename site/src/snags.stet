@@ -27,6 +27,15 @@ pub fn snags_at(first: [Stitch], second: [Stitch], start: Int, limit: FloatLimit
   is_stranded(first) and is_stranded(second)
 }
 
+// A snag is what excuses an accent, so it has to be a real one: `limit + 1` stitches in one yarn.
+pub proof fn snag_is_a_long_float(first: Row, second: Row, start: Size, limit: FloatLimit) {
+  require snags_at(first, second, start, limit)
+  claim is_stranded(first) and is_stranded(second) and start + limit < first.size + second.size
+  claim every at in start..=start + limit {
+    yarn_at(first, second, at) == yarn_at(first, second, start)
+  }
+}
+
 // Whether a float that's too long passes behind this stitch.
 pub fn is_in_snag(rows: [Row], row: Int, column: Int, limit: FloatLimit) -> Bool {
   require 0 <= row < rows.size and 0 <= column < rows[row].size

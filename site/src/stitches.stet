@@ -12,6 +12,12 @@ pub fn is_stranded(row: [Stitch]) -> Bool {
   row.any(stitch => stitch.takes_motif_yarn()) and row.any(stitch => not stitch.takes_motif_yarn())
 }
 
+// The claims about floats let off any row that isn't stranded, so this says just which those are.
+pub proof fn stranded_means_two_yarns(row: [Stitch]) {
+  claim is_stranded(row)
+    == any stitch in row { stitch.takes_motif_yarn() != row[0].takes_motif_yarn() }
+}
+
 pub fn is_rectangle(rows: [Row]) -> Bool { rows.all(row => row.size == rows[0].size) }
 
 // A drawing is a repeat before any accents have been added.
