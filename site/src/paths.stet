@@ -10,26 +10,73 @@ pub data Span { from: Int, count: Int }
 // Stitches side by side in a picture, where x runs to the right and y runs down.
 pub data Bar { x: Int, y: Int, length: Int }
 
+pub spec fn is_covered(found: [Bar], x: Int, y: Int) -> Bool {
+  any bar in found { bar.y == y and bar.x <= x < bar.x + bar.length }
+}
+
 // Knitting grows upward and to the left, so a span's first stitch is at the bottom right.
-pub fn bars(fabric: Fabric, span: Span, is_wanted: fn(Stitch) -> Bool) -> List<Bar> {
+fn stitch_at(fabric: Fabric, span: Span, x: Int, y: Int) -> Stitch {
+  fabric.stitch(fabric.rows.size - 1 - y, span.from + span.count - 1 - x)
+}
+
+fn bars(fabric: Fabric, span: Span, is_wanted: fn(Stitch) -> Bool) -> List<Bar> {
+  claim every y in 0..fabric.rows.size {
+    every x in 0..span.count {
+      is_covered(result, x, y) == is_wanted(stitch_at(fabric, span, x, y))
+    }
+  }
+
   var found = List<Bar>()
   for y in 0..fabric.rows.size {
-    for x in 0..span.count {
-      stitch = fabric.stitch(fabric.rows.size - 1 - y, span.from + span.count - 1 - x)
-      if not is_wanted(stitch) { continue }
-      if edit found.last() is some(bar) and bar.y == y and bar.x + bar.length == x {
-        bar.length += 1
-      } else {
-        found.push(Bar { x, y, length: 1 })
+    invariant every bar in found { bar.length >= 1 }
+    invariant every down in 0..fabric.rows.size {
+      every across in 0..span.count {
+        is_covered(found, across, down)
+          == (down < y and is_wanted(stitch_at(fabric, span, across, down)))
       }
+    }
+
+    for x in 0..span.count {
+      invariant every bar in found { bar.length >= 1 }
+      invariant every down in 0..fabric.rows.size {
+        every across in 0..span.count {
+          is_done = down < y or (down == y and across < x)
+          is_covered(found, across, down)
+            == (is_done and is_wanted(stitch_at(fabric, span, across, down)))
+        }
+      }
+
+      if is_wanted(stitch_at(fabric, span, x, y)) { cover(edit found, x, y) }
     }
   }
 
   found
 }
 
+fn cover(edit found: List<Bar>, x: Int, y: Int) {
+  proved require every bar in found { bar.length >= 1 }
+  claim every bar in found { bar.length >= 1 }
+  claim every across: Int {
+    every down: Int {
+      is_covered(found, across, down)
+        == (is_covered(old found, across, down) or (across == x and down == y))
+    }
+  }
+
+  if edit found.last() is some(bar) and bar.y == y and bar.x + bar.length == x {
+    bar.length += 1
+  } else {
+    found.push(Bar { x, y, length: 1 })
+  }
+}
+
 pub fn motif_bars(fabric: Fabric, span: Span) -> List<Bar> {
   bars(fabric, span, stitch => stitch.takes_motif_yarn())
+}
+
+// The motif as it was before its accents were added.
+pub fn drawn_bars(fabric: Fabric, span: Span) -> List<Bar> {
+  bars(fabric, span, stitch => stitch.is_motif)
 }
 
 pub fn accent_bars(fabric: Fabric, span: Span) -> List<Bar> {

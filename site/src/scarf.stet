@@ -77,6 +77,10 @@ pub fn count_rounds(bands: [KnitBand]) -> Int { bands.sum(band => band.fabric.ro
 pub fn KnitBand.yarn_for(self, stitch: Stitch) -> Letter {
   claim result == @look.yarns.motif or result == @look.yarns.background
 
+  // It's in the yarn that the drawing asks for, unless it's an accent.
+  spec as_drawn = if stitch.is_motif { @look.yarns.motif } else { @look.yarns.background }
+  claim (result != as_drawn) == stitch.is_accent
+
   if stitch.takes_motif_yarn() { @look.yarns.motif } else { @look.yarns.background }
 }
 

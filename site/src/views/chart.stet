@@ -1,21 +1,18 @@
 // One band's chart: a square for each stitch of its repeat.
 import colors { Color }
-import ../fit
-import ../paths { Span }
+import ../charting { Piece, square_colors }
+import ../paths
 import ../scarf { KnitBand }
 import ../workbench
 import ../written { describe_round }
-import ../yarns { Letter, hex }
+import ../yarns { Letter }
 
-// A longer repeat is cut into pieces, so that its squares stay large enough on paper.
-const most_columns = 40
 const square_pixels = 15
-const ink = hex("#444444")
-const paper = hex("#ffffff")
 
 pub view Chart(band: KnitBand, is_monochrome: Bool, is_written: Bool) {
   fabric = band.fabric
   (motif, background) = square_colors(band, is_monochrome)
+  pieces = charting.pieces(band)
 
   <figure class="chart" id="chart-{band.number}" class.written={is_written}>
     <figcaption>
@@ -28,11 +25,11 @@ pub view Chart(band: KnitBand, is_monochrome: Bool, is_written: Bool) {
         <Key letter={band.look.yarns.motif} color={motif}/>
       </p>
     </figcaption>
-    if fabric.width > most_columns {
+    if pieces.size > 1 {
       <p>"Knit each round across all of these pieces, in turn."</p>
     }
-    for span in pieces(fabric.width) key span.from {
-      <Grid band={band} span={span} motif={motif} background={background}/>
+    for piece in pieces key piece.span.from {
+      <Grid band={band} piece={piece} motif={motif} background={background}/>
     }
     if is_written {
       <ol start={band.first_round}>
@@ -40,18 +37,6 @@ pub view Chart(band: KnitBand, is_monochrome: Bool, is_written: Bool) {
       </ol>
     }
   </figure>
-}
-
-// The motif's color and the background's. In black and white, the darker yarn gets the ink.
-fn square_colors(band: KnitBand, is_monochrome: Bool) -> (Color, Color) {
-  (motif, background) = (band.motif_color, band.background_color)
-  if not is_monochrome { return (motif, background) }
-  if motif.to_oklab().0 <= background.to_oklab().0 { (ink, paper) } else { (paper, ink) }
-}
-
-fn pieces(width: Int) -> List<Span> {
-  counts = fit.share(width, width.ceil_div(most_columns))
-  List.filled_by(counts.size, at => Span { from: counts[..at].sum(), count: counts[at] })
 }
 
 pub view Key(letter: Letter, color: Color) {
@@ -63,7 +48,8 @@ pub view Key(letter: Letter, color: Color) {
   </span>
 }
 
-view Grid(band: KnitBand, span: Span, motif: Color, background: Color) {
+view Grid(band: KnitBand, piece: Piece, motif: Color, background: Color) {
+  span = piece.span
   (width, height) = (span.count, band.fabric.rows.size)
 
   <svg
@@ -74,9 +60,9 @@ view Grid(band: KnitBand, span: Span, motif: Color, background: Color) {
     aria-label="Band {band.number}, stitches {span.from + 1} to {span.from + width}"
   >
     <rect width={width} height={height} fill={background}/>
-    <path class="squares" d={paths.squares(paths.motif_bars(band.fabric, span))} fill={motif}/>
+    <path class="squares" d={paths.squares(piece.squares)} fill={motif}/>
     <path class="rules" d={paths.rules(width, height)}/>
-    <path class="accents" d={paths.rings(paths.accent_bars(band.fabric, span))}/>
+    <path class="accents" d={paths.rings(piece.rings)}/>
     for row in 0..height {
       <text class="round" x={F64(width) + 0.3} y={F64(height - row) - 0.28}>
         "{band.first_round + row}"

@@ -1,7 +1,8 @@
 // These read the charts off the page, square by square, as a knitter would.
 import test_tabs { BrowserTab, css, open_tab }
-import ../pictures { longest_float, rows_of }
-import ../reading { enter, open_one_band }
+import ../knitting
+import ../pictures { lines_of, longest_float, rows_of }
+import ../reading { enter, open_design, open_one_band, unusual_design }
 
 with test_tabs
 
@@ -16,6 +17,11 @@ fn numbers_in(text: Str) -> List<Int> {
 
 // A chart's rounds in knitting order, with "#" for the motif's yarn.
 fn read_chart(tab: BrowserTab, number: Int) -> List<Text> {
+  read_with_rings(tab, number).map(line => line.replace("*", "#").replace("o", "."))
+}
+
+// The same, but a square with a ring is "*" in the motif's yarn, and "o" in the background's.
+fn read_with_rings(tab: BrowserTab, number: Int) -> List<Text> {
   var rounds = List<Text>()
   for piece in 1..=tab.count(css("#chart-{number} > svg")) {
     for row, line in read_piece(tab, "#chart-{number} > svg:nth-of-type({piece})") {
@@ -33,6 +39,14 @@ fn read_piece(tab: BrowserTab, grid: Str) -> List<Text> {
   var squares = List.filled(size[1], List.filled(size[0], u8('.')))
   for bar in numbers_in(tab.attribute(css("{grid} .squares"), "d") else "").chunks(5) {
     for x in bar[0]..bar[0] + bar[2] { squares[bar[1]][x] = '#' }
+  }
+
+  for shape in (tab.attribute(css("{grid} .accents"), "d") else "").split('M').list()[1..] {
+    // A ring is two arcs, and each is a square to the right of the last.
+    corner = numbers_in(shape)
+    for x in corner[0]..corner[0] + shape.bytes.count(c => c == 'a') / 2 {
+      squares[corner[1]][x] = if squares[corner[1]][x] == '#' { '*' } else { 'o' }
+    }
   }
 
   squares.reversed().map(line => line.reversed().utf8_lossy())
@@ -129,4 +143,32 @@ test "in black and white, a pale motif stays pale" {
   tab.click("Black and white")
   expect tab.attribute(css(".grid .squares"), "fill") == "#ffffffff"
   expect tab.attribute(css(".grid rect"), "fill") == "#444444ff"
+}
+
+// With these counts, a chart has one, two and six pieces.
+test "every piece of every chart has its own band's stitches, rings and two colors" {
+  set_time_limit(120s)
+  var design = unusual_design()
+  design.set_stitch_count(each(96, 43, 239))
+  tab = open_design(design)
+  tab.click("Pattern")
+  expect tab.count(css(".chart")) == 5
+  for at, band in design.bands {
+    (chart, look) = ("#chart-{at + 1}", band.look)
+    fabric = knitting.knit(look.motif, look.shape(), design.stitch_count, 5)
+    expect read_with_rings(tab, at + 1) == lines_of(fabric.rows)
+    expect tab.texts(css(".chart h4"))[at] == "{at + 1}. {look.motif.label}"
+
+    pieces = tab.count(css("{chart} .grid"))
+    expect pieces == fabric.width.ceil_div(40)
+    expect tab.has_text(css(chart), "across all of these pieces") == (pieces > 1)
+    expect tab.count(css("{chart} .grid [fill]")) == 2 * pieces
+    for place, (part, letter) in [("rect", look.yarns.background), (".squares", look.yarns.motif)] {
+      yarn = design.basket[letter]
+      fill = "[fill^='{yarn.color}']"
+      expect tab.count(css("{chart} .grid {part}{fill}")) == pieces
+      expect tab.count(css("{chart} .yarn:nth-child({place + 1}) {fill}")) == 1
+      expect tab.texts(css("{chart} .yarn"))[place] == "{letter.capital()} {yarn.name}"
+    }
+  }
 }

@@ -43,8 +43,12 @@ view Strands(band: KnitBand, has_accents: Bool) {
   live span = span_of(band)
   live found =
     trace_floats(if has_accents { @fabric.rows } else { @fabric.as_drawn() }, @fabric.stitch_count)
-  live picture =
-    paths.bars(@fabric, @span, it => if has_accents { it.takes_motif_yarn() } else { it.is_motif })
+  live picture = if has_accents {
+    paths.motif_bars(@fabric, @span)
+  } else {
+    paths.drawn_bars(@fabric, @span)
+  }
+
   live longest = floats.longest(@found)
   live short = @found.filter(float => float.length <= @fabric.limit)
   live long = @found.filter(float => float.length > @fabric.limit)
