@@ -1,5 +1,5 @@
 import test_tabs { BrowserTab, open_tab }
-import ./reading { pictures }
+import ./reading { open_design, pictures, saved_design, unusual_design }
 
 with test_tabs
 
@@ -37,4 +37,47 @@ test "a link that was cut short says so" {
   tab = open_tab("/")
   tab.visit(link_from(tab).first_bytes(200))
   expect tab.is_visible("That link is damaged, so its valley couldn't be opened.")
+}
+
+test "a link carries all of the design, whether or not it has to ask" {
+  set_time_limit(120s)
+  link = link_from(open_design(unusual_design()))
+  friend = open_tab(link, browser: "friend")
+  expect saved_design(friend) == unusual_design()
+
+  busy = open_tab("/", browser: "busy")
+  busy.click("Lock band 2")
+  own = saved_design(busy)
+  busy.visit(link)
+  busy.click("Keep mine")
+  expect saved_design(busy) == own
+  busy.visit(link)
+  busy.click("Open it")
+  expect saved_design(busy) == unusual_design()
+  busy.click("Undo")
+  expect saved_design(busy) == own
+}
+
+test "a link asks before it replaces work that couldn't be saved" {
+  tab = open_tab("/")
+  link = link_from(tab)
+  tab.set_storage_full(true)
+  tab.type("Seed", "Mine")
+  tab.visit(link)
+  expect tab.value("Seed") == "Mine" and tab.is_visible("Keep mine")
+}
+
+test "a link whose design breaks a rule is refused" {
+  (good, bad) = each(
+    (`"limit":5`, `"limit":3`),
+    (`"limit":5`, `"limit":13`),
+    (`"stitch_count":43`, `"stitch_count":31`),
+    (`"stitch_count":43`, `"stitch_count":241`),
+    (`"id":13`, `"id":12`),
+    (`"motif":"a","background":"b"`, `"motif":"a","background":"a"`),
+    (`"motif":"a","background":"b"`, `"motif":"a","background":"h"`),
+  )
+  text = json.encode(unusual_design())
+  expect decode(codec.base64(text)) == unusual_design()
+  expect decode(codec.base64(text.replace(good, bad))) is none
 }
