@@ -14,16 +14,37 @@ pub data Estimate { letter: Letter, stitches: Int, meters: Int, balls: Int }
 
 // Has a line for each yarn that some band uses. `bands` is one half of the scarf.
 pub fn estimate_yarns(bands: [KnitBand], weight: Weight) -> List<Estimate> {
-  Letter.all.filter(letter => bands.any(band => band.look.yarns.has(letter))).map(letter => {
-    half_mm = bands.sum(band => band_mm(band, letter, weight)) + fringe_mm(bands[0], letter)
-    (meters, balls) = to_buy(halves * half_mm, weight)
-    Estimate {
-      letter,
-      stitches: halves * bands.sum(band => stitches_in(band, letter)),
-      meters,
-      balls,
-    }
-  })
+  claim every letter: Letter {
+    (any line in result { line.letter == letter })
+      == any band in bands { band.look.yarns.has(letter) }
+  }
+
+  claim every line in result { is_enough(line, weight) }
+
+  used = Letter.all.filter(letter => bands.any(band => band.look.yarns.has(letter)))
+  used.map(letter => estimate_yarn(bands, letter, weight))
+}
+
+// She isn't sent home short: the balls hold the meters, and those are enough for a loop of four
+// widths in each of the stitches, with a tenth to spare.
+spec fn is_enough(line: Estimate, weight: Weight) -> Bool {
+  line.balls * weight.ball_meters >= line.meters
+    and line.meters * 1000 * weight.stitches >= line.stitches * 4 * 110
+}
+
+fn estimate_yarn(bands: [KnitBand], letter: Letter, weight: Weight) -> Estimate {
+  claim result.letter == letter and is_enough(result, weight)
+
+  var half_mm = fringe_mm(bands[0], letter), half_stitches = 0
+  for band in bands {
+    invariant half_mm * weight.stitches >= half_stitches * 4 * 100
+
+    half_mm += band_mm(band, letter, weight)
+    half_stitches += stitches_in(band, letter)
+  }
+
+  (meters, balls) = to_buy(halves * half_mm, weight)
+  Estimate { letter, stitches: halves * half_stitches, meters, balls }
 }
 
 // Returns meters and balls. Running out is worse than having some left, so both round up.
@@ -36,6 +57,8 @@ fn to_buy(needed_mm: Int, weight: Weight) -> (Int, Int) {
 }
 
 fn band_mm(band: KnitBand, letter: Letter, weight: Weight) -> Int {
+  claim result * weight.stitches >= stitches_in(band, letter) * 4 * 100
+
   if not band.look.yarns.has(letter) { return 0 }
   widths = widths_in_a_loop * stitches_in(band, letter) + stitches_passed(band, letter)
   (widths * 100).ceil_div(weight.stitches) + tails_mm

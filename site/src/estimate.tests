@@ -28,3 +28,13 @@ test "a yarn is added up over its bands, and the fringe is in the bottom one's" 
   bands = pairs.map(pair => band_of(["....", "#..."], 40, pair))
   expect estimate_yarns(bands, :aran).map(line => line.meters) == [6, 15, 2]
 }
+
+// In each band, A knits 960 stitches and passes 240, which is 4,080 widths. In fingering that's
+// 13.6 m, or 13.9 m with tails. Sixty bands and 30 tassels make 864 m, and 2.2 times that is 1,901.
+test "a long scarf takes the balls that were worked out by hand, in every weight" {
+  zigzag =
+    band_of(["....", "#...", ".#.#", "..#.", "...."], 240, Pair { motif: :c, background: :a })
+  lines = Weight.all.map(weight => estimate_yarns(List.filled(60, zigzag), weight)[0])
+  expect lines.map(line => line.meters) == [1901, 2178, 2350, 2799, 3696]
+  expect lines.map(line => line.balls) == [10, 15, 21, 33, 68]
+}

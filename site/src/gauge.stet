@@ -12,6 +12,14 @@ pub table Weight | label: Str  | stitches: Int | rounds: Int | ball_meters: Int 
 
 pub Weight is Json
 
+// A yarn that's half as thick knits twice as many stitches to 10 cm, and has four times the meters
+// in a ball. A row that's far from that would have her buy far too little, or far too much.
+claim every weight: Weight {
+  18 * weight.stitches * weight.stitches
+    <= 100 * weight.ball_meters
+    <= 25 * weight.stitches * weight.stitches
+}
+
 // The scarf is two tubes grafted at the neck, so that the valley stands upright on both ends.
 pub const halves = 2
 

@@ -47,3 +47,33 @@ test "a scarf that begins with hills is cast on in their yarn" {
   tab.click("Pattern")
   expect tab.has_text(css(".steps"), "With C, cast on 96 stitches")
 }
+
+test "the steps give her own limit, and say what to do at a round in one color" {
+  tab = open_one_band(:path)
+  tab.click("Pattern")
+  for limit in [4, 7, 12] {
+    tab.type("Longest float", "{limit}")
+    expect tab.texts(css(".steps li"))[1].ends_with("It never passes more than {limit} stitches.")
+  }
+
+  // The proof about floats lets off these rounds, which is only fair if she's told this.
+  expect tab.texts(css(".steps li"))[2]
+    .starts_with("Don't carry a yarn behind a round in one color.")
+}
+
+test "each weight prints its own needles, gauge, ball and meters" {
+  tab = open_zigzag()
+  for (weight, needle, stitches, rounds, ball, meters) in [
+    ("Fingering", "3", 30, 32, 200, 97),
+    ("Sport", "3.5", 26, 28, 150, 102),
+    ("DK", "4", 24, 26, 115, 105),
+    ("Aran", "5", 20, 22, 85, 112),
+    ("Bulky", "6.5", 15, 17, 55, 127),
+  ] {
+    tab.type("Yarn weight", weight)
+    expect tab.texts(css(".facts dd"))[2..]
+      == ["{weight}, on about {needle} mm needles", "{stitches} sts and {rounds} rounds to 10 cm"]
+    expect tab.has_text(css(".cover"), "with 10% to spare. A ball is 50 g and {ball} m.")
+    expect tab.texts(css(".materials td"))[2] == "{meters}"
+  }
+}
