@@ -1,0 +1,95 @@
+// The proofs only cover calls that return. This sees that they do, for any run of edits, and
+// measures the rules again without the functions that the claims are written in.
+import json
+import ./fit { StitchCount }
+import ./pictures { lines_of, longest_float }
+import ./reading { unusual_design }
+import ./snags { FloatLimit }
+import ./yarns { Colorway, Yarn, hex }
+
+// The ids of the first bands, one that's missing, and those that added bands get.
+const ids = [12, 13, 14, 15, 16, 17, 0, 1]
+
+type Which = Int where 0 <= it < 8
+
+type Edit =
+  | stitch_count(StitchCount)
+  | limit(FloatLimit)
+  | reseed(Text)
+  | colorway(Colorway)
+  | add_yarn
+  | remove_yarn(Letter)
+  | edit_yarn(Letter, Text, u16)
+  | toggle_lock(Which)
+  | restyle(Which, Look)
+  | reroll(Which, u16)
+  | add_band(u16)
+  | remove_band(Which)
+  | move_band(Which, Int)
+
+fn apply(edit design: Design, step: Edit) {
+  match step {
+    :stitch_count(count) => design.set_stitch_count(count)
+    :limit(limit) => design.set_limit(limit)
+    :reseed(seed) => design.reseed(seed)
+    :colorway(colorway) => design.use_basket(colorway.basket())
+    :add_yarn => design.add_yarn()
+    :remove_yarn(letter) => design.remove_yarn(letter)
+    :edit_yarn(letter, name, shade) =>
+      design.edit_yarn(letter, Yarn { name, color: hex("#{shade.hex(6)}") })
+    :toggle_lock(which) => design.toggle_lock(ids[which])
+    :restyle(which, look) => design.restyle(ids[which], look)
+    :reroll(which, luck) => design.reroll(ids[which], luck)
+    :add_band(luck) => design.add_band(luck)
+    :remove_band(which) => design.remove_band(ids[which])
+    :move_band(which, to) => design.move_band(ids[which], to)
+  }
+}
+
+test "any edits leave a scarf that can be knitted, and a design that can be read back" (
+  steps: List<Edit>,
+) {
+  var design = unusual_design()
+  for step in steps { apply(edit design, step) }
+
+  expect json.try_decode<Design>(json.encode(design)) == design
+  for band in knit_bands(design) {
+    (rows, repeats) = (band.fabric.rows, band.fabric.repeats())
+    expect rows.all(row => row.size * repeats == design.stitch_count)
+    expect 1 <= longest_float(rows, repeats) <= design.limit
+    expect only_wide_motifs_have_accents(lines_of(rows), design.limit)
+  }
+}
+
+// Whether each accent in a motif is in a stretch of it that's wider than the limit, either round
+// its own ring or on from the round below into the round above.
+fn only_wide_motifs_have_accents(lines: [Text], limit: Int) -> Bool {
+  for row, line in lines {
+    spiral = "{stranded_line(lines, row - 1)}{line}{stranded_line(lines, row + 1)}"
+    for column, mark in line.bytes {
+      at = line.size + column
+      if mark == 'o' and max(stretch(line.repeat(3), at), stretch(spiral, at)) <= limit {
+        return false
+      }
+    }
+  }
+
+  true
+}
+
+// A round in one yarn has no float to go on with, so it's given as all background.
+fn stranded_line(lines: [Text], row: Int) -> Text {
+  if lines.get(row) is some(line) and line.has('.') { line } else { ".".repeat(lines[0].size) }
+}
+
+// How many stitches of the motif are in a line with this one.
+fn stretch(line: Str, at: Int) -> Int {
+  var start = at, end = at
+  while start > 0 and line[start - 1] is '#' | 'o' { start -= 1 }
+  while end < line.size and line[end] is '#' | 'o' { end += 1 }
+
+  end - start
+}
+
+expect only_wide_motifs_have_accents(["##o##."], 4)
+expect not only_wide_motifs_have_accents(["##o##."], 5)
