@@ -22,10 +22,14 @@ pub fn Pair.has(self, letter: Letter) -> Bool { letter == @motif or letter == @b
 
 // Choosing the yarn that the other part has makes the two change places.
 pub fn Pair.with_motif(self, letter: Letter) -> Pair {
+  claim result.motif == letter and @has(result.background) and result.has(@background)
+
   Pair { motif: letter, background: if letter == @background { @motif } else { @background } }
 }
 
 pub fn Pair.with_background(self, letter: Letter) -> Pair {
+  claim result.background == letter and @has(result.motif) and result.has(@motif)
+
   Pair { motif: if letter == @motif { @background } else { @motif }, background: letter }
 }
 

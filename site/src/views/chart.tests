@@ -134,6 +134,7 @@ test "the first round is numbered at the bottom, and the first stitch at the rig
   tab.click("Pattern")
   expect tab.attribute(css(".round", text: "16"), "y") == "0.72"
   expect tab.attribute(css(".stitch", text: "10"), "x") == "2.5"
+  expect tab.has_text(css(".pattern"), "from right to left, and from the bottom up.")
 }
 
 test "in black and white, a pale motif stays pale" {

@@ -41,3 +41,16 @@ test "a float is drawn in the yarn that's resting" {
   pale = tab.attribute(css(".floats path[stroke='#f5eedcff']"), "d") else ""
   expect pale.bytes.count(c => c == 'M') == 16 * (1 + 2 + 1)
 }
+
+// A fir has no accents at a limit of 12, and has some at 5.
+test "with the accents off, the picture is the motif as it was drawn" {
+  tab = open_one_band(:firs)
+  tab.click("Floats")
+  picture = css("#inside-1 path[fill='#2d5c46ff']")
+  tab.type("Longest float", "12")
+  drawn = tab.attribute(picture, "d")
+  tab.type("Longest float", "5")
+  expect tab.attribute(picture, "d") != drawn
+  tab.click("Accent stitches")
+  expect tab.attribute(picture, "d") == drawn
+}
