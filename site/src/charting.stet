@@ -16,6 +16,7 @@ pub data Piece { span: Span, squares: List<Bar>, rings: List<Bar> }
 pub fn pieces(band: KnitBand) -> List<Piece> {
   // Laid end to end, the pieces are the repeat: no stitch is left out, or shown twice.
   claim result.size >= 1 and result[0].span.from == 0
+  claim every piece in result { piece.span.count >= 1 }
   claim every at, piece in result {
     piece.span.from + piece.span.count
       == if at + 1 < result.size { result[at + 1].span.from } else { band.fabric.width }
