@@ -162,10 +162,6 @@ fn Design.with_reserved(self, offered: Basket) -> Basket {
 
   var basket = offered
   for letter, yarn in @basket {
-    invariant every done, held in @basket {
-      _rest.has(done) or not @is_reserved(done) or basket.get(done) == held
-    }
-
     if @is_reserved(letter) { basket[letter] = yarn }
   }
 

@@ -25,6 +25,7 @@ pub fn mend(drawn: List<Row>, limit: FloatLimit, wishes: [Place]) -> List<Row> {
   }
 
   for row in 0..drawn.size {
+    // No accent makes a new snag, so the rows that have been cleared stay clear.
     invariant is_on_course(rows, drawn, limit)
     invariant every done in 0..row { is_clear(rows, done, done, limit) }
     invariant every done in 1..row { is_clear(rows, done - 1, done, limit) }
