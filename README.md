@@ -28,25 +28,53 @@ The design is saved in your browser. Changes can be undone, and **Copy link** sh
 - **Every repeat divides the stitch count exactly** (fit.stet, fabric.stet).
 - **No float exceeds the limit, even across the join.** That holds whether a round is read as a
   ring, as on a chart, or as running on into the round above, as on the needles (mending.stet,
-  whole_tube.stet). Each band begins and ends with a round in one color, so no float runs from one
-  band into the next.
+  whole_tube.stet). A round in one color is taken to carry no yarn. Each band begins and ends with
+  one, so no float runs from one band into the next.
 - **Accents go in the background whenever that's enough.** If a stitch of a motif becomes an accent,
-  then any chart that changed only the background would still have a long float behind that stitch
-  (background_first.stet). An accent is only added where the drawing had a float that was too long.
-- **A locked band keeps its place, its motif and its colors** through a new seed, a new basket, and
-  a yarn that's added or removed. It can't be restyled or removed (design.stet, band_edits.stet).
+  then any repeat that changed only the background, short of filling in a whole row, would still
+  have a long float behind that stitch (background_first.stet). An accent is only added where the
+  drawing had a float that was too long. In its row it's a lone stitch, and never at a motif's edge
+  (mending.stet).
+- **Each band is the one that you designed.** It has the motif, yarns and colors of the design's band
+  in that place, your stitch count and your limit. Its stitches are that motif's drawing, apart from
+  the accents (scarf.stet, knitting.stet). Making the drawing is only tested.
+- **A chart is laid out from those stitches.** Its pieces cover the repeat once, each square has its
+  own stitch's yarn, and just the accents have rings (charting.stet). Turning that layout into SVG
+  is only tested.
+- **No edit changes your stitch count, limit, yarn weight or seed,** but the one that sets it
+  (design.stet).
+- **A locked band can't be restyled or removed.** It keeps its place unless you move or remove a
+  band, and its colors unless you edit one of its yarns (design.stet).
+- **An edit does its job.** Locking, restyling, trying another motif, adding, removing and moving
+  act on that band, and leave the others as they were. A new seed regrows the unlocked bands. A new
+  basket, or a yarn that's added, removed or edited, changes those yarns and no motif (design.stet,
+  band_edits.stet). Which motifs and yarns get picked is only tested.
+- **Every yarn in the scarf is on the list to buy.** Its meters cover four widths for each stitch
+  that's counted, with 10% to spare, and its balls hold those meters (estimate.stet). A ball's length
+  is roughly in step with its weight's gauge (gauge.stet). Counting the stitches, floats, tails and
+  fringe is only tested.
 
-The proofs are about the stitches and the design, and about calls that return. They don't say that
-the accents are as few as possible.
+The proofs stop at the design, the stitches and the chart's layout, and cover the calls that return.
+Undo, a link and another tab replace the whole design, so the rules about edits don't apply to them.
+Nothing says that the accents are as few as possible.
+
+## What's checked as the page runs
+
+- A design from a link or from the browser's storage is refused if its stitch count, limit or number
+  of bands is out of range, if two bands share an id, or if a band hasn't two of the basket's yarns.
+- A drawing has to be as wide as its repeat in every row, with no accents yet, or the page panics.
 
 ## What's only tested
 
-- That the page draws those stitches. Tests read the charts back square by square, measure their
-  floats, and compare them with the rounds in words and the pictures in wool.
-- That every motif can be drawn for every stitch count, and where the accents are placed.
-- The sizes and yarn estimates, against sums done by hand. Only the last step is proved: 10% is
-  added, and meters and balls are rounded up.
-- The controls, undo, saving, links, printing, and fitting a phone.
+- That the page draws those stitches. Tests read the charts back square by square, with their rings
+  and colors, measure their floats, and compare them with the rounds in words and the pictures in
+  wool.
+- That every motif can be drawn whole and knitted, for every stitch count and every limit. All of
+  those repeats are tried. Where the accents are placed is tested on examples.
+- The sizes, the yarn estimates and the printed steps, against figures worked out by hand. The
+  gauges and ball lengths are typical ones, and haven't been checked against real yarn.
+- That a control makes its own edit and no other, and that a link carries all of a design.
+- Undo, saving, printing, the view of the floats, and fitting a phone.
 
 ## Where the brief was silent
 
@@ -66,8 +94,8 @@ the accents are as few as possible.
 
 In site/src, a design (design.stet, which valley.stet grows) becomes stitches in knitting.stet: fit
 a repeat, draw the motif, suggest accents, and mend. placement.stet only proposes where accents look
-good, and mending.stet keeps the rules whatever it proposes. workbench.stet holds the design, and
-views/ draws it.
+good, and mending.stet keeps the rules whatever it proposes. charting.stet lays out a chart,
+workbench.stet holds the design, and views/ draws it.
 
 The page uses Stet's look, icons, tabs, popover, dialog, toasts, tooltips, shortcuts, undo, sortable
 list and data table. It leaves out extra/zoomable, since wide charts are cut into pieces that fit on
