@@ -1,5 +1,8 @@
 import test_tabs { BrowserTab, css, open_tab }
-import ../reading { enter, open_one_band }
+import ../design { Design }
+import ../reading { enter, open_design, open_one_band }
+import ../valley { Look }
+import ../yarns { Pair }
 
 with test_tabs
 
@@ -77,4 +80,21 @@ test "each weight prints its own needles, gauge, ball and meters" {
     expect tab.has_text(css(".cover"), "with 10% to spare. A ball is 50 g and {ball} m.")
     expect tab.texts(css(".materials td"))[2] == "{meters}"
   }
+}
+
+test "the steps leave nothing loose inside the tube" {
+  tab = open_one_band(:hills)
+  tab.click("Pattern")
+  steps = tab.texts(css(".steps li"))
+  expect steps[2].contains("twist it in there on every round")
+  expect steps[3].contains("weave in the ends")
+}
+
+test "a yarn is cut when the next chart doesn't use it" {
+  var design = Design("Eskdale")
+  design.restyle(0, Look { motif: :water, way: 0, yarns: Pair { motif: :a, background: :b } })
+  design.restyle(1, Look { motif: :sheep, way: 0, yarns: Pair { motif: :a, background: :c } })
+  tab = open_design(design)
+  tab.click("Pattern")
+  expect tab.texts(css("#chart-1 .cut")) == ["Then cut B."]
 }
