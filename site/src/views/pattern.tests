@@ -2,7 +2,7 @@ import test_tabs { BrowserTab, css, open_tab }
 import ../design { Design }
 import ../reading { enter, open_design, open_one_band }
 import ../valley { Look }
-import ../yarns { Pair }
+import ../yarns { Colorway, Letter, Pair }
 
 with test_tabs
 
@@ -97,4 +97,31 @@ test "a yarn is cut when the next chart doesn't use it" {
   tab = open_design(design)
   tab.click("Pattern")
   expect tab.texts(css("#chart-1 .cut")) == ["Then cut B."]
+}
+
+// The yarns that some words name.
+fn yarns_named(texts: [Text]) -> List<Letter> {
+  words = texts.join(" ").replace(".", "").split(' ').list().map(word => "{word}")
+  Letter.all.filter(letter => words.has(letter.capital()))
+}
+
+test "whoever follows the charts has just each one's two yarns attached, and none at the end" {
+  set_time_limit(120s)
+  var design = Design(each("Eskdale", "Wasdale"))
+  design.use_basket(each(Colorway.dale, Colorway.undyed, Colorway.folk).basket())
+  tab = open_design(design)
+  tab.click("Pattern")
+  var attached = Set<Letter>()
+  for number in 1..=design.bands.size {
+    in_use = yarns_named(tab.texts(css("#chart-{number} .yarn")))
+    for letter in in_use { attached.add(letter) }
+
+    expect attached.size == in_use.size == 2
+    for letter in yarns_named(tab.texts(css("#chart-{number} .cut"))) {
+      expect attached.has(letter)
+      attached.swap_remove(letter)
+    }
+  }
+
+  expect attached.is_empty()
 }
