@@ -86,3 +86,11 @@ pub fn KnitBand.yarn_for(self, stitch: Stitch) -> Letter {
 
 // The yarn that the band begins with. The bottom band's is used to cast on, and for the fringe.
 pub fn KnitBand.first_yarn(self) -> Letter { @yarn_for(@fabric.stitch(0, 0)) }
+
+// The yarns to cut after the band at this position, or they'd hang inside the tube as long floats.
+pub fn yarns_to_cut(bands: [KnitBand], at: Int) -> List<Letter> {
+  Letter.all.filter(letter => {
+    is_needed_next = at + 1 < bands.size and bands[at + 1].look.yarns.has(letter)
+    bands[at].look.yarns.has(letter) and not is_needed_next
+  })
+}

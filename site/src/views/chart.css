@@ -4,6 +4,7 @@ figcaption { margin-bottom: 0.35rem; color: inherit; break-after: avoid }
 h4 { margin: 0; font-family: var(--font-heading); font-size: 1rem }
 p { margin: 0; font-size: 0.8rem }
 .repeat { color: var(--muted-foreground) }
+.cut { break-before: avoid }
 .key { display: flex; flex-wrap: wrap; column-gap: 0.75rem }
 
 .yarn { display: inline-flex; align-items: center; gap: 0.35em }

@@ -9,7 +9,7 @@ import ../yarns { Letter }
 
 const square_pixels = 15
 
-pub view Chart(band: KnitBand, is_monochrome: Bool, is_written: Bool) {
+pub view Chart(band: KnitBand, to_cut: [Letter], is_monochrome: Bool, is_written: Bool) {
   fabric = band.fabric
   (motif, background) = square_colors(band, is_monochrome)
   pieces = charting.pieces(band)
@@ -35,6 +35,9 @@ pub view Chart(band: KnitBand, is_monochrome: Bool, is_written: Bool) {
       <ol start={band.first_round}>
         for row in 0..fabric.rows.size { <li>{describe_round(band, row)}</li> }
       </ol>
+    }
+    if not to_cut.is_empty() {
+      <p class="cut">"Then cut {to_cut.map(letter => letter.capital()).join(" and ")}."</p>
     }
   </figure>
 }

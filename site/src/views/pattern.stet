@@ -1,6 +1,7 @@
 // The pattern, as it's printed.
 import ../estimate { tassels }
 import ../gauge { show_size }
+import ../scarf { yarns_to_cut }
 import ../workbench
 import ./chart { Chart }
 import ./hanging { Hanging }
@@ -27,8 +28,13 @@ pub view Pattern() {
       "Read every round from right to left, and from the bottom up. A ring marks an accent: knit it in the color of its square, like any other stitch."
     </p>
     <div class="charts">
-      for band in workbench.bands {
-        <Chart band={band} is_monochrome={@is_monochrome} is_written={@is_written}/>
+      for at, band in workbench.bands {
+        <Chart
+          band={band}
+          to_cut={yarns_to_cut(workbench.bands, at)}
+          is_monochrome={@is_monochrome}
+          is_written={@is_written}
+        />
       }
     </div>
   </article>
@@ -72,10 +78,10 @@ view Steps() {
       "Knit the charts in order, as rounds 1 to {workbench.rounds}. Carry the resting yarn loosely behind. It never passes more than {design.limit} stitches."
     </li>
     <li>
-      "Don't carry a yarn behind a round in one color. Leave it at the marker, and twist it in there when you drop it and when you take it up."
+      "Don't carry a yarn behind a round in one color. Leave it at the marker, and twist it in there on every round until you take it up. Leave a 15 cm tail when you join a yarn, and when a chart says to cut one."
     </li>
     <li>
-      "Put the stitches on a holder, and knit a second half just the same. Graft the two together, so that the valley stands upright on both ends."
+      "Put the stitches on a holder, weave in the ends, and knit a second half just the same. Graft the two together, so that the valley stands upright on both ends."
     </li>
     <li>
       "Block it flat. Close each end with {tassels(design.stitch_count)} tassels of {first}, each of four 25 cm strands, knotted through both layers."
