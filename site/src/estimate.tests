@@ -38,3 +38,12 @@ test "a long scarf takes the balls that were worked out by hand, in every weight
   expect lines.map(line => line.meters) == [1901, 2178, 2350, 2799, 3696]
   expect lines.map(line => line.balls) == [10, 15, 21, 33, 68]
 }
+
+// A bulky stitch is 6.67 mm wide. In each half, C knits 840 and passes 120, which is 23.5 m with
+// its tails. The graft is one more round of it, at 6.4 m and 0.3 m of tails. That's 53.7 m in all.
+test "a yarn that's only at the neck is enough to graft with" {
+  water = band_of(["....", "#...", "...."], 240, Pair { motif: :a, background: :b })
+  stones = ["....", "####", "#...", "####", "..#.", "####", "...."]
+  wall = band_of(stones, 240, Pair { motif: :a, background: :c })
+  expect estimate_yarns([water, wall], :bulky)[2].meters == 60
+}
