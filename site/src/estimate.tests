@@ -1,4 +1,7 @@
+import ./design { Design }
+import ./fit { StitchCount }
 import ./pictures { band_of }
+import ./scarf { knit_bands }
 import ./yarns { Pair }
 
 // An aran stitch is 5 mm wide, and each half has 5 tassels of 1 m.
@@ -46,4 +49,52 @@ test "a yarn that's only at the neck is enough to graft with" {
   stones = ["....", "####", "#...", "####", "..#.", "####", "...."]
   wall = band_of(stones, 240, Pair { motif: :a, background: :c })
   expect estimate_yarns([water, wall], :bulky)[2].meters == 60
+}
+
+// Follows the printed steps a stitch at a time, and returns the millimeters that one yarn gives.
+fn knit_up(bands: [KnitBand], letter: Letter, weight: Weight) -> F64 {
+  (around, width) = (bands[0].fabric.stitch_count, 100.0 / F64(weight.stitches))
+  var half = 0.0, on_needle: Letter? = none
+  for band in bands {
+    if band.look.yarns.has(letter) { half += 2.0 * 150.0 }
+    for row in band.fabric.rows {
+      is_in_round = row.any(stitch => band.yarn_for(stitch) == letter)
+      for at in 0..around {
+        yarn = band.yarn_for(row[at % row.size])
+        if yarn == letter { half += 4.0 * width } else if is_in_round { half += width }
+
+        // The first stitch's yarn also casts on, and makes the tassels.
+        if on_needle is none and yarn == letter {
+          half += F64(around) * 4.0 * width + F64(around / 8) * 4.0 * 250.0
+        }
+
+        on_needle = yarn
+      }
+    }
+  }
+
+  graft = if on_needle == letter { F64(around) * 4.0 * width + 2.0 * 150.0 } else { 0.0 }
+  2.0 * half + graft
+}
+
+type BandCount = Int where 1 <= it <= 5
+
+test "the meters cover every step of the pattern, with a tenth to spare" (
+  seed: Text,
+  band_count: BandCount,
+  stitch_count: StitchCount,
+  weight: Weight,
+) {
+  var design = Design(seed)
+  for id in band_count..17 { design.remove_band(id) }
+
+  design.move_band(0, band_count / 2)
+  design.set_stitch_count(stitch_count)
+  bands = knit_bands(design)
+  for line in estimate_yarns(bands, weight) {
+    wanted = 1.1 * knit_up(bands, line.letter, weight) / 1000.0
+
+    // Each band is rounded up to a millimeter, and the total to a meter.
+    expect wanted - 0.000001 <= F64(line.meters) < wanted + 1.02
+  }
 }
