@@ -35,7 +35,7 @@ spec fn is_enough(line: Estimate, weight: Weight) -> Bool {
 fn estimate_yarn(bands: [KnitBand], letter: Letter, weight: Weight) -> Estimate {
   claim result.letter == letter and is_enough(result, weight)
 
-  var half_mm = fringe_mm(bands[0], letter), half_stitches = 0
+  var half_mm = end_mm(bands[0], letter, weight), half_stitches = 0
   for band in bands {
     invariant half_mm * weight.stitches >= half_stitches * 4 * 100
 
@@ -43,7 +43,8 @@ fn estimate_yarn(bands: [KnitBand], letter: Letter, weight: Weight) -> Estimate 
     half_stitches += stitches_in(band, letter)
   }
 
-  (meters, balls) = to_buy(halves * half_mm, weight)
+  (meters, balls) =
+    to_buy(halves * half_mm + graft_mm(bands[bands.size - 1], letter, weight), weight)
   Estimate { letter, stitches: halves * half_stitches, meters, balls }
 }
 
@@ -74,8 +75,19 @@ fn stitches_passed(band: KnitBand, letter: Letter) -> Int {
   band.fabric.repeats() * stranded.sum(row => row.count(stitch => band.yarn_for(stitch) != letter))
 }
 
-fn fringe_mm(first: KnitBand, letter: Letter) -> Int {
-  if letter == first.first_yarn() { tassels(first.fabric.stitch_count) * tassel_mm } else { 0 }
+// One end's cast-on and fringe.
+fn end_mm(first: KnitBand, letter: Letter, weight: Weight) -> Int {
+  if letter != first.first_yarn() { return 0 }
+  round_mm(first, weight) + tassels(first.fabric.stitch_count) * tassel_mm
+}
+
+fn graft_mm(last: KnitBand, letter: Letter, weight: Weight) -> Int {
+  if letter == last.last_yarn() { round_mm(last, weight) + tails_mm } else { 0 }
+}
+
+// Casting on and grafting each make a round of loops that's on no chart.
+fn round_mm(band: KnitBand, weight: Weight) -> Int {
+  (widths_in_a_loop * band.fabric.stitch_count * 100).ceil_div(weight.stitches)
 }
 
 // How many tassels close each end.

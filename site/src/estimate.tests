@@ -4,15 +4,16 @@ import ./pictures { band_of }
 import ./scarf { knit_bands }
 import ./yarns { Pair }
 
-// An aran stitch is 5 mm wide, and each half has 5 tassels of 1 m.
+// An aran stitch is 5 mm wide, and each half has 5 tassels of 1 m. A cast-on takes 800 mm, and so
+// does the graft, which has tails too.
 // A: 10 stitches and 30 passed make 350 mm. With tails, twice over and 10% more, that's 1.43 m.
-// B: 70 stitches and 10 passed make 1,450 mm. With tails and tassels, it comes to 14.85 m.
+// B: 70 stitches and 10 passed make 1,450 mm. With all of those, it comes to 17.82 m.
 test "an estimate counts stitches, floats, tails and tassels, for both halves" {
   band = band_of(["....", "#..."], 40, Pair { motif: :a, background: :b })
   expect band_mm(band, :a, :aran) == 650 and band_mm(band, :b, :aran) == 1750
   expect estimate_yarns([band], :aran) == [
     Estimate { letter: :a, stitches: 20, meters: 2, balls: 1 },
-    Estimate { letter: :b, stitches: 140, meters: 15, balls: 1 },
+    Estimate { letter: :b, stitches: 140, meters: 18, balls: 1 },
   ]
 }
 
@@ -25,21 +26,22 @@ test "one meter over a ball is another ball" {
   expect to_buy(77_272, :aran) == (85, 1) and to_buy(77_273, :aran) == (86, 2)
 }
 
-// Each band has 1,750 mm of its background and 650 mm of its motif, as in the first test.
+// Each band has 1,750 mm of its background and 650 mm of its motif, as in the first test. A grafts.
 test "a yarn is added up over its bands, and the fringe is in the bottom one's" {
   pairs = [Pair { motif: :a, background: :b }, Pair { motif: :c, background: :a }]
   bands = pairs.map(pair => band_of(["....", "#..."], 40, pair))
-  expect estimate_yarns(bands, :aran).map(line => line.meters) == [6, 15, 2]
+  expect estimate_yarns(bands, :aran).map(line => line.meters) == [7, 17, 2]
 }
 
 // In each band, A knits 960 stitches and passes 240, which is 4,080 widths. In fingering that's
-// 13.6 m, or 13.9 m with tails. Sixty bands and 30 tassels make 864 m, and 2.2 times that is 1,901.
+// 13.6 m, or 13.9 m with tails. Sixty bands and 30 tassels make 864 m, and casting on 3.2 m more.
+// Twice that, with 3.5 m to graft and 10% more, is 1,912.
 test "a long scarf takes the balls that were worked out by hand, in every weight" {
   zigzag =
     band_of(["....", "#...", ".#.#", "..#.", "...."], 240, Pair { motif: :c, background: :a })
   lines = Weight.all.map(weight => estimate_yarns(List.filled(60, zigzag), weight)[0])
-  expect lines.map(line => line.meters) == [1901, 2178, 2350, 2799, 3696]
-  expect lines.map(line => line.balls) == [10, 15, 21, 33, 68]
+  expect lines.map(line => line.meters) == [1912, 2190, 2364, 2815, 3718]
+  expect lines.map(line => line.balls) == [10, 15, 21, 34, 68]
 }
 
 // A bulky stitch is 6.67 mm wide. In each half, C knits 840 and passes 120, which is 23.5 m with

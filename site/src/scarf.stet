@@ -87,6 +87,9 @@ pub fn KnitBand.yarn_for(self, stitch: Stitch) -> Letter {
 // The yarn that the band begins with. The bottom band's is used to cast on, and for the fringe.
 pub fn KnitBand.first_yarn(self) -> Letter { @yarn_for(@fabric.stitch(0, 0)) }
 
+// The yarn that the band ends with. The top band's is used to graft the halves.
+pub fn KnitBand.last_yarn(self) -> Letter { @yarn_for(@fabric.stitch(@fabric.rows.size - 1, -1)) }
+
 // The yarns to cut after the band at this position, or they'd hang inside the tube as long floats.
 pub fn yarns_to_cut(bands: [KnitBand], at: Int) -> List<Letter> {
   Letter.all.filter(letter => {

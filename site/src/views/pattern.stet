@@ -69,6 +69,7 @@ view Facts() {
 view Steps() {
   design = workbench.current
   first = workbench.bands[0].first_yarn().capital()
+  last = workbench.bands[workbench.bands.size - 1].last_yarn().capital()
 
   <ol class="steps">
     <li>
@@ -81,7 +82,7 @@ view Steps() {
       "Don't carry a yarn behind a round in one color. Leave it at the marker, and twist it in there on every round until you take it up. Leave a 15 cm tail when you join a yarn, and when a chart says to cut one."
     </li>
     <li>
-      "Put the stitches on a holder, weave in the ends, and knit a second half just the same. Graft the two together, so that the valley stands upright on both ends."
+      "Put the stitches on a holder, weave in the ends, and knit a second half just the same. Graft the two together with {last}, so that the valley stands upright on both ends."
     </li>
     <li>
       "Block it flat. Close each end with {tassels(design.stitch_count)} tassels of {first}, each of four 25 cm strands, knotted through both layers."

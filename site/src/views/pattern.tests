@@ -16,12 +16,13 @@ fn open_zigzag() -> BrowserTab {
   tab
 }
 
-// In each half, at 5 mm a stitch, A knits 960 and passes 240, which is 20.4 m. Its tails and 30
-// tassels make that 50.7 m. C knits 240 and passes 480, which is 7.5 m with its tails.
+// In each half, at 5 mm a stitch, A knits 960 and passes 240, which is 20.4 m. Its tails, its
+// cast-on and 30 tassels make that 55.5 m, and the one graft takes 5.1 m.
+// C knits 240 and passes 480, which is 7.5 m with its tails.
 test "the pattern's figures match those worked out by hand" {
   tab = open_zigzag()
   expect tab.texts(css(".materials td")) == [
-    "A Fleece", "1,920", "112", "123", "2",
+    "A Fleece", "1,920", "128", "140", "2",
     "C Pine", "480", "17", "19", "1",
   ]
   expect tab.texts(css(".facts dd")) == [
@@ -30,7 +31,7 @@ test "the pattern's figures match those worked out by hand" {
     "Aran, on about 5 mm needles",
     "20 sts and 22 rounds to 10 cm",
   ]
-  expect tab.texts(css(".sizes dd")) == ["5 cm (2 in)", "60 cm (24 in)", "about 129 m"]
+  expect tab.texts(css(".sizes dd")) == ["5 cm (2 in)", "60 cm (24 in)", "about 145 m"]
   expect tab.has_text(css(".steps"), "With A, cast on 240 stitches")
   expect tab.has_text(css(".steps"), "rounds 1 to 5.")
   expect tab.has_text(css(".steps"), "with 30 tassels of A, each of four 25 cm strands")
@@ -46,10 +47,11 @@ test "it's the pattern that's printed, whichever tab is open" {
   expect not tab.is_visible("New valley") and not tab.is_visible(css("#band-1, #inside-1"))
 }
 
-test "a scarf that begins with hills is cast on in their yarn" {
+test "a scarf that begins with hills is cast on in their yarn, and grafted in their sky's" {
   tab = open_one_band(:hills)
   tab.click("Pattern")
   expect tab.has_text(css(".steps"), "With C, cast on 96 stitches")
+  expect tab.has_text(css(".steps"), "Graft the two together with A,")
 }
 
 test "the steps give her own limit, and say what to do at a round in one color" {
@@ -68,11 +70,11 @@ test "the steps give her own limit, and say what to do at a round in one color" 
 test "each weight prints its own needles, gauge, ball and meters" {
   tab = open_zigzag()
   for (weight, needle, stitches, rounds, ball, meters) in [
-    ("Fingering", "3", 30, 32, 200, 97),
-    ("Sport", "3.5", 26, 28, 150, 102),
-    ("DK", "4", 24, 26, 115, 105),
-    ("Aran", "5", 20, 22, 85, 112),
-    ("Bulky", "6.5", 15, 17, 55, 127),
+    ("Fingering", "3", 30, 32, 200, 108),
+    ("Sport", "3.5", 26, 28, 150, 114),
+    ("DK", "4", 24, 26, 115, 118),
+    ("Aran", "5", 20, 22, 85, 128),
+    ("Bulky", "6.5", 15, 17, 55, 148),
   ] {
     tab.type("Yarn weight", weight)
     expect tab.texts(css(".facts dd"))[2..]
