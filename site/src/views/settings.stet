@@ -50,14 +50,16 @@ pub view TubeSettings() {
         </select>
       </label>
     </div>
-    if fit.easier_count(@design.stitch_count) is some(easier) {
-      <small class="muted">
-        "{@design.stitch_count} works, but it doesn't divide well, so some repeats are long. "
+    <small class="muted hint">
+      if fit.easier_count(@design.stitch_count) is some(easier) {
+        "{@design.stitch_count} makes long repeats."
         <button class="link" on.click={workbench.change(it => it.set_stitch_count(easier))}>
           "Use {easier}"
         </button>
-      </small>
-    }
+      } else {
+        "Any count from {fit.fewest_stitches} to {fit.most_stitches} works."
+      }
+    </small>
     <LimitSlider/>
   </section>
 }
