@@ -104,3 +104,22 @@ test "a band's controls find it by its id, and change nothing else in the design
   wanted.move_band(13, 1)
   expect saved_design(tab) == wanted
 }
+
+test "a drag that starts in a band's form doesn't move the band" {
+  tab = open_design(unusual_design())
+  tab.resize(1400, 1000)
+  tab.click("Edit band 5")
+  tab.point_at(css(each("#band-5 [role=dialog]", "#band-5 label:first-child")), 8.0, 8.0)
+  tab.pointer_down()
+  for number in [4, 3, 2] { tab.point_at(css("#band-{number}"), 20.0, 20.0) }
+
+  tab.pointer_up()
+  expect saved_design(tab) == unusual_design()
+
+  // A press on another band's buttons still closes the form.
+  tab.press("escape")
+  tab.click("Edit band 4")
+  expect tab.is_visible("Remove this band")
+  tab.click("Lock band 5")
+  expect not tab.is_visible("Remove this band")
+}
