@@ -50,7 +50,9 @@ view BandRow(band: KnitBand) {
 }
 
 view BandButtons(band: KnitBand) {
-  <div class="buttons">
+  // The band's form is inside its row, so the list would take a press there for the start of a
+  // drag.
+  <div class="buttons" on.pointerdown={event.stop_propagation()}>
     <button
       class="ghost icon small"
       aria-label="Another motif for band {band.number}"
