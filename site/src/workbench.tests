@@ -147,3 +147,20 @@ test "the fields show the settings that were saved" {
   expect tab.value("Stitches around") == "43" and tab.value("Yarn weight") == "aran"
   expect tab.value("Longest float") == "5" and tab.texts(css("output")) == ["5 stitches"]
 }
+
+test "undoing a yarn's new color leaves its new name" {
+  tab = open_design(unusual_design())
+  tab.type("Name of yarn C", "Sea")
+  tab.type("Color of yarn C", "#112233")
+  tab.click("Undo")
+  expect tab.value("Name of yarn C") == "Sea" and tab.value("Color of yarn C") == "#35698c"
+}
+
+test "Undo brings back a seed that she typed earlier" {
+  tab = open_design(unusual_design())
+  tab.type("Seed", "Mine")
+  tab.click("Pattern")
+  tab.type("Seed", "Yours")
+  tab.click("Undo")
+  expect tab.value("Seed") == "Mine"
+}
