@@ -164,3 +164,36 @@ test "Undo brings back a seed that she typed earlier" {
   tab.click("Undo")
   expect tab.value("Seed") == "Mine"
 }
+
+// Each field, with two things to enter in it.
+const entries = [
+  ("Seed", "Mine", "Yours"),
+  ("Stitches around", "48", "60"),
+  ("Yarn weight", "Sport", "Bulky"),
+  ("Longest float", "9", "11"),
+  ("Name of yarn C", "Sea", "Lake"),
+  ("Color of yarn C", "#112233", "#445566"),
+]
+
+test "Undo and Redo stop at every entry that she finished, in any field" {
+  set_time_limit(120s)
+  tab = open_design(unusual_design())
+  var designs: List<Design?> = [unusual_design()]
+  for (field, first, second) in entries {
+    for text in [first, second] {
+      tab.type(field, text)
+      tab.focus("Copy link")
+      designs.push(saved_design(tab))
+    }
+  }
+
+  for earlier in designs.reversed()[1..] {
+    tab.click("Undo")
+    expect saved_design(tab) == earlier
+  }
+
+  for later in designs[1..] {
+    tab.click("Redo")
+    expect saved_design(tab) == later
+  }
+}
