@@ -33,6 +33,7 @@ view Page() {
 
   <div
     class="page"
+    on.change={workbench.finish_entry()}
     on.keydown={
       step = @listener.press(event, commands) else return
       match step {

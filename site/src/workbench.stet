@@ -27,7 +27,8 @@ pub live rounds = scarf.count_rounds(@bands)
 pub live width_mm = @current.weight.flat_width_mm(@current.stitch_count)
 pub live length_mm = @current.weight.length_mm(@rounds)
 
-// Changes that one `field` makes in a row, such as the letters of a word, are undone together.
+// The changes that a `field` makes in one entry, such as the letters of a word, are undone
+// together.
 pub fn change(make_change: fn(edit Design), field: Text? = none) {
   var next = copy @current
   make_change(edit next)
@@ -38,22 +39,24 @@ pub fn change(make_change: fn(edit Design), field: Text? = none) {
   @saved.set(next)
 }
 
+pub fn finish_entry() { @busy_field = none }
+
 pub fn step_back() {
   var design = copy @current
   if @history.undo(edit design) { @saved.set(design) }
-  @busy_field = none
+  finish_entry()
 }
 
 pub fn step_forward() {
   var design = copy @current
   if @history.redo(edit design) { @saved.set(design) }
-  @busy_field = none
+  finish_entry()
 }
 
 // Once another tab has changed the design, Undo here would erase its work.
 fn forget_history() {
   @history.clear()
-  @busy_field = none
+  finish_entry()
 }
 
 pub fn new_valley() {

@@ -40,7 +40,7 @@ view YarnRow(letter: Letter, yarn: Yarn) {
         type="color"
         aria-label="Color of yarn {letter.capital()}"
         value={yarn.color}
-        on.input={edit_yarn(letter, Yarn { ..yarn, color: value })}
+        on.input={edit_yarn(letter, Yarn { ..yarn, color: value }, "color")}
       />
     </span>
     <b>{letter.capital()}</b>
@@ -48,7 +48,7 @@ view YarnRow(letter: Letter, yarn: Yarn) {
       aria-label="Name of yarn {letter.capital()}"
       maxlength="40"
       value={yarn.name}
-      on.input={edit_yarn(letter, Yarn { ..yarn, name: value })}
+      on.input={edit_yarn(letter, Yarn { ..yarn, name: value }, "name")}
     />
     <button
       class="ghost icon small"
@@ -60,8 +60,8 @@ view YarnRow(letter: Letter, yarn: Yarn) {
   </li>
 }
 
-fn edit_yarn(letter: Letter, yarn: Yarn) {
-  workbench.change(it => it.edit_yarn(letter, yarn), field: "yarn {letter.name}")
+fn edit_yarn(letter: Letter, yarn: Yarn, field: Str) {
+  workbench.change(it => it.edit_yarn(letter, yarn), field: "{field} of {letter.name}")
 }
 
 fn choose(colorway: Colorway) {
