@@ -197,3 +197,11 @@ test "Undo and Redo stop at every entry that she finished, in any field" {
     expect saved_design(tab) == later
   }
 }
+
+test "Ctrl+Z after a slip in the seed brings back the bands that she'd chosen" {
+  tab = open_design(unusual_design())
+  tab.press_in("Seed", "x")
+  expect saved_design(tab) != unusual_design()
+  tab.press("ctrl+z")
+  expect tab.value("Seed") == "Wasdale" and saved_design(tab) == unusual_design()
+}
