@@ -205,3 +205,27 @@ test "Ctrl+Z after a slip in the seed brings back the bands that she'd chosen" {
   tab.press("ctrl+z")
   expect tab.value("Seed") == "Wasdale" and saved_design(tab) == unusual_design()
 }
+
+test "the keys undo and redo the whole design, from any field that changes it as she goes" {
+  set_time_limit(120s)
+  (field, text, _) = each(entries.filter(entry => entry.0 != "Stitches around"))
+  tab = open_design(unusual_design())
+  tab.click("Lock band 1")
+  before = (saved_design(tab), tab.value(field))
+  tab.type(field, text)
+  after = (saved_design(tab), tab.value(field))
+  tab.press_in(field, "ctrl+z")
+  expect (saved_design(tab), tab.value(field)) == before and before.0 != after.0
+  tab.press_in(field, "ctrl+shift+z")
+  expect (saved_design(tab), tab.value(field)) == after
+}
+
+test "Ctrl+Z in a half-typed stitch count takes back the typing, and not her last change" {
+  tab = open_design(unusual_design())
+  tab.click("Lock band 1")
+  before = saved_design(tab)
+  tab.press_in("Stitches around", "9")
+  expect tab.value("Stitches around") != "43"
+  tab.press("ctrl+z")
+  expect tab.value("Stitches around") == "43" and saved_design(tab) == before
+}
