@@ -35,7 +35,9 @@ view Page() {
     class="page"
     on.change={workbench.finish_entry()}
     on.keydown={
-      step = @listener.press(event, commands) else return
+      // These work in text fields too. The browser's own undo would only bring back a seed's
+      // letters, and not the bands that typing them replaced.
+      step = @listener.press(KeyEvent { ..event, in_text_field: false }, commands) else return
       match step {
         :undo => workbench.step_back()
         :redo => workbench.step_forward()

@@ -31,12 +31,14 @@ pub view TubeSettings() {
     <div class="pair">
       <label>
         "Stitches around"
+        // A half-typed count isn't in the design yet, so this field keeps the browser's own undo.
         <input
           type="number"
           min={fit.fewest_stitches}
           max={fit.most_stitches}
           value={@design.stitch_count}
           on.change={workbench.change(it => it.set_stitch_count(value))}
+          on.keydown={event.stop_propagation()}
         />
       </label>
       <label>
