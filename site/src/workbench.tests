@@ -1,3 +1,4 @@
+import json
 import test_tabs { BrowserTab, css, open_tab }
 import ./reading { enter, open_design, pictures, saved_design, unusual_design }
 import ./yarns { Colorway, Yarn }
@@ -228,4 +229,11 @@ test "Ctrl+Z in a half-typed stitch count takes back the typing, and not her las
   expect tab.value("Stitches around") != "43"
   tab.press("ctrl+z")
   expect tab.value("Stitches around") == "43" and saved_design(tab) == before
+}
+
+// A test can't kill the browser, so this looks for the design in the area that outlasts that.
+test "the design is kept where a crash can't take it" {
+  tab = open_tab("/")
+  tab.type("Seed", "Mine")
+  expect tab.stored(:unsent, "design") == json.encode(Design("Mine"))
 }
