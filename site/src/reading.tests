@@ -35,12 +35,12 @@ pub fn open_one_band(motif: Motif) -> BrowserTab {
 
 pub fn open_design(saved: Design) -> BrowserTab {
   tab = open_tab("/")
-  tab.store(:local, "design", json.encode(saved))
+  tab.store(:unsent, "design", json.encode(saved))
   tab
 }
 
 pub fn saved_design(tab: BrowserTab) -> Design? {
-  json.try_decode<Design>(try tab.stored(:local, "design"))
+  json.try_decode<Design>(try tab.stored(:unsent, "design"))
 }
 
 // Nothing here is as a new design has it, so anything that's reset will show. Its five bands have

@@ -67,6 +67,19 @@ test "a link asks before it replaces work that couldn't be saved" {
   expect tab.value("Seed") == "Mine" and tab.is_visible("Keep mine")
 }
 
+test "a design that an earlier version saved is still hers, and a link asks before replacing it" {
+  tab = open_tab("/")
+  link = link_from(tab)
+  tab.store(:local, "design", json.encode(unusual_design()))
+  tab.reload()
+  tab.visit(link)
+  expect tab.value("Seed") == "Wasdale"
+  tab.click("Open it")
+  expect tab.value("Seed") == "Eskdale"
+  tab.click("Undo")
+  expect saved_design(tab) == unusual_design()
+}
+
 test "a link whose design breaks a rule is refused" {
   (good, bad) = each(
     (`"limit":5`, `"limit":3`),

@@ -10,10 +10,17 @@ pub var history = undo.History<Design>.new()
 // The field that made the latest change, if a field did.
 var busy_field: Text? = none
 
-live saved = storage.slot("design", Design("Eskdale"), on.outside_change: forget_history())
+// This area outlasts a crash of the browser.
+live saved =
+  storage.slot("design", Design("Eskdale"), area: :unsent, on.outside_change: forget_history())
 
-pub live is_saved = @saved.found is not none
-pub live current = @saved.value
+// Earlier versions of the page saved here. It's only read, and stands in until her next change.
+live earlier = storage.slot("design", Design("Eskdale"))
+
+live found = @saved.found else @earlier.found
+
+pub live is_saved = @found is not none
+pub live current = @found else @saved.value
 pub live bands = scarf.knit_bands(@current)
 
 pub live title = if @current.seed.is_blank() {

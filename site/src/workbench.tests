@@ -49,7 +49,7 @@ test "a saved design that breaks a rule is set aside" {
   tab = open_tab("/")
   first = pictures(tab)
   tab.click("Folk")
-  tab.store(:local, "design", tab.stored(:local, "design")?.replace(good, bad))
+  tab.store(:unsent, "design", tab.stored(:unsent, "design")?.replace(good, bad))
   tab.reload()
   expect pictures(tab) == first
 }
