@@ -12,7 +12,7 @@ pub fn room(figures: [Text]) -> Room {
 // Stands the figures in a line, with the last gap split between the two ends.
 pub fn draw(figures: [Text], width: Int) -> List<Row> {
   gaps = fit.share(width - figures.sum(figure => width_of(figure)), figures.size)
-  height = figures.map(figure => figure.lines().size).max() else 0
+  height = figures.map(figure => figure.lines().size).max() else panic("a shape has a figure")
   var rows = List.filled(height, List.filled(width, Stitch { is_motif: false }))
   var start = gaps[gaps.size - 1].ceil_div(2)
   for index, figure in figures {

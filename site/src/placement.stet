@@ -15,7 +15,8 @@ pub fn suggest(drawn: List<Row>, limit: FloatLimit) -> List<Place> {
   for row, stitches in drawn {
     for run in runs_of(stitches, row).filter(run => run.length > limit) {
       choices = spacings(run.length, limit)
-      best = choices.min_by(offsets => ugliness(rows, run, offsets, limit)) else continue
+      best = choices.min_by(offsets => ugliness(rows, run, offsets, limit))
+        else panic("every long run has a spacing")
       for offset in best {
         column = (run.start + offset) % stitches.size
         rows[row][column].is_accent = true

@@ -89,7 +89,8 @@ fn Colorway.yarns(self) -> List<Yarn> {
 // A yarn that isn't in the basket yet, for someone who asks for one more.
 pub fn spare(basket: Basket) -> Yarn {
   spares = [yarn("Plum", "#68345c"), yarn("Sage", "#b3c596")] + Colorway.dale.yarns().reversed()
-  spares.first_where(offer => not basket.any((_, held) => held.color == offer.color)) else spares[0]
+  spares.first_where(offer => not basket.any((_, held) => held.color == offer.color))
+    else panic("there are as many spares as letters")
 }
 
 fn yarn(name: Str, code: Str) -> Yarn { Yarn { name, color: hex(code) } }

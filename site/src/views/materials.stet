@@ -33,8 +33,8 @@ pub view Materials() {
         {line.stitches.with_commas()}
       } else if field != "yarn" {
         {@table.cell_text(line, field)}
-      } else if @design.basket.get(line.yarn) is some(yarn) {
-        <Key letter={line.yarn} color={yarn.color}/>
+      } else {
+        <Key letter={line.yarn} color={@design.basket[line.yarn].color}/>
       }
     }
   </data_table.Table>
