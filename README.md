@@ -10,6 +10,19 @@ knitted one of its scarves yet.
     stet test           # runs the tests, some of them in Chromium
     stet prove          # proves the claims
 
+## Questions for the owner
+
+- **May accents fill in all of a round's background?** Today they may not. So a round that's nearly
+  all motif, such as the foot of a hill, gets its accents in the motif. Filling its few gaps would
+  end the float in the background alone, but would flatten a valley or close a cottage's window.
+- **Should an unlocked band keep what she chose by hand?** Today adding or removing any yarn
+  recolors it, and any change to the seed regrows it, even a space. A hand edit could lock it.
+- **Should more than one design be kept?** Today a link that she accepts replaces hers, which only
+  Undo brings back, until the page is reloaded or closed.
+- **Should the page say when a saved design can't be read?** Today it just shows the first valley.
+- **Should a chart in two like colors be printed in black and white?** Today it keeps those colors,
+  and only **Bands** warns of them. A link that's edited by hand can also give a transparent color.
+
 ## Using it
 
 1. Type a seed or press **New valley**. Set the stitch count, the longest float and your yarns.
@@ -20,6 +33,7 @@ knitted one of its scarves yet.
    **Pattern** tab can put the charts in black and white, and spell the rounds out in words.
 
 The design is saved in your browser. Changes can be undone, and **Copy link** shares all of it.
+Ctrl+Z is the page's Undo, even in the seed. In the stitch count it only takes back your typing.
 
 ## What's proved
 
@@ -29,7 +43,8 @@ The design is saved in your browser. Changes can be undone, and **Copy link** sh
 - **No float exceeds the limit, even across the join.** That holds whether a round is read as a
   ring, as on a chart, or as running on into the round above, as on the needles (mending.stet,
   whole_tube.stet). A round in one color is taken to carry no yarn. Each band begins and ends with
-  one, so no float runs from one band into the next.
+  one, so no float runs along a round from one band into the next. A resting yarn would still hang
+  up the tube, so the pattern says to twist it in or cut it. That's only tested.
 - **Accents go in the background whenever that's enough.** If a stitch of a motif becomes an accent,
   then any repeat that changed only the background, short of filling in a whole row, would still
   have a long float behind that stitch (background_first.stet). An accent is only added where the
@@ -51,12 +66,13 @@ The design is saved in your browser. Changes can be undone, and **Copy link** sh
   band_edits.stet). Which motifs and yarns get picked is only tested.
 - **Every yarn in the scarf is on the list to buy.** Its meters cover four widths for each stitch
   that's counted, with 10% to spare, and its balls hold those meters (estimate.stet). A ball's length
-  is roughly in step with its weight's gauge (gauge.stet). Counting the stitches, floats, tails and
-  fringe is only tested.
+  is roughly in step with its weight's gauge (gauge.stet). Counting the stitches, floats, tails,
+  cast-on, graft and fringe is only tested.
 
 The proofs stop at the design, the stitches and the chart's layout, and cover the calls that return.
 Undo, a link and another tab replace the whole design, so the rules about edits don't apply to them.
-Nothing says that the accents are as few as possible.
+The accents aren't always as few as possible: a few in the background could be left out. Nothing
+says that a chart's two colors can be told apart.
 
 ## What's checked as the page runs
 
@@ -71,10 +87,13 @@ Nothing says that the accents are as few as possible.
   wool.
 - That every motif can be drawn whole and knitted, for every stitch count and every limit. All of
   those repeats are tried. Where the accents are placed is tested on examples.
-- The sizes, the yarn estimates and the printed steps, against figures worked out by hand. The
-  gauges and ball lengths are typical ones, and haven't been checked against real yarn.
+- The sizes, the yarn estimates and the printed steps, against figures worked out by hand, and
+  the meters against a model that knits every step. The gauges and ball lengths are typical ones,
+  and haven't been checked against real yarn.
+- That following the charts leaves just each one's two yarns attached.
 - That a control makes its own edit and no other, and that a link carries all of a design.
-- Undo, saving, printing, the view of the floats, and fitting a phone.
+- Undo, saving, printing, the view of the floats, and fitting a phone. That a design outlasts a
+  crash of the browser has only been tried by hand.
 
 ## Where the brief was silent
 
@@ -83,12 +102,12 @@ Nothing says that the accents are as few as possible.
 - The float limit is from 4 to 12 stitches. With 3, some drawings can't be mended at the join
   without moving their outlines.
 - A round in one color doesn't carry the other yarn, so it has no floats. The pattern says to twist
-  that yarn in at the marker. Filling in all of a row's background doesn't count as an accent.
+  that yarn in at the marker on every round, and to cut one that the next chart doesn't use.
 - The scarf is two like halves, grafted at the neck, so that the valley stands upright on both ends.
 - A locked band is still refitted to a new stitch count or limit, can still be dragged, and follows
   a yarn whose color you change by hand. Adding or removing a yarn recolors the unlocked bands.
 - Estimates assume a typical gauge for the yarn's weight, and that a stitch takes four times its
-  width in yarn. They count floats, tails and the fringe.
+  width in yarn. They count floats, tails, the fringe, and a round for each cast-on and the graft.
 
 ## The code
 
