@@ -10,18 +10,22 @@ knitted one of its scarves yet.
     stet test           # runs the tests, some of them in Chromium
     stet prove          # proves the claims
 
-## Questions for the owner
+## The owner's rules
 
-- **May accents fill in all of a round's background?** Today they may not. So a round that's nearly
-  all motif, such as the foot of a hill, gets its accents in the motif. Filling its few gaps would
-  end the float in the background alone, but would flatten a valley or close a cottage's window.
-- **Should an unlocked band keep what she chose by hand?** Today adding or removing any yarn
-  recolors it, and any change to the seed regrows it, even a space. A hand edit could lock it.
-- **Should more than one design be kept?** Today a link that she accepts replaces hers, which only
-  Undo brings back, until the page is reloaded or closed.
-- **Should the page say when a saved design can't be read?** Today it just shows the first valley.
-- **Should a chart in two like colors be printed in black and white?** Today it keeps those colors,
-  and only **Bands** warns of them. A link that's edited by hand can also give a transparent color.
+- **You can tell the two yarns apart on every chart.** A band that's marked "Low contrast" is charted
+  in black and white, key included, with a line that says why. The pictures in wool keep their
+  colors. A transparent color in a link or a saved design is taken as opaque.
+- **Adding or removing a yarn never changes a band that didn't use it.** **Recolor** picks the
+  unlocked bands' yarns afresh, and never changes a locked band, a motif, a style or the basket.
+- **Spaces at the seed's ends change no band.** Any other change to it regrows the unlocked bands.
+  A hand edit doesn't lock a band.
+- **One design is saved, and it never goes without a word.** If it can't be read, a notice says so
+  until you dismiss it or change the design. Before a link replaces it, the page warns that it will
+  be gone for good, and offers to copy a link to it.
+- **The browser's own Print takes a count that's typed but not entered,** as **Print pattern** does.
+- **Accents never fill in all of a round's background,** since the outline matters more. So a round
+  that's nearly all motif, such as the foot of a hill, gets its accents in the motif.
+- **A tube has 32 to 240 stitches, and the float limit is from 4 to 12.**
 
 ## Using it
 
@@ -97,15 +101,15 @@ says that a chart's two colors can be told apart.
 
 ## Where the brief was silent
 
-- A tube has 32 to 240 stitches, a basket 2 to 8 yarns, and a scarf up to 60 bands. A prime count
-  gets one repeat that goes all the way round, and the page offers an easier count.
-- The float limit is from 4 to 12 stitches. With 3, some drawings can't be mended at the join
-  without moving their outlines.
+- A basket has 2 to 8 yarns, and a scarf up to 60 bands. A prime stitch count gets one repeat that
+  goes all the way round, and the page offers an easier count.
+- With a float limit of 3, some drawings couldn't be mended at the join without moving their
+  outlines.
 - A round in one color doesn't carry the other yarn, so it has no floats. The pattern says to twist
   that yarn in at the marker on every round, and to cut one that the next chart doesn't use.
 - The scarf is two like halves, grafted at the neck, so that the valley stands upright on both ends.
 - A locked band is still refitted to a new stitch count or limit, can still be dragged, and follows
-  a yarn whose color you change by hand. Adding or removing a yarn recolors the unlocked bands.
+  a yarn whose color you change by hand.
 - Estimates assume a typical gauge for the yarn's weight, and that a stitch takes four times its
   width in yarn. They count floats, tails, the fringe, and a round for each cast-on and the graft.
 
