@@ -2,7 +2,7 @@
 import test_tabs { BrowserTab, css, open_tab }
 import ../knitting
 import ../pictures { lines_of, longest_float, rows_of }
-import ../reading { enter, open_design, open_one_band, unusual_design }
+import ../reading { enter, open_design, open_one_band, picture_of, unusual_design }
 
 with test_tabs
 
@@ -172,4 +172,50 @@ test "every piece of every chart has its own band's stitches, rings and two colo
       expect tab.texts(css("{chart} .yarn"))[place] == "{letter.capital()} {yarn.name}"
     }
   }
+}
+
+const black = "#444444ff"
+const white = "#ffffffff"
+
+// The colors of a chart's background and motif, which have to be those in its key.
+fn colors_of(tab: BrowserTab, number: Int) -> List<Text> {
+  parts = [".grid rect", ".squares", ".yarn:first-child rect", ".yarn:last-child rect"]
+  fills = parts.filter_map(part => tab.attribute(css("#chart-{number} {part}"), "fill"))
+  expect fills[..2] == fills[2..]
+  fills[..2]
+}
+
+fn says_why(tab: BrowserTab, number: Int) -> Bool {
+  tab.has_text(css("#chart-{number}"), "In black and white, as these yarns have low contrast.")
+}
+
+test "with B as pale as A, just its charts turn black and white, and no figure changes" {
+  set_time_limit(120s)
+  tab = open_tab("/")
+  tab.click("Pattern")
+  stitches = List.filled_by(17, at => read_with_rings(tab, at + 1))
+  in_color = List.filled_by(17, at => colors_of(tab, at + 1))
+  figures = tab.texts(css(".materials td"))
+
+  tab.type("Color of yarn B", "#efe6d0")
+  for number in 1..=17 {
+    if [1, 2, 12, 14, 15, 17].has(number) {
+      expect colors_of(tab, number).sorted() == [black, white] and says_why(tab, number)
+    } else {
+      expect colors_of(tab, number) == in_color[number - 1] and not says_why(tab, number)
+    }
+
+    expect read_with_rings(tab, number) == stitches[number - 1]
+  }
+
+  expect tab.texts(css(".materials td")) == figures
+}
+
+test "two yarns of one color are printed as black and white, but keep it in wool" {
+  tab = open_tab("/")
+  tab.type("Color of yarn B", "#f5eedc")
+  expect picture_of(tab, 1)[1..] == [some("#f5eedcff"), some("#f5eedcff")]
+  tab.set_printing(true)
+  expect tab.texts(css("#chart-1 .yarn")) == ["B Midnight", "A Fleece"]
+  expect colors_of(tab, 1) == [white, black] and says_why(tab, 1)
 }
