@@ -1,5 +1,6 @@
 // Lays out a band's chart, so that all the view has to do is draw it.
 import colors { Color }
+import palette
 import ./fit
 import ./paths { Bar, Span, is_covered }
 import ./scarf { KnitBand }
@@ -62,6 +63,8 @@ spec fn yarn_shown(piece: Piece, band: KnitBand, x: Int, y: Int) -> Letter {
 
 // The motif's color and the background's. In black and white, the darker yarn gets the ink.
 pub fn square_colors(band: KnitBand, is_monochrome: Bool) -> (Color, Color) {
+  // She can tell the two yarns apart, whatever their colors.
+  claim palette.contrast(result.0, result.1) >= 2.5
   claim if is_monochrome {
     result.0 != result.1
   } else {

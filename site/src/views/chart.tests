@@ -1,8 +1,10 @@
 // These read the charts off the page, square by square, as a knitter would.
+import palette
 import test_tabs { BrowserTab, css, open_tab }
 import ../knitting
 import ../pictures { lines_of, longest_float, rows_of }
 import ../reading { enter, open_design, open_one_band, picture_of, unusual_design }
+import ../yarns { hex }
 
 with test_tabs
 
@@ -218,4 +220,25 @@ test "two yarns of one color are printed as black and white, but keep it in wool
   tab.set_printing(true)
   expect tab.texts(css("#chart-1 .yarn")) == ["B Midnight", "A Fleece"]
   expect colors_of(tab, 1) == [white, black] and says_why(tab, 1)
+}
+
+// Against white, #a3a3a3 is just clear enough. The red and the green are equally dark.
+test "in any colors a chart is clear, and in black and white just if its band is marked" {
+  set_time_limit(120s)
+  tab = open_one_band(:path)
+  background = each("#ffffff", "#000000", "#a8402f")
+  tab.type("Color of yarn A", background)
+  for motif in ["#ffffff", "#a4a4a4", "#a3a3a3", "#2f7a3a", "#1f3550", "#000000"] {
+    tab.type("Color of yarn C", motif)
+    is_marked = tab.is_visible("Low contrast")
+    tab.click("Pattern")
+    shown = colors_of(tab, 1)
+    expect palette.contrast(hex(shown[0]), hex(shown[1])) >= 2.5
+    expect says_why(tab, 1) == is_marked
+
+    tab.click("Black and white")
+    expect shown == if is_marked { colors_of(tab, 1) } else { ["{background}ff", "{motif}ff"] }
+    tab.click("Black and white")
+    tab.click("Bands")
+  }
 }
