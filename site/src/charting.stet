@@ -65,13 +65,13 @@ spec fn yarn_shown(piece: Piece, band: KnitBand, x: Int, y: Int) -> Letter {
 pub fn square_colors(band: KnitBand, is_monochrome: Bool) -> (Color, Color) {
   // She can tell the two yarns apart, whatever their colors.
   claim palette.contrast(result.0, result.1) >= 2.5
-  claim if is_monochrome {
-    result.0 != result.1
+  claim if is_monochrome or palette.contrast(band.motif_color, band.background_color) < 2.5 {
+    result == (ink, paper) or result == (paper, ink)
   } else {
     result == (band.motif_color, band.background_color)
   }
 
   (motif, background) = (band.motif_color, band.background_color)
-  if not is_monochrome { return (motif, background) }
+  if not is_monochrome and not band.has_low_contrast() { return (motif, background) }
   if motif.to_oklab().0 <= background.to_oklab().0 { (ink, paper) } else { (paper, ink) }
 }

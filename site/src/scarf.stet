@@ -1,5 +1,7 @@
 // Turns a design into stitches. Everything that the page draws or counts comes from here.
 import colors { Color }
+import palette
+import ./coloring { clear_contrast }
 import ./design { Band, Design }
 import ./fabric { Fabric }
 import ./knitting { drawing, is_knitted_from }
@@ -82,6 +84,10 @@ pub fn KnitBand.yarn_for(self, stitch: Stitch) -> Letter {
   claim (result != as_drawn) == stitch.is_accent
 
   if stitch.takes_motif_yarn() { @look.yarns.motif } else { @look.yarns.background }
+}
+
+pub fn KnitBand.has_low_contrast(self) -> Bool {
+  palette.contrast(@motif_color, @background_color) < clear_contrast
 }
 
 // The yarn that the band begins with. The bottom band's is used to cast on, and for the fringe.

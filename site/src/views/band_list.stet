@@ -1,9 +1,7 @@
 // The bands, stacked as they're knitted, each with its buttons.
 import icons { Icon }
-import palette
 import extra/sortable { Sortable }
 import widgets/menus
-import ../coloring { clear_contrast }
 import ../design { most_bands }
 import ../scarf { KnitBand }
 import ../workbench
@@ -43,7 +41,7 @@ view BandRow(band: KnitBand) {
       <small class="muted">"{band.fabric.repeats()} × {band.fabric.width} sts"</small>
     </div>
     <BandButtons band={band}/>
-    if palette.contrast(band.motif_color, band.background_color) < clear_contrast {
+    if band.has_low_contrast() {
       <span class="badge warning">"Low contrast"</span>
     }
   </div>

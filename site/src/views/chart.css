@@ -7,6 +7,9 @@ p { margin: 0; font-size: 0.8rem }
 .cut { break-before: avoid }
 .key { display: flex; flex-wrap: wrap; column-gap: 0.75rem }
 
+/* This wraps to its chart's width, so that as many charts fit on a sheet. */
+.reason { contain: inline-size; font-style: italic }
+
 .yarn { display: inline-flex; align-items: center; gap: 0.35em }
 .yarn svg { flex: none; width: 1em; height: 1em; stroke: #888 }
 

@@ -24,6 +24,9 @@ pub view Chart(band: KnitBand, to_cut: [Letter], is_monochrome: Bool, is_written
         <Key letter={band.look.yarns.background} color={background}/>
         <Key letter={band.look.yarns.motif} color={motif}/>
       </p>
+      if band.has_low_contrast() {
+        <p class="reason">"In black and white, as these yarns have low contrast."</p>
+      }
     </figcaption>
     if pieces.size > 1 {
       <p>"Knit each round across all of these pieces, in turn."</p>
