@@ -1,4 +1,4 @@
-import test_tabs { BrowserTab, open_tab }
+import test_tabs { BrowserTab, css, open_tab }
 import ./reading { open_design, pictures, saved_design, unusual_design }
 
 with test_tabs
@@ -93,4 +93,19 @@ test "a link whose design breaks a rule is refused" {
   text = json.encode(unusual_design())
   expect decode(codec.base64(text)) == unusual_design()
   expect decode(codec.base64(text.replace(good, bad))) is none
+}
+
+test "a link to the first valley with a transparent yarn opens as the first valley" {
+  set_time_limit(120s)
+  text = json.encode(Design("Eskdale"))
+  edited = text.replace(`"#f5eedc"`, `"#f5eedc00"`)
+  expect edited != text
+  (tab, plain) = (open_tab("/#{prefix}{codec.base64(edited)}"), open_tab("/", browser: "plain"))
+  expect tab.value("Color of yarn A") == "#f5eedc" and pictures(tab) == pictures(plain)
+
+  for either in [tab, plain] { either.click("Pattern") }
+
+  fleece = css(".chart [fill='#f5eedcff']")
+  expect tab.count(fleece) == plain.count(fleece) == 14
+  expect tab.texts(css(".chart")) == plain.texts(css(".chart"))
 }
