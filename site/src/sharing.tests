@@ -1,4 +1,4 @@
-import test_tabs { BrowserTab, css, open_tab }
+import test_tabs { BrowserTab, TabStorageArea, css, open_tab }
 import ./reading { open_design, pictures, saved_design, unusual_design }
 
 with test_tabs
@@ -108,4 +108,32 @@ test "a link to the first valley with a transparent yarn opens as the first vall
   fleece = css(".chart [fill='#f5eedcff']")
   expect tab.count(fleece) == plain.count(fleece) == 14
   expect tab.texts(css(".chart")) == plain.texts(css(".chart"))
+}
+
+test "every yarn is opaque, however the design arrives and however its color is written" {
+  set_time_limit(120s)
+  design = unusual_design()
+  var text = json.encode(design)
+  for letter, yarn in design.basket {
+    (color, at) = (yarn.color, Int(letter))
+    text = text.replace(
+      "{color}",
+      if at % 2 == 0 {
+        "{color.with_alpha(u8(63 * at))}"
+      } else {
+        "rgb({color.red()} {color.green()} {color.blue()} / {33 * at}%)"
+      },
+    )
+  }
+
+  tab = open_tab("/")
+  if each(none, some(TabStorageArea.unsent), some(TabStorageArea.local)) is some(area) {
+    tab.store(area, "design", text)
+    if each(true, false) { tab.reload() }
+  } else {
+    tab.visit("/#{prefix}{codec.base64(text)}")
+  }
+
+  expect tab.count(css(".band [fill^='#'][fill$='ff']")) == 2 * design.bands.size
+  expect link_from(tab) == "/#{prefix}{codec.base64(json.encode(design))}"
 }
