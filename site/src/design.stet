@@ -55,6 +55,21 @@ pub fn Design.new(seed: Str) -> Design {
   Design { seed, basket, bands: List.filled_by(looks.size, id => Band { id, look: looks[id] }) }
 }
 
+// Reads a design from a link or from storage. A transparent yarn would vanish from its charts.
+pub fn Design.from_json(text: Str) -> Design? {
+  claim if result is some(design) {
+    every _, yarn in design.basket { yarn.color.alpha() == 255 }
+  }
+
+  design = try json.try_decode<Design>(text)
+  var basket = Basket()
+  for letter, yarn in design.basket {
+    basket[letter] = Yarn { ..yarn, color: yarn.color.with_alpha(255) }
+  }
+
+  Design { ..design, basket }
+}
+
 pub fn Design.set_stitch_count(edit self, stitch_count: StitchCount) {
   claim identical(self, Design { ..old self, stitch_count })
 

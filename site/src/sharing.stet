@@ -40,9 +40,7 @@ task open_link {
   router.replace("./")
 }
 
-fn decode(code: Str) -> Design? {
-  json.try_decode<Design>(try codec.from_base64(code)?.utf8_lossy())
-}
+fn decode(code: Str) -> Design? { Design.from_json(try codec.from_base64(code)?.utf8_lossy()) }
 
 fn accept_offer() {
   shared = @offered.take() else return

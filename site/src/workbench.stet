@@ -11,11 +11,16 @@ pub var history = undo.History<Design>.new()
 var busy_field: Text? = none
 
 // This area outlasts a crash of the browser.
-live saved =
-  storage.slot("design", Design("Eskdale"), area: :unsent, on.outside_change: forget_history())
+live saved = storage.slot(
+  "design",
+  Design("Eskdale"),
+  from_text: Design.from_json,
+  area: :unsent,
+  on.outside_change: forget_history(),
+)
 
 // Earlier versions of the page saved here. It's only read, and stands in until her next change.
-live earlier = storage.slot("design", Design("Eskdale"))
+live earlier = storage.slot("design", Design("Eskdale"), from_text: Design.from_json)
 
 live found = @saved.found else @earlier.found
 
