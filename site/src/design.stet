@@ -140,6 +140,19 @@ fn restyled(bands: [Band], looks: [Look]) -> List<Band> {
   })
 }
 
+// Picks the unlocked bands' yarns afresh.
+pub fn Design.recolor(edit self) {
+  claim keeps_landscape(@bands, old @bands)
+  claim has_looks(
+    @bands,
+    old @bands,
+    valley.recolor(@seed, (old @bands).map(band => band.look), @basket),
+  )
+
+  looks = valley.recolor(@seed, @bands.map(band => band.look), @basket)
+  @bands = restyled(@bands, looks)
+}
+
 // Whether a locked band is knitted with this yarn.
 pub fn Design.is_reserved(self, letter: Letter) -> Bool {
   @bands.any(band => band.is_locked and band.look.yarns.has(letter))

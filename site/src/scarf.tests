@@ -19,6 +19,7 @@ type Edit =
   | colorway(Colorway)
   | add_yarn
   | remove_yarn(Letter)
+  | recolor
   | edit_yarn(Letter, Text, u16)
   | toggle_lock(Which)
   | restyle(Which, Look)
@@ -35,6 +36,7 @@ fn apply(edit design: Design, step: Edit) {
     :colorway(colorway) => design.use_basket(colorway.basket())
     :add_yarn => design.add_yarn()
     :remove_yarn(letter) => design.remove_yarn(letter)
+    :recolor => design.recolor()
     :edit_yarn(letter, name, shade) =>
       design.edit_yarn(letter, Yarn { name, color: hex("#{shade.hex(6)}") })
     :toggle_lock(which) => design.toggle_lock(ids[which])

@@ -72,6 +72,7 @@ type Control =
   | colorway
   | add_yarn
   | remove_yarn
+  | recolor
   | rename_yarn
   | lock
   | unlock
@@ -114,6 +115,10 @@ fn use_control(tab: BrowserTab, control: Control, edit wanted: Design) {
     :remove_yarn => {
       tab.click("Remove yarn D")
       wanted.remove_yarn(:d)
+    }
+    :recolor => {
+      tab.click("Recolor")
+      wanted.recolor()
     }
     :rename_yarn => {
       tab.type("Name of yarn C", "Sea")

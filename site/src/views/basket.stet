@@ -24,12 +24,17 @@ pub view BasketSettings() {
     <ul class="yarns" tabindex="-1" aria-label="Yarns">
       for letter in letters_in(@basket) { <YarnRow letter={letter} yarn={@basket[letter]}/> }
     </ul>
-    <button
-      disabled={@basket.size == Letter.all.size}
-      on.click={workbench.change(it => it.add_yarn())}
-    >
-      <Icon name={icons.plus}/>"Add a yarn"
-    </button>
+    <div class="row">
+      <button
+        disabled={@basket.size == Letter.all.size}
+        on.click={workbench.change(it => it.add_yarn())}
+      >
+        <Icon name={icons.plus}/>"Add a yarn"
+      </button>
+      <button data-tip="Pick the unlocked bands' yarns afresh" on.click={recolor()}>
+        <Icon name={icons.palette}/>"Recolor"
+      </button>
+    </div>
   </section>
 }
 
@@ -69,6 +74,12 @@ fn choose(colorway: Colorway) {
   if workbench.current.basket != colorway.basket() {
     toasts.show("The yarns of your locked bands have stayed in the basket.")
   }
+}
+
+fn recolor() {
+  before = workbench.current
+  workbench.change(it => it.recolor())
+  if workbench.current == before { toasts.show("Recoloring found nothing to change.") }
 }
 
 fn remove(letter: Letter) {

@@ -6,6 +6,12 @@ with test_tabs
 // Counts the bands that have this color, which the page writes with its opacity.
 fn uses(tab: BrowserTab, color: Str) -> Int { tab.count(css(".band path[fill='{color}ff']")) }
 
+fn choose_motif_yarn(tab: BrowserTab, number: Int, yarn: Str) {
+  tab.click("Edit band {number}")
+  tab.type("Motif yarn", yarn)
+  tab.press("escape")
+}
+
 test "a new color goes wherever that yarn was" {
   tab = open_tab("/")
   before = uses(tab, "#2d5c46")
@@ -45,4 +51,19 @@ test "a locked band holds on to its yarns" {
   tab.click("Remove yarn B")
   expect tab.is_visible("Yarn B is in a locked band. Unlock that first.")
     and pictures(tab) == before
+}
+
+test "Recolor takes back a choice of yarn, unless its band is locked" {
+  tab = open_tab("/")
+  first = pictures(tab)
+  for number in [3, 4] { choose_motif_yarn(tab, number, "B · Midnight") }
+
+  tab.click("Lock band 3")
+  kept = picture_of(tab, 3)
+  expect kept != first[2] and picture_of(tab, 4) != first[3]
+  for is_repeated in [false, true] {
+    tab.click("Recolor")
+    expect pictures(tab) == first[..2] + [kept] + first[3..]
+    expect tab.is_visible("Recoloring found nothing to change.") == is_repeated
+  }
 }
