@@ -1,5 +1,7 @@
 import test_tabs { BrowserTab, css, open_tab }
-import ../reading { picture_of, pictures }
+import ../design { Design }
+import ../reading { picture_of, pictures, saved_design }
+import ../yarns { Pair }
 
 with test_tabs
 
@@ -65,5 +67,44 @@ test "Recolor takes back a choice of yarn, unless its band is locked" {
     tab.click("Recolor")
     expect pictures(tab) == first[..2] + [kept] + first[3..]
     expect tab.is_visible("Recoloring found nothing to change.") == is_repeated
+  }
+}
+
+fn yarns_of(tab: BrowserTab) -> List<Pair> {
+  (saved_design(tab) else panic("nothing was saved")).bands.map(band => band.look.yarns)
+}
+
+test "a new yarn changes no band until Recolor, which one Undo takes back" {
+  tab = open_tab("/")
+  choose_motif_yarn(tab, 3, "B · Midnight")
+  before = pictures(tab)
+  tab.click("Add a yarn")
+  expect tab.value("Name of yarn G") == "Plum" and pictures(tab) == before
+  tab.click("Pattern")
+  expect tab.texts(css(".materials .yarn"))
+    == ["A Fleece", "B Midnight", "C Pine", "D Sky", "E Gorse", "F Rowan"]
+
+  tab.click("Bands")
+  tab.click("Lock band 3")
+  tab.click("Recolor")
+  pairs = yarns_of(tab)
+  expect pairs[2] == Pair { motif: :b, background: :d }
+  expect pairs[6] == pairs[15] == Pair { motif: :e, background: :g }
+  tab.click("Undo")
+  expect pictures(tab) == before and tab.attribute("Lock band 3", "aria-pressed") == "true"
+}
+
+test "removing F recolors its six bands, and leaves the other eleven" {
+  tab = open_tab("/")
+  tab.click("Remove yarn F")
+  after = saved_design(tab) else panic("nothing was saved")
+  for at, band in Design("Eskdale").bands {
+    if [4, 7, 9, 10, 13, 16].has(at + 1) {
+      look = after.bands[at].look
+      expect look.motif == band.look.motif and look.way == band.look.way
+      expect look.yarns.is_in(after.basket) and after.basket.keys() == [:a, :b, :c, :d, :e]
+    } else {
+      expect after.bands[at] == band
+    }
   }
 }
