@@ -197,7 +197,7 @@ fn Design.with_reserved(self, offered: Basket) -> Basket {
 }
 
 pub fn Design.add_yarn(edit self) {
-  claim keeps_landscape(@bands, old @bands)
+  claim @bands == old @bands
   claim every letter, yarn in old @basket { @basket.get(letter) == yarn }
   claim if any letter: Letter { not (old @basket).has(letter) } {
     any letter: Letter { @basket.has(letter) and not (old @basket).has(letter) }
@@ -215,7 +215,13 @@ pub fn Design.add_yarn(edit self) {
 
 pub fn Design.remove_yarn(edit self, letter: Letter) {
   claim keeps_landscape(@bands, old @bands)
-  claim if old @basket.size > 2 and not old @is_reserved(letter) { not @basket.has(letter) }
+  claim every at, band in old @bands { band.look.yarns.has(letter) or @bands[at] == band }
+  claim if old @basket.size > 2 and not old @is_reserved(letter) {
+    not @basket.has(letter)
+  } else {
+    identical(self, old self)
+  }
+
   claim every other: Letter {
     other == letter or @basket.get(other) == (old @basket).get(other)
   }
