@@ -204,13 +204,7 @@ pub fn Design.add_yarn(edit self) {
   }
 
   letter = Letter.all.first_where(free => not @basket.has(free)) else return
-  var basket = copy @basket
-  basket[letter] = yarns.spare(@basket)
-
-  // Any band's yarn and the new one make two, so this basket isn't refused.
-  prove @basket.has(@bands[0].look.yarns.motif)
-  prove basket.size >= 2
-  @use_basket(basket)
+  @basket[letter] = yarns.spare(@basket)
 }
 
 pub fn Design.remove_yarn(edit self, letter: Letter) {
@@ -226,9 +220,10 @@ pub fn Design.remove_yarn(edit self, letter: Letter) {
     other == letter or @basket.get(other) == (old @basket).get(other)
   }
 
-  var basket = copy @basket
-  basket.retain((other, _) => other != letter)
-  @use_basket(basket)
+  if @basket.size <= 2 or @is_reserved(letter) { return }
+  @basket.retain((other, _) => other != letter)
+  looks = valley.replace_missing_yarns(@seed, @bands.map(band => band.look), @basket)
+  @bands = restyled(@bands, looks)
 }
 
 // It's still the same yarn, so this shows in locked bands too.

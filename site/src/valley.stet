@@ -61,6 +61,31 @@ pub fn recolor(seed: Str, looks: [Look], basket: Basket) -> List<Look> {
   painted
 }
 
+// Recolors just the looks that have a yarn that isn't in this basket.
+pub fn replace_missing_yarns(seed: Str, looks: [Look], basket: Basket) -> List<Look> {
+  claim result.size == looks.size and every look in result { look.yarns.is_in(basket) }
+  claim every at, look in looks {
+    result[at].motif == look.motif and result[at].way == look.way
+  }
+
+  claim every at, look in looks {
+    if look.yarns.is_in(basket) { result[at] == look }
+  }
+
+  var paint = dice(seed, 1), painted = List<Look>()
+  for look in looks {
+    yarns = if look.yarns.is_in(basket) {
+      look.yarns
+    } else {
+      coloring.pick(look.motif, basket, painted.map(below => below.yarns), edit paint)
+    }
+
+    painted.push(Look { ..look, yarns })
+  }
+
+  painted
+}
+
 // Motifs and yarns have their own streams, so that a new basket doesn't change the landscape.
 pub fn dice(seed: Str, stream: Int) -> Rng { random.stream(fnv.hash_32(seed.trim()), stream) }
 

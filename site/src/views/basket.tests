@@ -21,12 +21,14 @@ test "a new color goes wherever that yarn was" {
   expect before > 0 and uses(tab, "#112233") == before and uses(tab, "#2d5c46") == 0
 }
 
-test "a yarn that's removed leaves the scarf, and one that's added is put to use" {
+test "a yarn that's removed leaves the scarf, and Recolor puts one that's added to use" {
   tab = open_tab("/")
   tab.click("Remove yarn C")
   expect uses(tab, "#2d5c46") == 0 and tab.value("Name of yarn D") == "Sky"
   tab.click("Add a yarn")
-  expect tab.value("Name of yarn C") == "Plum" and uses(tab, "#68345c") > 0
+  expect tab.value("Name of yarn C") == "Plum" and uses(tab, "#68345c") == 0
+  tab.click("Recolor")
+  expect uses(tab, "#68345c") > 0
   for _ in 0..2 { tab.click("Add a yarn") }
 
   expect tab.is_disabled("Add a yarn")
