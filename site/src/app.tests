@@ -1,5 +1,6 @@
 import test_tabs { css, open_tab }
-import ./reading { enter, picture_of, pictures }
+import ./design { Design }
+import ./reading { enter, picture_of, pictures, saved_design }
 
 with test_tabs
 
@@ -10,6 +11,23 @@ test "the same seed brings back the same valley" {
   expect tab.value("Seed") != seed and pictures(tab) != first
   tab.type("Seed", seed)
   expect pictures(tab) == first
+}
+
+test "a space after the seed leaves her deer, and a letter regrows them" {
+  tab = open_tab("/")
+  tab.click("Edit band 2")
+  tab.type("Motif", "Deer")
+  tab.press("escape")
+  before = pictures(tab)
+  tab.press_in("Seed", "end")
+  for (key, seed) in [("space", "Eskdale "), ("backspace", "Eskdale")] {
+    tab.press(key)
+    expect tab.value("Seed") == seed and tab.texts(css("#band-2 strong")) == ["Deer"]
+    expect pictures(tab) == before
+  }
+
+  tab.press("s")
+  expect saved_design(tab) == Design("Eskdales")
 }
 
 test "a locked band outlasts new valleys, until it's unlocked" {
