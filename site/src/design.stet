@@ -1,5 +1,6 @@
 // All that the knitter has chosen. The stitches aren't kept, since they follow from it.
 import json { Json }
+import unicode
 import ./fit { StitchCount }
 import ./gauge { Weight }
 import ./snags { FloatLimit }
@@ -122,7 +123,11 @@ spec fn keeps_landscape(after: [Band], before: [Band]) -> Bool {
 
 pub fn Design.reseed(edit self, seed: Str) {
   claim @seed == seed
-  claim has_looks(@bands, old @bands, valley.grow(seed, @bands.size, @basket))
+  claim if unicode.trim(seed) == unicode.trim(old @seed) {
+    @bands == old @bands
+  } else {
+    has_looks(@bands, old @bands, valley.grow(seed, @bands.size, @basket))
+  }
 
   @seed = seed
   looks = valley.grow(seed, @bands.size, @basket)
