@@ -129,9 +129,12 @@ pub fn Design.reseed(edit self, seed: Str) {
     has_looks(@bands, old @bands, valley.grow(seed, @bands.size, @basket))
   }
 
+  if unicode.trim(seed) != unicode.trim(@seed) {
+    looks = valley.grow(seed, @bands.size, @basket)
+    @bands = restyled(@bands, looks)
+  }
+
   @seed = seed
-  looks = valley.grow(seed, @bands.size, @basket)
-  @bands = restyled(@bands, looks)
 }
 
 // Gives each band its new look, unless it's locked.

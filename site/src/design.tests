@@ -11,6 +11,7 @@ test "a new seed changes the bands that aren't locked" {
   }
 
   design.toggle_lock(4)
+  design.reseed("Wasdal")
   design.reseed("Wasdale")
   expect design == second
 }

@@ -1,4 +1,5 @@
 // The seeds that "New valley" chooses from.
+import unicode
 
 const places = [
   "Alder", "Birk", "Bram", "Cold", "Dove", "Ember", "Fern", "Glen", "Hazel", "Kestrel", "Lark",
@@ -10,6 +11,9 @@ const endings = [
   "vale",
 ]
 
-pub fn all() -> List<Text> {
-  places.flat_map(place => endings.map(ending => "{place}{ending}"))
+pub fn other_than(seed: Str) -> List<Text> {
+  names = places.flat_map(place => endings.map(ending => "{place}{ending}"))
+  names.filter(name => name != unicode.trim(seed))
 }
+
+expect other_than("Eskdale").has("Alderbeck") and not other_than("Alderbeck ").has("Alderbeck")

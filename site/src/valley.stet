@@ -2,6 +2,7 @@
 import fnv
 import json { Json }
 import random { Rng }
+import unicode
 import ./coloring
 import ./motifs { Motif, Shape }
 import ./yarns { Basket, Pair }
@@ -87,7 +88,9 @@ pub fn replace_missing_yarns(seed: Str, looks: [Look], basket: Basket) -> List<L
 }
 
 // Motifs and yarns have their own streams, so that a new basket doesn't change the landscape.
-pub fn dice(seed: Str, stream: Int) -> Rng { random.stream(fnv.hash_32(seed.trim()), stream) }
+pub fn dice(seed: Str, stream: Int) -> Rng {
+  random.stream(fnv.hash_32(unicode.trim(seed)), stream)
+}
 
 // Every valley has its sheep, firs and hills, and climbs roughly from the river to the stars.
 fn choose_scenes(count: Int, edit rng: Rng) -> List<Motif> {

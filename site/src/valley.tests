@@ -7,7 +7,7 @@ fn motifs_of(seed: Str, colorway: Colorway = :dale) -> List<Motif> {
 test "another seed grows another valley" { expect motifs_of("Eskdale") != motifs_of("Wasdale") }
 
 test "a seed has the same landscape in any colors" (seed: Text, colorway: Colorway) {
-  expect motifs_of(seed, colorway) == motifs_of(" {seed} ")
+  expect motifs_of(seed, colorway) == motifs_of(" {seed} ") == motifs_of("\u{a0}{seed}\u{3000}")
 }
 
 test "every valley starts at the water, and has sheep, firs and hills" (seed: Text) {

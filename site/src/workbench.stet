@@ -72,6 +72,6 @@ fn forget_history() {
 }
 
 pub fn new_valley() {
-  seeds = names.all().filter(name => name != @current.seed)
+  seeds = names.other_than(@current.seed)
   change(it => it.reseed(seeds[Random.below(seeds.size)]))
 }
