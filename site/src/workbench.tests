@@ -1,5 +1,5 @@
 import json
-import test_tabs { BrowserTab, css, open_tab }
+import test_tabs { BrowserTab, css, open_tab, wait }
 import ./reading { enter, open_design, pictures, saved_design, unusual_design }
 import ./yarns { Colorway, Yarn }
 
@@ -241,4 +241,23 @@ test "the design is kept where a crash can't take it" {
   tab = open_tab("/")
   tab.type("Seed", "Mine")
   expect tab.stored(:unsent, "design") == json.encode(Design("Mine"))
+}
+
+const notice = "Your saved design couldn't be read, so another valley is shown in its place."
+
+test "a saved design that was cut short gets a notice, until she changes something" {
+  set_time_limit(120s)
+  tab = open_tab("/")
+  first = pictures(tab)
+  expect not tab.is_visible(notice)
+  tab.click("Lock band 2")
+  tab.store(:unsent, "design", tab.stored(:unsent, "design")?.first_bytes(200), is_heard: false)
+  tab.reload()
+  expect pictures(tab) == first and tab.count(css(".locked")) == 0 and tab.is_visible(notice)
+  wait(1m)
+  expect tab.is_visible(notice)
+  tab.click("Lock band 3")
+  expect not tab.is_visible(notice)
+  tab.reload()
+  expect not tab.is_visible(notice)
 }
