@@ -30,8 +30,8 @@ task open_link {
 
   fragment = router.fragment()
   if decode(fragment.strip_prefix(prefix) else return) is some(shared) {
-    @offered = shared
-    if not workbench.is_saved or shared == workbench.current { accept_offer() }
+    @offered = if workbench.is_saved and shared != workbench.current { shared } else { none }
+    if @offered is none { workbench.open_unasked(shared) }
   } else {
     toasts.show("That link is damaged, so its valley couldn't be opened.", kind: :error)
   }
