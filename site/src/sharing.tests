@@ -3,8 +3,8 @@ import ./reading { open_design, pictures, saved_design, unusual_design }
 
 with test_tabs
 
-fn link_from(tab: BrowserTab) -> Text {
-  tab.click("Copy link")
+fn link_from(tab: BrowserTab, button: Str = "Copy link") -> Text {
+  tab.click(button)
   link = tab.copied() else panic("nothing was copied")
   expect link.starts_with("http")
   "/#{link.cut('#').1 else ""}"
@@ -31,6 +31,24 @@ test "a link asks before it replaces someone's own work" {
   tab.visit(link)
   tab.click(answer)
   expect tab.value("Seed") == seed
+}
+
+test "the question warns that hers will be gone, and gives her a link that brings it back" {
+  set_time_limit(120s)
+  other = link_from(open_tab("/", browser: "friend"))
+  tab = open_design(each(Design("Eskdale"), unusual_design()))
+  tab.type("Seed", "Mine")
+  own = saved_design(tab)
+  tab.visit(other)
+  expect tab.has_text(css("dialog"), "gone for good once this page is closed or reloaded")
+  link = link_from(tab, button: "Copy a link to mine")
+  expect tab.is_visible("A link to your valley has been copied.") and saved_design(tab) == own
+  tab.click("Open it")
+  tab.reload()
+  expect saved_design(tab) == Design("Eskdale")
+  tab.visit(link)
+  tab.click("Open it")
+  expect tab.value("Seed") == "Mine" and saved_design(tab) == own
 }
 
 test "a link that was cut short says so" {
