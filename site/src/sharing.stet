@@ -19,7 +19,7 @@ pub action copy_link() {
   address = window.location.href
   link = "{address.cut('#').0}#{prefix}{codec.base64(json.encode(workbench.current))}"
   if await Clipboard.write(link) {
-    toasts.show("A link to this valley has been copied.", kind: :success)
+    toasts.show("A link to your valley has been copied.", kind: :success)
   } else {
     toasts.show("This browser wouldn't copy the link.", kind: :error)
   }
@@ -53,9 +53,12 @@ pub view Offer() {
   <dialog.AlertDialog aria-label="Open the valley in this link?" on.close={@offered = none}>
     <div class="stack">
       <h2>"Open the valley in this link?"</h2>
-      <p>"It takes the place of the one that you were working on."</p>
+      <p>
+        "It takes the place of the one that you were working on. Yours will be gone for good once this page is closed or reloaded."
+      </p>
       <div class="row">
         <button on.click={@offered = none}>"Keep mine"</button>
+        <button on.click={copy_link()}>"Copy a link to mine"</button>
         <button class="primary" on.click={accept_offer()}>"Open it"</button>
       </div>
     </div>
