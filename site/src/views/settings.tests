@@ -1,4 +1,4 @@
-import test_tabs { css, open_tab }
+import test_tabs { BrowserTab, css, open_tab }
 import ../reading { enter, open_design, unusual_design }
 
 with test_tabs
@@ -25,4 +25,18 @@ test "no stitch count moves a button or a field" {
     enter(tab, "Stitches around", "{count}")
     expect tab.bounding_boxes(controls) == before
   }
+}
+
+// `set_printing` wouldn't do. Its styles hide the fields, which ends an entry as real printing
+// doesn't.
+fn print_from_browser(tab: BrowserTab) -> Text {
+  tab.fire_event(css("body"), "beforeprint")
+  tab.texts(css(".pattern"))[0]
+}
+
+test "the browser's own Print takes a count that's typed but not entered" {
+  tab = open_tab("/")
+  tab.click("Pattern")
+  tab.type("Stitches around", "120")
+  expect print_from_browser(tab).contains("cast on 120 stitches")
 }
