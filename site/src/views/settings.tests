@@ -1,5 +1,5 @@
 import test_tabs { BrowserTab, css, open_tab }
-import ../reading { enter, open_design, unusual_design }
+import ../reading { enter, open_design, saved_design, unusual_design }
 
 with test_tabs
 
@@ -39,4 +39,31 @@ test "the browser's own Print takes a count that's typed but not entered" {
   tab.click("Pattern")
   tab.type("Stitches around", "120")
   expect print_from_browser(tab).contains("cast on 120 stitches")
+}
+
+test "whatever she's typing, the browser prints what it would once she had left the field" {
+  set_time_limit(120s)
+  (field, text) = each(
+    ("Stitches around", "120"),
+    ("Stitches around", "12"),
+    ("Stitches around", ""),
+    ("Seed", "Mine"),
+    ("Longest float", "9"),
+    ("Name of yarn A", "Sea"),
+  )
+  tab = open_design(unusual_design())
+  tab.click("Pattern")
+  tab.type(field, text)
+  printed = print_from_browser(tab)
+  tab.focus("Print pattern")
+  expect printed == print_from_browser(tab)
+}
+
+test "after printing, she can type over the count to get back the one that she had" {
+  tab = open_design(unusual_design())
+  tab.type("Stitches around", "48")
+  tab.fire_event(css("body"), "beforeprint")
+  for key in ["backspace", "3", "tab"] { tab.press(key) }
+
+  expect tab.value("Stitches around") == "43" and saved_design(tab) == unusual_design()
 }
