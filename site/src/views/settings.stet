@@ -1,4 +1,5 @@
 // The seed, and the measurements of the tube.
+import browser
 import icons { Icon }
 import ../fit
 import ../gauge { Weight }
@@ -39,6 +40,7 @@ pub view TubeSettings() {
           value={@design.stitch_count}
           on.change={workbench.change(it => it.set_stitch_count(value))}
           on.keydown={event.stop_propagation()}
+          on.mount={enter_before_printing(element)}
         />
       </label>
       <label>
@@ -64,6 +66,15 @@ pub view TubeSettings() {
     </small>
     <LimitSlider/>
   </section>
+}
+
+// "Print pattern" enters a count by taking the focus from its field. The browser's Print doesn't.
+fn enter_before_printing(field: HTMLElement) {
+  window.on_beforeprint(_ => {
+    if not field.is_same_node(document.active_element) { return }
+    field.blur()
+    field.focus(prevent_scroll: true)
+  })
 }
 
 view LimitSlider() {
