@@ -58,7 +58,7 @@ view BandButtons(band: KnitBand) {
       disabled={band.is_locked}
       on.click={workbench.change(it => it.reroll(band.id, luck()))}
     >
-      <Icon name={icons.dices}/>
+      <Icon name={icons.shuffle}/>
     </button>
     <menus.Popover
       class="ghost icon small"
