@@ -12,13 +12,28 @@ pub const ewe = """
   ..#.#..#.#....
   """
 
+// The lamb is nearly as tall as its mother, since open sky beside a figure fills up with accents.
 pub const lamb = """
-  .....##.
-  .###.###
-  ######..
-  ######..
-  .#..#...
-  .#..#...
+  ...###.
+  ...####
+  #...##.
+  #####..
+  #####..
+  #####..
+  #...#..
+  #...#..
+  """
+
+pub const mother_ewe = """
+  ...###...##..
+  ..#####.#####
+  .#######.####
+  ##########...
+  ##########...
+  ##########...
+  .#########...
+  .#.#...#.#...
+  .#.#...#.#...
   """
 
 pub const staring_ewe = """
@@ -173,6 +188,30 @@ pub const boat = """
   .###########.
   ..#########..
   ...#######...
+  """
+
+pub const dinghy = """
+  .....#.....
+  ...#.##....
+  ..##.###...
+  .###.####..
+  ####.#####.
+  .....#.....
+  ###########
+  .#########.
+  ..#######..
+  """
+
+pub const anchor = """
+  ...###...
+  ...#.#...
+  ...###...
+  ....#....
+  ..#####..
+  ....#....
+  ##..#..##
+  .##.#.##.
+  ..#####..
   """
 
 pub const dove = """

@@ -34,10 +34,14 @@ pub type Shape = respaced(List<Text>) | stretched(Contour)
 pub fn Motif.shapes(self) -> List<Shape> {
   match self {
     :trout => [:respaced([art.trout]), :respaced([art.trout, art.pebble])]
-    :boats => [:respaced([art.boat]), :respaced([art.boat, art.trout])]
+    :boats => [:respaced([art.boat]), :respaced([art.dinghy, art.anchor])]
     :flowers => [:respaced([art.tulip]), :respaced([art.daisy]), :respaced([art.tulip, art.daisy])]
     :hares => [:respaced([art.hare]), :respaced([art.hare, art.tulip])]
-    :sheep => [:respaced([art.staring_ewe]), :respaced([art.ewe]), :respaced([art.lamb, art.ewe])]
+    :sheep => [
+      :respaced([art.staring_ewe]),
+      :respaced([art.ewe]),
+      :respaced([art.lamb, art.mother_ewe]),
+    ]
     :cottages => [
       :respaced([art.cottage, art.sapling]),
       :respaced([art.gable]),

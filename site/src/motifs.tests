@@ -39,7 +39,7 @@ test "every shape can be drawn for every stitch count, with its figures whole" {
 fn subjects(motif: Motif) -> (List<Text>, List<Contour>) {
   match motif {
     :trout => ([art.trout], [])
-    :boats => ([art.boat], [])
+    :boats => ([art.boat, art.dinghy], [])
     :flowers => ([art.tulip, art.daisy], [])
     :hares => ([art.hare], [])
     :sheep => ([art.ewe, art.staring_ewe, art.lamb], [])

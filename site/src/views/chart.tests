@@ -176,6 +176,18 @@ test "every piece of every chart has its own band's stitches, rings and two colo
   }
 }
 
+// With 108 and 80 accents, the smaller figure in each can't be made out.
+test "at a limit of 5, the first valley's boats and sheep have few accents" {
+  tab = open_tab("/")
+  tab.type("Longest float", "5")
+  tab.click("Pattern")
+  for (number, accents) in [(2, 68), (6, 40)] {
+    rounds = read_with_rings(tab, number)
+    in_repeat = rounds.join("").bytes.count(mark => mark is '*' | 'o')
+    expect rounds.size == 13 and in_repeat * 96 / rounds[0].size == accents
+  }
+}
+
 const black = "#444444ff"
 const white = "#ffffffff"
 
