@@ -30,44 +30,69 @@ pub table Motif | label: Str  | zone: Zone | is_grounded: Bool {
 
 pub type Shape = respaced(List<Text>) | stretched(Contour)
 
+pub data Style { label: Text, shape: Shape }
+
 // Each motif can be drawn in a few ways.
-pub fn Motif.shapes(self) -> List<Shape> {
+pub fn Motif.styles(self) -> List<Style> {
   match self {
-    :trout => [:respaced([art.trout]), :respaced([art.trout, art.pebble])]
-    :boats => [:respaced([art.boat]), :respaced([art.dinghy, art.anchor])]
-    :flowers => [:respaced([art.tulip]), :respaced([art.daisy]), :respaced([art.tulip, art.daisy])]
-    :hares => [:respaced([art.hare]), :respaced([art.hare, art.tulip])]
+    :trout => [
+      respaced("Trout", [art.trout]),
+      respaced("Trout and bubble", [art.trout, art.pebble]),
+    ]
+    :boats => [
+      respaced("Sailboat", [art.boat]),
+      respaced("Boat and anchor", [art.dinghy, art.anchor]),
+    ]
+    :flowers => [
+      respaced("Tulip", [art.tulip]),
+      respaced("Daisy", [art.daisy]),
+      respaced("Tulip and daisy", [art.tulip, art.daisy]),
+    ]
+    :hares => [respaced("Hare", [art.hare]), respaced("Hare and tulip", [art.hare, art.tulip])]
     :sheep => [
-      :respaced([art.staring_ewe]),
-      :respaced([art.ewe]),
-      :respaced([art.lamb, art.mother_ewe]),
+      respaced("Ewe from the front", [art.staring_ewe]),
+      respaced("Ewe from the side", [art.ewe]),
+      respaced("Ewe and lamb", [art.lamb, art.mother_ewe]),
     ]
     :cottages => [
-      :respaced([art.cottage, art.sapling]),
-      :respaced([art.gable]),
-      :respaced([art.cottage, art.gable]),
+      respaced("Cottage and sapling", [art.cottage, art.sapling]),
+      respaced("Gable end", [art.gable]),
+      respaced("Cottage and gable end", [art.cottage, art.gable]),
     ]
-    :deer => [:respaced([art.stag]), :respaced([art.stag, art.sapling])]
+    :deer => [respaced("Stag", [art.stag]), respaced("Stag and sapling", [art.stag, art.sapling])]
     :firs => [
-      :respaced([art.fir]),
-      :respaced([art.spruce]),
-      :respaced([art.fir, art.sapling]),
-      :respaced([art.spruce, art.sapling]),
+      respaced("Fir", [art.fir]),
+      respaced("Spruce", [art.spruce]),
+      respaced("Fir and sapling", [art.fir, art.sapling]),
+      respaced("Spruce and sapling", [art.spruce, art.sapling]),
     ]
-    :hills => [:stretched(:downs), :stretched(:knolls), :stretched(:furrows)]
-    :mountains => [:stretched(:snowcaps), :stretched(:ridges)]
-    :birds => [:respaced([art.dove]), :respaced([art.gull])]
-    :clouds => [:respaced([art.cloud]), :respaced([art.cloud, art.moon])]
+    :hills => [
+      stretched("Rolling downs", :downs), stretched("Round knolls", :knolls),
+      stretched("Furrows", :furrows),
+    ]
+    :mountains => [stretched("Snowcaps", :snowcaps), stretched("Shaded ridges", :ridges)]
+    :birds => [respaced("Dove", [art.dove]), respaced("Gull", [art.gull])]
+    :clouds => [respaced("Cloud", [art.cloud]), respaced("Cloud and moon", [art.cloud, art.moon])]
     :stars => [
-      :respaced([art.star]),
-      :respaced([art.moon, art.twinkle]),
-      :respaced([art.star, art.twinkle]),
+      respaced("Eight-pointed star", [art.star]),
+      respaced("Moon and star", [art.moon, art.twinkle]),
+      respaced("Large and small stars", [art.star, art.twinkle]),
     ]
-    :water => [:stretched(:ripples), :stretched(:swell)]
-    :fence => [:stretched(:pickets), :stretched(:stones)]
-    :path => [:stretched(:zigzag), :respaced([art.pebble]), :respaced([art.pebble, art.cross])]
+    :water => [stretched("Ripples", :ripples), stretched("Waves", :swell)]
+    :fence => [stretched("Pickets", :pickets), stretched("Stone wall", :stones)]
+    :path => [
+      stretched("Zigzag", :zigzag),
+      respaced("Pebbles", [art.pebble]),
+      respaced("Pebbles and crosses", [art.pebble, art.cross]),
+    ]
   }
 }
+
+fn respaced(label: Str, parts: List<Text>) -> Style { Style { label, shape: :respaced(parts) } }
+
+fn stretched(label: Str, contour: Contour) -> Style { Style { label, shape: :stretched(contour) } }
+
+pub fn Motif.shapes(self) -> List<Shape> { @styles().map(style => style.shape) }
 
 pub fn Shape.room(self) -> Room {
   match self {

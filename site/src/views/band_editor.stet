@@ -24,13 +24,13 @@ pub view BandEditor(band: KnitBand) {
       </select>
     </label>
     <div class="segmented" role="group" aria-label="Style">
-      for way in 0..look.motif.shapes().size {
+      for way, style in look.motif.styles() key way {
         <button
           class="small"
           aria-pressed={look.way == way}
           on.click={restyle(Look { ..look, way: u8(way) })}
         >
-          "Style {way + 1}"
+          {style.label}
         </button>
       }
     </div>

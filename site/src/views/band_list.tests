@@ -1,4 +1,5 @@
 import test_tabs { css, open_tab }
+import ../motifs { Motif }
 import ../reading { open_design, open_one_band, picture_of, pictures, saved_design, unusual_design }
 import ../valley { Look }
 import ../yarns { Pair }
@@ -74,9 +75,24 @@ test "another style redraws the motif, here with a lamb that needs a wider repea
   tab = open_one_band(:sheep)
   expect tab.texts(css(".caption small")) == ["6 × 16 sts"]
   tab.click("Edit band 1")
-  tab.click("Style 3")
+  tab.click("Ewe and lamb")
   expect tab.texts(css(".caption small")) == ["4 × 24 sts"]
   expect tab.is_disabled("Remove this band")
+}
+
+test "every style has a name of its own, which picks it and fits a phone" {
+  set_time_limit(120s)
+  tab = open_one_band(:sheep)
+  tab.resize(360, 740)
+  tab.click("Edit band 1")
+  for motif in Motif.all {
+    tab.type("Motif", motif.label)
+    expect not tab.overflows_horizontally(css("#band-1 :is([role=dialog], .segmented)"))
+    for way, style in motif.styles() {
+      tab.click(css(".segmented button", text: style.label))
+      expect saved_design(tab)?.bands[0].look.way == u8(way)
+    }
+  }
 }
 
 test "a band's controls find it by its id, and change nothing else in the design" {
@@ -86,7 +102,7 @@ test "a band's controls find it by its id, and change nothing else in the design
   tab.click("Another motif for band 4")
   tab.click("Edit band 4")
   tab.type("Motif", "Fir trees")
-  tab.click("Style 4")
+  tab.click("Spruce and sapling")
   tab.type("Motif yarn", "E · Lingonberry")
   tab.type("Background yarn", "D · Ice")
   tab.press("escape")
