@@ -60,14 +60,23 @@ Ctrl+Z is the page's Undo, even in the seed. In the stitch count it only takes b
 - **A chart is laid out from those stitches.** Its pieces cover the repeat once, each square has its
   own stitch's yarn, and just the accents have rings (charting.stet). Turning that layout into SVG
   is only tested.
+- **A chart's two colors have a contrast of at least 2.5 to 1.** They're its yarns' own, unless those
+  have less or you ask for black and white (charting.stet). That measure ignores opacity, but a
+  design that's read from text has only opaque yarns (design.stet). That links and storage are read
+  that way, and keep their colors otherwise, is only tested.
 - **No edit changes your stitch count, limit, yarn weight or seed,** but the one that sets it
   (design.stet).
 - **A locked band can't be restyled or removed.** It keeps its place unless you move or remove a
-  band, and its colors unless you edit one of its yarns (design.stet).
+  band, and its colors unless you edit one of its yarns. So **Recolor** never changes it
+  (design.stet).
+- **Adding a yarn changes no band, and removing one changes only those that used it.** A removal is
+  refused, and changes nothing, just if the yarn is in a locked band or is one of the last two
+  (design.stet).
 - **An edit does its job.** Locking, restyling, trying another motif, adding, removing and moving
-  act on that band, and leave the others as they were. A new seed regrows the unlocked bands. A new
-  basket, or a yarn that's added, removed or edited, changes those yarns and no motif (design.stet,
-  band_edits.stet). Which motifs and yarns get picked is only tested.
+  act on that band, and leave the others as they were. A new seed regrows the unlocked bands, and
+  changes none if it differs only in the spaces at its ends. A new basket, or a yarn that's added,
+  removed or edited, changes those yarns and no motif. **Recolor** changes no motif or style, nor the
+  basket (design.stet, band_edits.stet). Which motifs and yarns get picked is only tested.
 - **Every yarn in the scarf is on the list to buy.** Its meters cover four widths for each stitch
   that's counted, with 10% to spare, and its balls hold those meters (estimate.stet). A ball's length
   is roughly in step with its weight's gauge (gauge.stet). Counting the stitches, floats, tails,
@@ -75,8 +84,7 @@ Ctrl+Z is the page's Undo, even in the seed. In the stitch count it only takes b
 
 The proofs stop at the design, the stitches and the chart's layout, and cover the calls that return.
 Undo, a link and another tab replace the whole design, so the rules about edits don't apply to them.
-The accents aren't always as few as possible: a few in the background could be left out. Nothing
-says that a chart's two colors can be told apart.
+The accents aren't always as few as possible: a few in the background could be left out.
 
 ## What's checked as the page runs
 
@@ -96,8 +104,9 @@ says that a chart's two colors can be told apart.
   and haven't been checked against real yarn.
 - That following the charts leaves just each one's two yarns attached.
 - That a control makes its own edit and no other, and that a link carries all of a design.
-- Undo, saving, printing, the view of the floats, and fitting a phone. That a design outlasts a
-  crash of the browser has only been tried by hand.
+- Undo, saving, the notice of an unreadable design, printing, the view of the floats, and fitting a
+  phone. Two things have only been tried by hand: that a design outlasts a crash of the browser, and
+  that Chromium redraws a count that's still being typed in time for its PDF.
 
 ## Where the brief was silent
 
@@ -110,6 +119,10 @@ says that a chart's two colors can be told apart.
 - The scarf is two like halves, grafted at the neck, so that the valley stands upright on both ends.
 - A locked band is still refitted to a new stitch count or limit, can still be dragged, and follows
   a yarn whose color you change by hand.
+- A band that loses one yarn has both picked afresh. **Recolor** goes by the seed, the motifs and the
+  basket, so a second press changes nothing, and the page says so.
+- A dismissed notice stays dismissed after a reload. A link opens without asking in place of a design
+  that can't be read, and the notice stays up.
 - Estimates assume a typical gauge for the yarn's weight, and that a stitch takes four times its
   width in yarn. They count floats, tails, the fringe, and a round for each cast-on and the graft.
 
