@@ -26,6 +26,27 @@ knitted one of its scarves yet.
 - **Accents never fill in all of a round's background,** since the outline matters more. So a round
   that's nearly all motif, such as the foot of a hill, gets its accents in the motif.
 - **A tube has 32 to 240 stitches, and the float limit is from 4 to 12.**
+- **Every size and yarn figure follows your swatch.** You may give your stitches and rounds to 10 cm,
+  from 10 to 50 in halves, and the meters in a ball, from 10 to 2,000. A blank field shows and uses
+  the weight's typical figure, and yours stay when the weight changes. The pattern says which are
+  yours. No chart changes.
+- **What you have of a yarn, plus the balls that you're told to buy, covers its estimate.** You may
+  give 0 to 9,999 m for each. A yarn is short by whatever its estimate, spare included, exceeds that,
+  and one that's left blank is never short. An amount outlasts a new name or color, and goes when its
+  yarn is removed or replaced by a ready-made basket.
+- **Make my yarn last never leaves you shorter of any yarn.** It changes only the yarns of unlocked
+  bands that use a short one, and never picks a pair of low contrast. **It looks at one band at a
+  time,** and stops when nothing is short, or when no such change to a single band would cut a
+  shortfall. So a yarn may stay short although changing several bands together would have helped.
+- **Fit to length brings each half within three rounds of half your length,** which is from 60 to
+  250 cm without the fringe. It adds or removes unlocked bands, and those that stay keep their order,
+  motifs, styles and yarns. Lengthening keeps every band, unless the limit of 60 is in the way. New
+  scenes go where they belong in the climb, with borders among them, and shortening thins the whole
+  valley. It refuses, and changes no band, only when locked bands make the length impossible.
+- **Neither button removes a locked band, or changes its motif, style or yarns,** though it may get a
+  new number. Each is one step of Undo. No other edit refits the length or makes the yarn last.
+- **Your swatch, amounts and length are saved, linked, undone and printed as the stitch count is.**
+  Any of them can be cleared, and older saves and links open with them blank.
 
 ## Using it
 
