@@ -11,12 +11,13 @@
   position: relative;
   align-self: stretch;
   display: grid;
-  grid-template-columns: minmax(0, 1fr) 5.5rem auto;
+  grid-template-columns: minmax(0, 1fr) 1.5rem 5.5rem auto;
   align-items: center;
-  column-gap: 0.75rem;
+  column-gap: 0.5rem;
   width: 100%;
 }
 
+.ordinal { text-align: end; font-variant-numeric: tabular-nums }
 .caption { display: grid; line-height: 1.2 }
 .caption strong { font-family: var(--font-heading); font-weight: 600 }
 .buttons { display: flex }
@@ -25,6 +26,6 @@
 
 /* There's no room for a caption on a phone. */
 @media (width < 36rem) {
-  .band { grid-template-columns: minmax(0, 1fr) auto; column-gap: 0.25rem }
+  .band { grid-template-columns: minmax(0, 1fr) 1.25rem auto; column-gap: 0.25rem }
   .caption { display: none }
 }

@@ -36,6 +36,7 @@ pub view BandList() {
 view BandRow(band: KnitBand) {
   <div class="band" id="band-{band.number}" class.locked={band.is_locked}>
     <Swatch band={band}/>
+    <span class="ordinal muted">"{band.number}"</span>
     <div class="caption">
       <strong>{band.look.motif.label}</strong>
       <small class="muted">"{band.fabric.repeats()} × {band.fabric.width} sts"</small>

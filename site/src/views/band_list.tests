@@ -139,3 +139,14 @@ test "a drag that starts in a band's form doesn't move the band" {
   tab.click("Lock band 5")
   expect not tab.is_visible("Remove this band")
 }
+
+test "each band shows the number that its chart has, on a phone too" {
+  tab = open_design(unusual_design())
+  names = tab.texts(css(".caption strong"))
+  tab.resize(each(1400, 360), 1000)
+  numbers = tab.texts(css(".band .ordinal"))
+  expect numbers == ["5", "4", "3", "2", "1"] and tab.is_visible(css("#band-1 .ordinal"))
+  tab.click("Pattern")
+  expect tab.texts(css(".chart h4")).reversed()
+    == List.filled_by(5, at => "{numbers[at]}. {names[at]}")
+}
