@@ -2,7 +2,7 @@
 import json { Json }
 import unicode
 import ./fit { StitchCount }
-import ./gauge { Weight }
+import ./gauge { Gauge, OwnGauge, Weight }
 import ./snags { FloatLimit }
 import ./valley { Look }
 import ./yarns { Basket, Colorway, Letter, Pair, Yarn }
@@ -17,6 +17,7 @@ pub type Design {
   pub readonly stitch_count: StitchCount = 96,
   pub readonly limit: FloatLimit = 7,
   pub readonly weight: Weight = :dk,
+  pub readonly own_gauge: OwnGauge = OwnGauge {},
   pub readonly seed: Text,
   pub readonly basket: Basket,
   pub readonly bands: List<Band>,
@@ -31,6 +32,7 @@ pub type Design {
   claim every method except [set_stitch_count] { @stitch_count == old @stitch_count }
   claim every method except [set_limit] { @limit == old @limit }
   claim every method except [set_weight] { @weight == old @weight }
+  claim every method except [set_own_gauge] { @own_gauge == old @own_gauge }
   claim every method except [reseed] { @seed == old @seed }
   claim every method except [use_basket, add_yarn, remove_yarn, edit_yarn] {
     identical(@basket, old @basket)
@@ -88,6 +90,14 @@ pub fn Design.set_weight(edit self, weight: Weight) {
 
   @weight = weight
 }
+
+pub fn Design.set_own_gauge(edit self, own_gauge: OwnGauge) {
+  claim identical(self, Design { ..old self, own_gauge })
+
+  @own_gauge = own_gauge
+}
+
+pub fn Design.gauge(self) -> Gauge { @own_gauge.or_typical(@weight) }
 
 // Each band that was locked is in the same place, with the same motif, in the same colors.
 pub spec fn keeps_locked(after: Design, before: Design) -> Bool {

@@ -1,5 +1,5 @@
 // Works out how much of each yarn the whole scarf takes.
-import ./gauge { Weight, halves }
+import ./gauge { Gauge, halves }
 import ./scarf { KnitBand }
 import ./stitches { is_stranded }
 import ./yarns { Letter }
@@ -13,56 +13,55 @@ pub const spare_percent = 10
 pub data Estimate { letter: Letter, stitches: Int, meters: Int, balls: Int }
 
 // Has a line for each yarn that some band uses. `bands` is one half of the scarf.
-pub fn estimate_yarns(bands: [KnitBand], weight: Weight) -> List<Estimate> {
+pub fn estimate_yarns(bands: [KnitBand], gauge: Gauge) -> List<Estimate> {
   claim every letter: Letter {
     (any line in result { line.letter == letter })
       == any band in bands { band.look.yarns.has(letter) }
   }
 
-  claim every line in result { is_enough(line, weight) }
+  claim every line in result { is_enough(line, gauge) }
 
   used = Letter.all.filter(letter => bands.any(band => band.look.yarns.has(letter)))
-  used.map(letter => estimate_yarn(bands, letter, weight))
+  used.map(letter => estimate_yarn(bands, letter, gauge))
 }
 
 // She isn't sent home short: the balls hold the meters, and those are enough for a loop of four
 // widths in each of the stitches, with a tenth to spare.
-spec fn is_enough(line: Estimate, weight: Weight) -> Bool {
-  line.balls * weight.ball_meters >= line.meters
-    and line.meters * 1000 * weight.stitches >= line.stitches * 4 * 110
+spec fn is_enough(line: Estimate, gauge: Gauge) -> Bool {
+  line.balls * gauge.ball_meters >= line.meters
+    and line.meters * 1000 * gauge.stitches.in_20_cm >= line.stitches * 4 * 220
 }
 
-fn estimate_yarn(bands: [KnitBand], letter: Letter, weight: Weight) -> Estimate {
-  claim result.letter == letter and is_enough(result, weight)
+fn estimate_yarn(bands: [KnitBand], letter: Letter, gauge: Gauge) -> Estimate {
+  claim result.letter == letter and is_enough(result, gauge)
 
-  var half_mm = end_mm(bands[0], letter, weight), half_stitches = 0
+  var half_mm = end_mm(bands[0], letter, gauge), half_stitches = 0
   for band in bands {
-    invariant half_mm * weight.stitches >= half_stitches * 4 * 100
+    invariant half_mm * gauge.stitches.in_20_cm >= half_stitches * 4 * 200
 
-    half_mm += band_mm(band, letter, weight)
+    half_mm += band_mm(band, letter, gauge)
     half_stitches += stitches_in(band, letter)
   }
 
-  (meters, balls) =
-    to_buy(halves * half_mm + graft_mm(bands[bands.size - 1], letter, weight), weight)
+  (meters, balls) = to_buy(halves * half_mm + graft_mm(bands[bands.size - 1], letter, gauge), gauge)
   Estimate { letter, stitches: halves * half_stitches, meters, balls }
 }
 
 // Returns meters and balls. Running out is worse than having some left, so both round up.
-fn to_buy(needed_mm: Int, weight: Weight) -> (Int, Int) {
+fn to_buy(needed_mm: Int, gauge: Gauge) -> (Int, Int) {
   claim result.0 * 1000 * 100 >= needed_mm * 110 > (result.0 - 1) * 1000 * 100
-  claim result.1 * weight.ball_meters >= result.0 > (result.1 - 1) * weight.ball_meters
+  claim result.1 * gauge.ball_meters >= result.0 > (result.1 - 1) * gauge.ball_meters
 
   meters = (needed_mm * (100 + spare_percent)).ceil_div(100 * 1000)
-  (meters, meters.ceil_div(weight.ball_meters))
+  (meters, meters.ceil_div(gauge.ball_meters))
 }
 
-fn band_mm(band: KnitBand, letter: Letter, weight: Weight) -> Int {
-  claim result * weight.stitches >= stitches_in(band, letter) * 4 * 100
+fn band_mm(band: KnitBand, letter: Letter, gauge: Gauge) -> Int {
+  claim result * gauge.stitches.in_20_cm >= stitches_in(band, letter) * 4 * 200
 
   if not band.look.yarns.has(letter) { return 0 }
   widths = widths_in_a_loop * stitches_in(band, letter) + stitches_passed(band, letter)
-  (widths * 100).ceil_div(weight.stitches) + tails_mm
+  (widths * 200).ceil_div(gauge.stitches.in_20_cm) + tails_mm
 }
 
 fn stitches_in(band: KnitBand, letter: Letter) -> Int {
@@ -76,18 +75,18 @@ fn stitches_passed(band: KnitBand, letter: Letter) -> Int {
 }
 
 // One end's cast-on and fringe.
-fn end_mm(first: KnitBand, letter: Letter, weight: Weight) -> Int {
+fn end_mm(first: KnitBand, letter: Letter, gauge: Gauge) -> Int {
   if letter != first.first_yarn() { return 0 }
-  round_mm(first, weight) + tassels(first.fabric.stitch_count) * tassel_mm
+  round_mm(first, gauge) + tassels(first.fabric.stitch_count) * tassel_mm
 }
 
-fn graft_mm(last: KnitBand, letter: Letter, weight: Weight) -> Int {
-  if letter == last.last_yarn() { round_mm(last, weight) + tails_mm } else { 0 }
+fn graft_mm(last: KnitBand, letter: Letter, gauge: Gauge) -> Int {
+  if letter == last.last_yarn() { round_mm(last, gauge) + tails_mm } else { 0 }
 }
 
 // Casting on and grafting each make a round of loops that's on no chart.
-fn round_mm(band: KnitBand, weight: Weight) -> Int {
-  (widths_in_a_loop * band.fabric.stitch_count * 100).ceil_div(weight.stitches)
+fn round_mm(band: KnitBand, gauge: Gauge) -> Int {
+  (widths_in_a_loop * band.fabric.stitch_count * 200).ceil_div(gauge.stitches.in_20_cm)
 }
 
 // How many tassels close each end.

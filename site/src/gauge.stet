@@ -20,13 +20,68 @@ claim every weight: Weight {
     <= 25 * weight.stitches * weight.stitches
 }
 
+// The stitches or the rounds in 10 cm. It goes in halves, so it's a whole number in 20 cm.
+pub data Density { in_20_cm: Int } where 20 <= in_20_cm <= 100
+
+pub Density is Shown {
+  fn text(self) -> Text {
+    "{@in_20_cm / 2}{if @in_20_cm % 2 == 0 { "" } else { ".5" }}"
+  }
+}
+
+pub Density is FromText {
+  is_number = true
+  fn read(text: Str) -> Density? {
+    doubled = 2.0 * (try text.to_float())
+    in_20_cm = try doubled.to_int()
+    if F64(in_20_cm) == doubled and 20 <= in_20_cm <= 100 { Density { in_20_cm } } else { none }
+  }
+}
+
+pub type BallMeters = Int where 10 <= it <= 2000, "A ball has from 10 to 2,000 meters."
+
+// What every size and yarn figure is worked out from.
+pub data Gauge { stitches: Density, rounds: Density, ball_meters: BallMeters }
+
+// The figures that she has given, from her swatch and her yarn's label.
+pub data OwnGauge {
+  stitches: Density? = none,
+  rounds: Density? = none,
+  ball_meters: BallMeters? = none,
+}
+
+pub OwnGauge is Json
+
+pub fn Weight.typical(self) -> Gauge {
+  Gauge {
+    stitches: Density { in_20_cm: 2 * @stitches },
+    rounds: Density { in_20_cm: 2 * @rounds },
+    ball_meters: @ball_meters,
+  }
+}
+
+pub fn OwnGauge.or_typical(self, weight: Weight) -> Gauge {
+  claim result.stitches.in_20_cm == (@stitches?.in_20_cm else (2 * weight.stitches))
+  claim result.rounds.in_20_cm == (@rounds?.in_20_cm else (2 * weight.rounds))
+  claim result.ball_meters == (@ball_meters else weight.ball_meters)
+
+  typical = weight.typical()
+  Gauge {
+    stitches: @stitches else typical.stitches,
+    rounds: @rounds else typical.rounds,
+    ball_meters: @ball_meters else typical.ball_meters,
+  }
+}
+
 // The scarf is two tubes grafted at the neck, so that the valley stands upright on both ends.
 pub const halves = 2
 
-pub fn Weight.flat_width_mm(self, stitch_count: Int) -> Int { stitch_count * 100 / @stitches / 2 }
+pub fn Gauge.flat_width_mm(self, stitch_count: Int) -> Int {
+  stitch_count * 200 / @stitches.in_20_cm / 2
+}
 
-pub fn Weight.length_mm(self, rounds_in_half: Int) -> Int {
-  halves * rounds_in_half * 100 / @rounds
+pub fn Gauge.length_mm(self, rounds_in_half: Int) -> Int {
+  halves * rounds_in_half * 200 / @rounds.in_20_cm
 }
 
 pub fn show_size(mm: Int) -> Text { "{(mm + 5) / 10} cm ({(10 * mm + 127) / 254} in)" }

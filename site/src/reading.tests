@@ -2,6 +2,7 @@
 import json
 import test_tabs { BrowserTab, css, open_tab }
 import ./design { Design }
+import ./gauge { Density, OwnGauge }
 import ./motifs { Motif }
 import ./valley { Look }
 import ./yarns { Colorway, Pair, Yarn, hex }
@@ -57,5 +58,6 @@ pub fn unusual_design() -> Design {
   unusual.set_stitch_count(43)
   unusual.set_limit(5)
   unusual.set_weight(:aran)
+  unusual.set_own_gauge(OwnGauge { stitches: Density.read("18.5"), rounds: Density.read("21"), ball_meters: 90 })
   unusual
 }

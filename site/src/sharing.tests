@@ -104,6 +104,9 @@ test "a link whose design breaks a rule is refused" {
     (`"limit":5`, `"limit":13`),
     (`"stitch_count":43`, `"stitch_count":31`),
     (`"stitch_count":43`, `"stitch_count":241`),
+    (`"stitches":"18.5"`, `"stitches":"18.3"`),
+    (`"rounds":"21"`, `"rounds":"0"`),
+    (`"ball_meters":90`, `"ball_meters":0`),
     (`"id":13`, `"id":12`),
     (`"motif":"a","background":"b"`, `"motif":"a","background":"a"`),
     (`"motif":"a","background":"b"`, `"motif":"a","background":"h"`),

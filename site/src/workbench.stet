@@ -49,8 +49,8 @@ pub live title = if @current.seed.is_blank() {
 
 // The rounds in one half of the scarf.
 pub live rounds = scarf.count_rounds(@bands)
-pub live width_mm = @current.weight.flat_width_mm(@current.stitch_count)
-pub live length_mm = @current.weight.length_mm(@rounds)
+pub live width_mm = @current.gauge().flat_width_mm(@current.stitch_count)
+pub live length_mm = @current.gauge().length_mm(@rounds)
 
 // The changes that a `field` makes in one entry, such as the letters of a word, are undone
 // together.

@@ -8,7 +8,7 @@ const fringe_length = 20
 
 pub view Preview() {
   var degrees = 0
-  live meters = estimate_yarns(workbench.bands, workbench.current.weight).sum(it => it.meters)
+  live meters = estimate_yarns(workbench.bands, workbench.current.gauge()).sum(it => it.meters)
 
   <Hanging degrees={@degrees}/>
   <label class="turn">

@@ -11,7 +11,8 @@ Line is fields.Fields
 
 pub view Materials() {
   live design = workbench.current
-  live lines = estimate_yarns(workbench.bands, @design.weight).map(it => {
+  live own = @design.own_gauge
+  live lines = estimate_yarns(workbench.bands, @design.gauge()).map(it => {
     Line {
       yarn: it.letter,
       stitches: it.stitches,
@@ -40,7 +41,13 @@ pub view Materials() {
   </data_table.Table>
   <p class="muted">
     <small>
-      "These are estimates for both halves and the fringe, with {spare_percent}% to spare. A ball is 50 g and {@design.weight.ball_meters} m. Knit a swatch before you buy."
+      "These are estimates for both halves and the fringe, with {spare_percent}% to spare. "
+      if @own.ball_meters is some(meters) {
+        "Your ball is {meters.with_commas()} m."
+      } else {
+        "A ball is 50 g and {@design.weight.ball_meters} m."
+      }
+      if @own.stitches is none or @own.rounds is none { " Knit a swatch before you buy." }
     </small>
   </p>
 }

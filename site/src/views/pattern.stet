@@ -56,14 +56,24 @@ view Cover() {
 }
 
 view Facts() {
-  weight = workbench.current.weight
+  design = workbench.current
+  (weight, gauge) = (design.weight, design.gauge())
+  source = gauge_source(design.own_gauge.stitches is not none, design.own_gauge.rounds is not none)
 
   <dl class="facts">
     <dt>"Width, flat"</dt><dd>{show_size(workbench.width_mm)}</dd>
     <dt>"Length"</dt><dd>{show_size(workbench.length_mm)}</dd>
     <dt>"Weight"</dt><dd>"{weight.label}, on about {weight.needle} needles"</dd>
-    <dt>"Gauge"</dt><dd>"{weight.stitches} sts and {weight.rounds} rounds to 10 cm"</dd>
+    <dt>"Gauge"</dt>
+    <dd>"{gauge.stitches} sts and {gauge.rounds} rounds to 10 cm{source}"</dd>
   </dl>
+}
+
+table gauge_source(has_stitches: Bool, has_rounds: Bool) -> Str {
+  true  | true  => " (your swatch)"
+  true  | false => " (your stitches, typical rounds)"
+  false | true  => " (typical stitches, your rounds)"
+  false | false => ""
 }
 
 view Steps() {

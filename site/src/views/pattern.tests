@@ -1,5 +1,6 @@
 import test_tabs { BrowserTab, css, open_tab }
 import ../design { Design }
+import ../gauge { Density, OwnGauge }
 import ../reading { enter, open_design, open_one_band }
 import ../valley { Look }
 import ../yarns { Colorway, Letter, Pair }
@@ -126,4 +127,39 @@ test "whoever follows the charts has just each one's two yarns attached, and non
   }
 
   expect attached.is_empty()
+}
+
+test "the pattern says which figures are hers, even where they're the typical ones" {
+  (stitches, rounds) = (Density.read("24"), Density.read("26"))
+  (own, source, ending) = each(
+    (OwnGauge {}, "", "A ball is 50 g and 115 m. Knit a swatch before you buy."),
+    (
+      OwnGauge { stitches },
+      " (your stitches, typical rounds)",
+      "115 m. Knit a swatch before you buy.",
+    ),
+    (
+      OwnGauge { rounds },
+      " (typical stitches, your rounds)",
+      "115 m. Knit a swatch before you buy.",
+    ),
+    (OwnGauge { stitches, rounds }, " (your swatch)", "A ball is 50 g and 115 m."),
+    (OwnGauge { ball_meters: 115 }, "", "spare. Your ball is 115 m. Knit a swatch before you buy."),
+  )
+  var design = Design("Eskdale")
+  design.set_own_gauge(own)
+  tab = open_design(design)
+  tab.click("Pattern")
+  expect tab.texts(css(".facts dd"))[3] == "24 sts and 26 rounds to 10 cm{source}"
+  expect tab.texts(css(".cover small"))[0].ends_with(ending)
+  expect tab.has_text(css(".pattern"), "50 g") == (own.ball_meters is none)
+}
+
+test "at 20 stitches to 10 cm, the first valley needs 267 m of B" {
+  var design = Design("Eskdale")
+  design.set_own_gauge(OwnGauge { stitches: Density.read("20") })
+  tab = open_design(design)
+  tab.click("Pattern")
+  expect tab.texts(css(".materials tbody tr:nth-child(2) td"))[2..] == ["267", "292", "3"]
+  expect tab.texts(css(".sizes dd"))[..2] == ["146 cm (58 in)", "24 cm (9 in)"]
 }
