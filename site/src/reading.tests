@@ -61,3 +61,9 @@ pub fn unusual_design() -> Design {
   unusual.set_own_gauge(OwnGauge { stitches: Density.read("18.5"), rounds: Density.read("21"), ball_meters: 90 })
   unusual
 }
+
+// One column of the pattern's table of yarn, which is found by its heading.
+pub fn column(tab: BrowserTab, heading: Str) -> List<Text> {
+  at = tab.texts(css(".materials th")).find(heading) else panic("there's no such column")
+  tab.texts(css(".materials td:nth-child({at + 1})"))
+}

@@ -1,6 +1,7 @@
 import codec
 import json
 import test_tabs { BrowserTab, css, open_tab, wait }
+import ./gauge { Density, OwnGauge }
 import ./reading { enter, open_design, pictures, saved_design, unusual_design }
 import ./yarns { Colorway, Yarn }
 
@@ -70,6 +71,9 @@ type Control =
   | easier_count
   | limit
   | weight
+  | swatch_stitches
+  | swatch_rounds
+  | ball
   | colorway
   | add_yarn
   | remove_yarn
@@ -104,6 +108,18 @@ fn use_control(tab: BrowserTab, control: Control, edit wanted: Design) {
     :weight => {
       tab.type("Yarn weight", "Sport")
       wanted.set_weight(:sport)
+    }
+    :swatch_stitches => {
+      enter(tab, "Stitches to 10 cm", "30")
+      wanted.set_own_gauge(OwnGauge { ..wanted.own_gauge, stitches: Density.read("30") })
+    }
+    :swatch_rounds => {
+      enter(tab, "Rounds to 10 cm", "")
+      wanted.set_own_gauge(OwnGauge { ..wanted.own_gauge, rounds: none })
+    }
+    :ball => {
+      enter(tab, "Meters in a ball", "400")
+      wanted.set_own_gauge(OwnGauge { ..wanted.own_gauge, ball_meters: 400 })
     }
     :colorway => {
       tab.click("Harvest")
@@ -172,10 +188,16 @@ test "Undo brings back a seed that she typed earlier" {
   expect tab.value("Seed") == "Mine"
 }
 
-// Each field, with two things to enter in it.
-const entries = [
-  ("Seed", "Mine", "Yours"),
+// Each field, with two things to enter in it. A number only counts once it's finished.
+const number_entries = [
   ("Stitches around", "48", "60"),
+  ("Stitches to 10 cm", "22.5", ""),
+  ("Rounds to 10 cm", "", "30"),
+  ("Meters in a ball", "100", "200"),
+]
+
+const running_entries = [
+  ("Seed", "Mine", "Yours"),
   ("Yarn weight", "Sport", "Bulky"),
   ("Longest float", "9", "11"),
   ("Name of yarn C", "Sea", "Lake"),
@@ -186,7 +208,7 @@ test "Undo and Redo stop at every entry that she finished, in any field" {
   set_time_limit(120s)
   tab = open_design(unusual_design())
   var designs: List<Design?> = [unusual_design()]
-  for (field, first, second) in entries {
+  for (field, first, second) in number_entries[..] + running_entries {
     for text in [first, second] {
       tab.type(field, text)
       tab.focus("Copy link")
@@ -215,7 +237,7 @@ test "Ctrl+Z after a slip in the seed brings back the bands that she'd chosen" {
 
 test "the keys undo and redo the whole design, from any field that changes it as she goes" {
   set_time_limit(120s)
-  (field, text, _) = each(entries.filter(entry => entry.0 != "Stitches around"))
+  (field, text, _) = each(running_entries)
   tab = open_design(unusual_design())
   tab.click("Lock band 1")
   before = (saved_design(tab), tab.value(field))
@@ -227,14 +249,16 @@ test "the keys undo and redo the whole design, from any field that changes it as
   expect (saved_design(tab), tab.value(field)) == after
 }
 
-test "Ctrl+Z in a half-typed stitch count takes back the typing, and not her last change" {
+test "Ctrl+Z in a half-typed number takes back the typing, and not her last change" {
+  set_time_limit(120s)
+  (field, _, _) = each(number_entries)
   tab = open_design(unusual_design())
   tab.click("Lock band 1")
-  before = saved_design(tab)
-  tab.press_in("Stitches around", "9")
-  expect tab.value("Stitches around") != "43"
+  (before, shown) = (saved_design(tab), tab.value(field))
+  tab.press_in(field, "9")
+  expect tab.value(field) != shown
   tab.press("ctrl+z")
-  expect tab.value("Stitches around") == "43" and saved_design(tab) == before
+  expect tab.value(field) == shown and saved_design(tab) == before
 }
 
 // A test can't kill the browser, so this looks for the design in the area that outlasts that.

@@ -1,9 +1,9 @@
 // The seed, and the measurements of the tube.
-import browser
 import icons { Icon }
 import ../fit
-import ../gauge { Weight }
+import ../gauge { Density, OwnGauge, Weight }
 import ../workbench
+import ./entries { Fold, NumberField }
 
 pub view SeedSettings() {
   <section class="stack">
@@ -32,15 +32,11 @@ pub view TubeSettings() {
     <div class="pair">
       <label>
         "Stitches around"
-        // A half-typed count isn't in the design yet, so this field keeps the browser's own undo.
-        <input
-          type="number"
+        <NumberField
           min={fit.fewest_stitches}
           max={fit.most_stitches}
           value={@design.stitch_count}
           on.change={workbench.change(it => it.set_stitch_count(value))}
-          on.keydown={event.stop_propagation()}
-          on.mount={enter_before_printing(element)}
         />
       </label>
       <label>
@@ -65,16 +61,8 @@ pub view TubeSettings() {
       }
     </small>
     <LimitSlider/>
+    <SwatchSettings/>
   </section>
-}
-
-// "Print pattern" enters a count by taking the focus from its field. The browser's Print doesn't.
-fn enter_before_printing(field: HTMLElement) {
-  window.on_beforeprint(_ => {
-    if not field.is_same_node(document.active_element) { return }
-    field.blur()
-    field.focus(prevent_scroll: true)
-  })
 }
 
 view LimitSlider() {
@@ -93,5 +81,54 @@ view LimitSlider() {
     <small>
       "A float is the unused yarn, trailing behind the work. Accent stitches break any that are longer."
     </small>
+  </label>
+}
+
+view SwatchSettings() {
+  live own = workbench.current.own_gauge
+  live weight = workbench.current.weight
+
+  fn give(own_gauge: OwnGauge) { workbench.change(it => it.set_own_gauge(own_gauge)) }
+
+  <Fold title="Your swatch" has_figures={@own != OwnGauge {}}>
+    <div class="pair">
+      <DensityField
+        label="Stitches to 10 cm"
+        given={@own.stitches}
+        typical={@weight.stitches}
+        on.give={give(OwnGauge { ..@own, stitches: value })}
+      />
+      <DensityField
+        label="Rounds to 10 cm"
+        given={@own.rounds}
+        typical={@weight.rounds}
+        on.give={give(OwnGauge { ..@own, rounds: value })}
+      />
+      <label>
+        "Meters in a ball"
+        <NumberField
+          min="10"
+          max="2000"
+          placeholder="{@weight.ball_meters}"
+          value={@own.ball_meters}
+          on.change={give(OwnGauge { ..@own, ball_meters: value })}
+        />
+      </label>
+    </div>
+    <small class="muted">"A blank field uses the typical figure."</small>
+  </Fold>
+}
+
+view DensityField(label: Str, given: Density?, typical: Int, on.give: Density?) {
+  <label>
+    {label}
+    <NumberField
+      min="10"
+      max="50"
+      step="0.5"
+      placeholder="{typical}"
+      value={given}
+      on.change={on.give(value)}
+    />
   </label>
 }

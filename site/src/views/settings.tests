@@ -1,5 +1,5 @@
 import test_tabs { BrowserTab, css, open_tab }
-import ../reading { enter, open_design, saved_design, unusual_design }
+import ../reading { column, enter, open_design, saved_design, unusual_design }
 
 with test_tabs
 
@@ -47,6 +47,10 @@ test "whatever she's typing, the browser prints what it would once she had left 
     ("Stitches around", "120"),
     ("Stitches around", "12"),
     ("Stitches around", ""),
+    ("Stitches to 10 cm", "22.5"),
+    ("Stitches to 10 cm", "2"),
+    ("Rounds to 10 cm", ""),
+    ("Meters in a ball", "100"),
     ("Seed", "Mine"),
     ("Longest float", "9"),
     ("Name of yarn A", "Sea"),
@@ -66,4 +70,77 @@ test "after printing, she can type over the count to get back the one that she h
   for key in ["backspace", "3", "tab"] { tab.press(key) }
 
   expect tab.value("Stitches around") == "43" and saved_design(tab) == unusual_design()
+}
+
+fn size_of(tab: BrowserTab) -> List<Text> {
+  tab.texts(css(".sizes dd"))[..2].map(size => "{size.cut('(').0.trim()}")
+}
+
+test "the size and the yarn follow her swatch, in any weight, and the charts don't" {
+  set_time_limit(120s)
+  tab = open_tab("/")
+  tab.click("Pattern")
+  charts = tab.texts(css(".chart"))
+  tab.click("Your swatch")
+  enter(tab, "Stitches to 10 cm", "22.5")
+  enter(tab, "Rounds to 10 cm", "28")
+  meters = column(tab, "Meters")
+  expect meters == ["194", "241", "155", "140", "81", "81"] and size_of(tab) == ["136 cm", "21 cm"]
+  expect column(tab, "Balls") == ["2", "3", "2", "2", "1", "1"]
+  expect tab.texts(css(".chart")) == charts
+  expect tab.texts(css(".facts dd"))[3] == "22.5 sts and 28 rounds to 10 cm (your swatch)"
+
+  tab.type("Yarn weight", "Bulky")
+  expect column(tab, "Meters") == meters and size_of(tab) == ["136 cm", "21 cm"]
+  expect column(tab, "Balls") == ["4", "5", "3", "3", "2", "2"]
+
+  enter(tab, "Rounds to 10 cm", "")
+  expect size_of(tab) == ["224 cm", "21 cm"]
+  for refused in ["9.5", "22.3", "51"] {
+    enter(tab, "Stitches to 10 cm", refused)
+    tab.focus("Copy link")
+    expect tab.value("Stitches to 10 cm") == "22.5" and column(tab, "Meters") == meters
+  }
+}
+
+test "the swatch is folded away until it's wanted, and its blanks show the weight's figures" {
+  tab = open_tab("/")
+  expect not tab.is_visible("Meters in a ball")
+  tab.click("Your swatch")
+  fields = ["Stitches to 10 cm", "Rounds to 10 cm", "Meters in a ball"]
+  for (weight, figures) in [("DK", ["24", "26", "115"]), ("Bulky", ["15", "17", "55"])] {
+    tab.type("Yarn weight", weight)
+    for at, field in fields {
+      expect tab.attribute(field, "placeholder") == figures[at] and tab.value(field) == ""
+    }
+  }
+
+  // Clearing her last figure doesn't take the field from under her.
+  for meters in ["100", ""] { enter(tab, "Meters in a ball", meters) }
+
+  expect tab.is_visible("Meters in a ball")
+}
+
+// Each number that she may leave blank, with its least and most, and some that are refused.
+const optional_numbers: List<(Text, List<Text>, List<Text>)> = [
+  ("Stitches to 10 cm", ["10", "50"], ["9.5", "50.5", "22.3"]),
+  ("Rounds to 10 cm", ["10", "50"], ["9.5", "50.5", "22.3"]),
+  ("Meters in a ball", ["10", "2000"], ["9", "2001", "100.5"]),
+]
+
+test "a number of her own takes its whole range and a blank, and nothing else" {
+  set_time_limit(120s)
+  (field, taken, refused) = each(optional_numbers)
+  tab = open_design(unusual_design())
+  for text in refused {
+    enter(tab, field, text)
+    tab.focus("Copy link")
+    expect saved_design(tab) == unusual_design() and tab.value(field) != text
+  }
+
+  for text in taken + [""] {
+    enter(tab, field, text)
+    tab.reload()
+    expect tab.value(field) == text
+  }
 }

@@ -1,0 +1,38 @@
+// The parts that the settings' numbers are entered with.
+import browser
+
+// A half-typed number isn't in the design yet, so this field keeps the browser's own undo.
+pub view NumberField(...input) {
+  <input
+    type="number"
+    on.keydown={event.stop_propagation()}
+    on.mount={enter_before_printing(element)}
+    ...
+  />
+}
+
+// "Print pattern" enters a number by taking the focus from its field. The browser's Print doesn't.
+fn enter_before_printing(field: HTMLElement) {
+  window.on_beforeprint(_ => {
+    if not field.is_same_node(document.active_element) { return }
+    field.blur()
+    field.focus(prevent_scroll: true)
+  })
+}
+
+// Keeps optional fields out of the way. It opens by itself when they first get figures, as from a
+// link, and only she closes it.
+pub view Fold(title: Str, has_figures: Bool, children: view()) {
+  var has_had_figures = has_figures
+
+  task open_for_figures {
+    run while has_figures
+
+    @has_had_figures = true
+  }
+
+  <details open={@has_had_figures}>
+    <summary>{title}</summary>
+    <div class="stack">children()</div>
+  </details>
+}
