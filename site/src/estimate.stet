@@ -2,7 +2,7 @@
 import ./gauge { Gauge, halves }
 import ./scarf { KnitBand }
 import ./stitches { is_stranded }
-import ./yarns { Letter }
+import ./yarns { Amount, Basket, Letter, amount_of }
 
 // A knitted loop takes about four times its own width in yarn. A float takes just its width.
 const widths_in_a_loop = 4
@@ -10,30 +10,39 @@ const tails_mm = 300
 const tassel_mm = 1000
 pub const spare_percent = 10
 
-pub data Estimate { letter: Letter, stitches: Int, meters: Int, balls: Int }
+// The scarf needs `meters`, she has `amount`, and `balls` make up the rest.
+pub data Estimate { letter: Letter, stitches: Int, meters: Int, amount: Amount? = none, balls: Int }
 
 // Has a line for each yarn that some band uses. `bands` is one half of the scarf.
-pub fn estimate_yarns(bands: [KnitBand], gauge: Gauge) -> List<Estimate> {
+pub fn estimate_yarns(bands: [KnitBand], gauge: Gauge, basket: Basket) -> List<Estimate> {
   claim every letter: Letter {
     (any line in result { line.letter == letter })
       == any band in bands { band.look.yarns.has(letter) }
   }
 
-  claim every line in result { is_enough(line, gauge) }
+  claim every line in result { line.amount == amount_of(basket, line.letter) }
+  claim every line in result { is_enough(line, gauge) and has_fewest_balls(line, gauge) }
 
   used = Letter.all.filter(letter => bands.any(band => band.look.yarns.has(letter)))
-  used.map(letter => estimate_yarn(bands, letter, gauge))
+  used.map(letter => estimate_yarn(bands, letter, gauge, amount_of(basket, letter)))
 }
 
-// She isn't sent home short: the balls hold the meters, and those are enough for a loop of four
-// widths in each of the stitches, with a tenth to spare.
+// She isn't sent home short: what she has and the balls hold the meters, and those are enough for a
+// loop of four widths in each of the stitches, with a tenth to spare.
 spec fn is_enough(line: Estimate, gauge: Gauge) -> Bool {
-  line.balls * gauge.ball_meters >= line.meters
+  (line.amount else 0) + line.balls * gauge.ball_meters >= line.meters
     and line.meters * 1000 * gauge.stitches.in_20_cm >= line.stitches * 4 * 220
 }
 
-fn estimate_yarn(bands: [KnitBand], letter: Letter, gauge: Gauge) -> Estimate {
-  claim result.letter == letter and is_enough(result, gauge)
+spec fn has_fewest_balls(line: Estimate, gauge: Gauge) -> Bool {
+  line.balls == 0
+    or (line.balls > 0
+      and (line.amount else 0) + (line.balls - 1) * gauge.ball_meters < line.meters)
+}
+
+fn estimate_yarn(bands: [KnitBand], letter: Letter, gauge: Gauge, amount: Amount?) -> Estimate {
+  claim result.letter == letter and result.amount == amount
+  claim is_enough(result, gauge) and has_fewest_balls(result, gauge)
 
   var half_mm = end_mm(bands[0], letter, gauge), half_stitches = 0
   for band in bands {
@@ -43,17 +52,19 @@ fn estimate_yarn(bands: [KnitBand], letter: Letter, gauge: Gauge) -> Estimate {
     half_stitches += stitches_in(band, letter)
   }
 
-  (meters, balls) = to_buy(halves * half_mm + graft_mm(bands[bands.size - 1], letter, gauge), gauge)
-  Estimate { letter, stitches: halves * half_stitches, meters, balls }
+  (meters, balls) =
+    to_buy(halves * half_mm + graft_mm(bands[bands.size - 1], letter, gauge), gauge, amount)
+  Estimate { letter, stitches: halves * half_stitches, meters, amount, balls }
 }
 
 // Returns meters and balls. Running out is worse than having some left, so both round up.
-fn to_buy(needed_mm: Int, gauge: Gauge) -> (Int, Int) {
+fn to_buy(needed_mm: Int, gauge: Gauge, amount: Amount? = none) -> (Int, Int) {
   claim result.0 * 1000 * 100 >= needed_mm * 110 > (result.0 - 1) * 1000 * 100
-  claim result.1 * gauge.ball_meters >= result.0 > (result.1 - 1) * gauge.ball_meters
+  spec rest = max(result.0 - (amount else 0), 0)
+  claim result.1 * gauge.ball_meters >= rest > (result.1 - 1) * gauge.ball_meters
 
   meters = (needed_mm * (100 + spare_percent)).ceil_div(100 * 1000)
-  (meters, meters.ceil_div(gauge.ball_meters))
+  (meters, max(meters - (amount else 0), 0).ceil_div(gauge.ball_meters))
 }
 
 fn band_mm(band: KnitBand, letter: Letter, gauge: Gauge) -> Int {
@@ -93,3 +104,13 @@ fn round_mm(band: KnitBand, gauge: Gauge) -> Int {
 pub fn tassels(stitch_count: Int) -> Int { stitch_count / 8 }
 
 pub fn Estimate.yards(self) -> Int { (@meters * 10_000).ceil_div(9144) }
+
+// How many meters she's short of a yarn. One that she means to buy is never short.
+pub fn shortfall(meters: Int, amount: Amount?) -> Int {
+  claim result >= 0 and (result > 0) == (amount is some(held) and held < meters)
+  claim if result > 0 { (amount else 0) + result == meters }
+
+  max(meters - (amount else return 0), 0)
+}
+
+pub fn Estimate.short(self) -> Int { shortfall(@meters, @amount) }

@@ -3,9 +3,10 @@ import ./fit { StitchCount }
 import ./gauge { Weight }
 import ./pictures { band_of }
 import ./scarf { knit_bands }
-import ./yarns { Pair }
+import ./yarns { Colorway, Pair }
 
 const aran = Weight.aran.typical()
+const no_amounts = Colorway.dale.basket()
 
 // An aran stitch is 5 mm wide, and each half has 5 tassels of 1 m. A cast-on takes 800 mm, and so
 // does the graft, which has tails too.
@@ -14,7 +15,7 @@ const aran = Weight.aran.typical()
 test "an estimate counts stitches, floats, tails and tassels, for both halves" {
   band = band_of(["....", "#..."], 40, Pair { motif: :a, background: :b })
   expect band_mm(band, :a, aran) == 650 and band_mm(band, :b, aran) == 1750
-  expect estimate_yarns([band], aran) == [
+  expect estimate_yarns([band], aran, no_amounts) == [
     Estimate { letter: :a, stitches: 20, meters: 2, balls: 1 },
     Estimate { letter: :b, stitches: 140, meters: 18, balls: 1 },
   ]
@@ -22,18 +23,25 @@ test "an estimate counts stitches, floats, tails and tassels, for both halves" {
 
 test "an accent is counted in the yarn that it's knitted with" {
   band = band_of(["#......."], 40, Pair { motif: :c, background: :a })
-  expect estimate_yarns([band], Weight.dk.typical()).map(line => line.stitches) == [60, 20]
+  expect estimate_yarns([band], Weight.dk.typical(), no_amounts).map(line => line.stitches)
+    == [60, 20]
 }
 
 test "one meter over a ball is another ball" {
   expect to_buy(77_272, aran) == (85, 1) and to_buy(77_273, aran) == (86, 2)
 }
 
+test "the balls only make up what she hasn't got" {
+  expect to_buy(77_273, aran, amount: 0).1 == 2 and to_buy(77_273, aran, amount: 1).1 == 1
+  expect to_buy(77_273, aran, amount: 85).1 == 1 and to_buy(77_273, aran, amount: 86).1 == 0
+  expect to_buy(77_273, aran, amount: 9999) == (86, 0)
+}
+
 // Each band has 1,750 mm of its background and 650 mm of its motif, as in the first test. A grafts.
 test "a yarn is added up over its bands, and the fringe is in the bottom one's" {
   pairs = [Pair { motif: :a, background: :b }, Pair { motif: :c, background: :a }]
   bands = pairs.map(pair => band_of(["....", "#..."], 40, pair))
-  expect estimate_yarns(bands, aran).map(line => line.meters) == [7, 17, 2]
+  expect estimate_yarns(bands, aran, no_amounts).map(line => line.meters) == [7, 17, 2]
 }
 
 // In each band, A knits 960 stitches and passes 240, which is 4,080 widths. In fingering that's
@@ -42,7 +50,9 @@ test "a yarn is added up over its bands, and the fringe is in the bottom one's" 
 test "a long scarf takes the balls that were worked out by hand, in every weight" {
   zigzag =
     band_of(["....", "#...", ".#.#", "..#.", "...."], 240, Pair { motif: :c, background: :a })
-  lines = Weight.all.map(weight => estimate_yarns(List.filled(60, zigzag), weight.typical())[0])
+  lines = Weight.all.map(
+    weight => estimate_yarns(List.filled(60, zigzag), weight.typical(), no_amounts)[0]
+  )
   expect lines.map(line => line.meters) == [1912, 2190, 2364, 2815, 3718]
   expect lines.map(line => line.balls) == [10, 15, 21, 34, 68]
 }
@@ -53,7 +63,7 @@ test "a yarn that's only at the neck is enough to graft with" {
   water = band_of(["....", "#...", "...."], 240, Pair { motif: :a, background: :b })
   stones = ["....", "####", "#...", "####", "..#.", "####", "...."]
   wall = band_of(stones, 240, Pair { motif: :a, background: :c })
-  expect estimate_yarns([water, wall], Weight.bulky.typical())[2].meters == 60
+  expect estimate_yarns([water, wall], Weight.bulky.typical(), no_amounts)[2].meters == 60
 }
 
 // Follows the printed steps a stitch at a time, and returns the millimeters that one yarn gives.
@@ -96,7 +106,7 @@ test "the meters cover every step of the pattern, with a tenth to spare" (
   design.move_band(0, band_count / 2)
   design.set_stitch_count(stitch_count)
   bands = knit_bands(design)
-  for line in estimate_yarns(bands, gauge) {
+  for line in estimate_yarns(bands, gauge, design.basket) {
     wanted = 1.1 * knit_up(bands, line.letter, gauge) / 1000.0
 
     // Each band is rounded up to a millimeter, and the total to a meter.

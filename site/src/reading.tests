@@ -52,7 +52,8 @@ pub fn unusual_design() -> Design {
 
   unusual.move_band(12, 3)
   unusual.use_basket(Colorway.nordic.basket())
-  unusual.edit_yarn(:b, Yarn { name: "Gran's \"best\" blå", color: hex("#123456") })
+  unusual.edit_yarn(:b, Yarn { name: "Gran's \"best\" blå", color: hex("#123456"), amount: 12 })
+  unusual.edit_yarn(:e, Yarn { ..unusual.basket[:e], amount: 300 })
   unusual.restyle(15, Look { motif: :sheep, way: 2, yarns: Pair { motif: :a, background: :b } })
   unusual.toggle_lock(15)
   unusual.set_stitch_count(43)
@@ -66,4 +67,8 @@ pub fn unusual_design() -> Design {
 pub fn column(tab: BrowserTab, heading: Str) -> List<Text> {
   at = tab.texts(css(".materials th")).find(heading) else panic("there's no such column")
   tab.texts(css(".materials td:nth-child({at + 1})"))
+}
+
+pub fn give_amount(tab: BrowserTab, capital: Str, meters: Str) {
+  enter(tab, "Meters you have of yarn {capital}", meters)
 }

@@ -107,6 +107,7 @@ test "a link whose design breaks a rule is refused" {
     (`"stitches":"18.5"`, `"stitches":"18.3"`),
     (`"rounds":"21"`, `"rounds":"0"`),
     (`"ball_meters":90`, `"ball_meters":0`),
+    (`"amount":12`, `"amount":-1`),
     (`"id":13`, `"id":12`),
     (`"motif":"a","background":"b"`, `"motif":"a","background":"a"`),
     (`"motif":"a","background":"b"`, `"motif":"a","background":"h"`),

@@ -4,6 +4,7 @@ import storage
 import extra/undo
 import widgets/toasts
 import ./design { Design }
+import ./estimate { estimate_yarns }
 import ./names
 import ./scarf
 
@@ -51,6 +52,7 @@ pub live title = if @current.seed.is_blank() {
 pub live rounds = scarf.count_rounds(@bands)
 pub live width_mm = @current.gauge().flat_width_mm(@current.stitch_count)
 pub live length_mm = @current.gauge().length_mm(@rounds)
+pub live estimates = estimate_yarns(@bands, @current.gauge(), @current.basket)
 
 // The changes that a `field` makes in one entry, such as the letters of a word, are undone
 // together.

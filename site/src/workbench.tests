@@ -79,6 +79,7 @@ type Control =
   | remove_yarn
   | recolor
   | rename_yarn
+  | amount
   | lock
   | unlock
 
@@ -141,6 +142,10 @@ fn use_control(tab: BrowserTab, control: Control, edit wanted: Design) {
       tab.type("Name of yarn C", "Sea")
       wanted.edit_yarn(:c, Yarn { name: "Sea", color: wanted.basket[:c].color })
     }
+    :amount => {
+      enter(tab, "Meters you have of yarn C", "75")
+      wanted.edit_yarn(:c, Yarn { ..wanted.basket[:c], amount: 75 })
+    }
     :lock => {
       tab.click("Lock band 4")
       wanted.toggle_lock(12)
@@ -194,6 +199,7 @@ const number_entries = [
   ("Stitches to 10 cm", "22.5", ""),
   ("Rounds to 10 cm", "", "30"),
   ("Meters in a ball", "100", "200"),
+  ("Meters you have of yarn B", "0", ""),
 ]
 
 const running_entries = [

@@ -7,7 +7,10 @@ import palette
 pub type Letter = a | b | c | d | e | f | g | h
 pub Letter is Json
 
-pub data Yarn { name: Text, color: Color }
+pub type Amount = Int where 0 <= it <= 9999, "Give from 0 to 9,999 meters."
+
+// `amount` is the meters that she has. If she gives none, she'll buy it all.
+pub data Yarn { name: Text, color: Color, amount: Amount? = none }
 pub Yarn is Json
 
 pub type Basket = Map<Letter, Yarn>
@@ -38,6 +41,8 @@ pub fn Pair.is_in(self, basket: Basket) -> Bool { basket.has(@motif) and basket.
 pub fn letters_in(basket: Basket) -> List<Letter> {
   Letter.all.filter(letter => basket.has(letter))
 }
+
+pub fn amount_of(basket: Basket, letter: Letter) -> Amount? { (try basket.get(letter)).amount }
 
 // From 1, for yarns that are equally light, to 21 for black and white.
 pub fn Pair.contrast(self, basket: Basket) -> F64 {

@@ -3,6 +3,7 @@ import icons { Icon }
 import widgets/toasts
 import ../workbench
 import ../yarns { Colorway, Letter, Yarn, letters_in }
+import ./amounts { Amounts }
 
 pub view BasketSettings() {
   live basket = workbench.current.basket
@@ -35,6 +36,7 @@ pub view BasketSettings() {
         <Icon name={icons.palette}/>"Recolor"
       </button>
     </div>
+    <Amounts/>
   </section>
 }
 

@@ -22,7 +22,7 @@ fn enter_before_printing(field: HTMLElement) {
 
 // Keeps optional fields out of the way. It opens by itself when they first get figures, as from a
 // link, and only she closes it.
-pub view Fold(title: Str, has_figures: Bool, children: view()) {
+pub view Fold(title: Str, has_figures: Bool, warning: Text? = none, children: view()) {
   var has_had_figures = has_figures
 
   task open_for_figures {
@@ -32,7 +32,10 @@ pub view Fold(title: Str, has_figures: Bool, children: view()) {
   }
 
   <details open={@has_had_figures}>
-    <summary>{title}</summary>
+    <summary>
+      {title}
+      if warning is some(text) { <small class="danger">{text}</small> }
+    </summary>
     <div class="stack">children()</div>
   </details>
 }

@@ -1,5 +1,5 @@
 // The finished scarf, hung over a rail.
-import ../estimate { estimate_yarns, tassels }
+import ../estimate { tassels }
 import ../gauge { show_size }
 import ../paths { Span }
 import ../workbench
@@ -8,7 +8,7 @@ const fringe_length = 20
 
 pub view Preview() {
   var degrees = 0
-  live meters = estimate_yarns(workbench.bands, workbench.current.gauge()).sum(it => it.meters)
+  live meters = workbench.estimates.sum(it => it.meters)
 
   <Hanging degrees={@degrees}/>
   <label class="turn">

@@ -1,2 +1,12 @@
 .materials { --background: var(--paper); margin-bottom: 0.4rem }
 .materials :global(:is(tr, th, td)) { height: auto; padding-block: 0.3rem }
+
+/* With her amounts there are six columns, which have to fit the paper. A phone drops the stitches. */
+.with-amounts :global(:is(th, th *)) { white-space: normal; vertical-align: bottom }
+.with-amounts :global(:is(th, td)) { padding-inline: 0.2rem }
+.with-amounts :global(:is(td:first-child, .yarn)) { white-space: normal; overflow-wrap: anywhere }
+
+@media screen and (width < 36rem) {
+  .with-amounts :global(:is(th, td):nth-child(2)) { display: none }
+  .with-amounts :global(th:first-child) { width: 40% }
+}

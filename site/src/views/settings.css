@@ -1,4 +1,4 @@
-.pair { display: grid; grid-template-columns: 1fr 1fr; gap: 0.6rem }
+.pair { display: grid; grid-template-columns: 1fr 1fr; align-items: end; gap: 0.6rem }
 .pair select { width: 100%; min-width: 0 }
 
 /* The hint changes as she presses on another control, so it keeps its height whatever it says. */

@@ -1,0 +1,47 @@
+// How much she has of each yarn, and whether that's enough.
+import ../workbench
+import ../yarns { Amount, Letter, Yarn, letters_in }
+import ./entries { Fold, NumberField }
+
+pub view Amounts() {
+  live basket = workbench.current.basket
+  live short = workbench.estimates.count(line => line.short() > 0)
+
+  <Fold
+    title="Yarn you have"
+    warning={if @short > 0 { "{@short} short" } else { none }}
+    has_figures={@basket.any((_, yarn) => yarn.amount is not none)}
+  >
+    <small class="muted">"In meters. Leave a yarn blank to buy it all."</small>
+    <ul class="amounts" aria-label="Amounts">
+      for letter in letters_in(@basket) { <AmountRow letter={letter} yarn={@basket[letter]}/> }
+    </ul>
+  </Fold>
+}
+
+view AmountRow(letter: Letter, yarn: Yarn) {
+  live line = workbench.estimates.first_where(it => it.letter == letter)
+  live short = @line?.short() else 0
+
+  fn give(amount: Amount?) {
+    workbench.change(it => it.edit_yarn(letter, Yarn { ..yarn, amount }))
+  }
+
+  <li id="amount-{letter.name}">
+    <span class="name"><b>{letter.capital()}</b>" {yarn.name}"</span>
+    <NumberField
+      aria-label="Meters you have of yarn {letter.capital()}"
+      min="0"
+      max="9999"
+      value={yarn.amount}
+      on.change={give(value)}
+    />
+    if @short > 0 {
+      <small class="danger">"{@short.with_commas()} m short"</small>
+    } else if @line is some(line) {
+      <small class="muted">"needs {line.meters.with_commas()} m"</small>
+    } else {
+      <small class="muted">"not used"</small>
+    }
+  </li>
+}

@@ -1,0 +1,80 @@
+import test_tabs { BrowserTab, css, open_tab }
+import ../reading { column, enter, give_amount, open_design, unusual_design }
+
+with test_tabs
+
+fn open_amounts() -> BrowserTab {
+  tab = open_tab("/")
+  tab.click("Yarn you have")
+  tab
+}
+
+fn marks(tab: BrowserTab) -> List<Text> { tab.texts(css(".amounts small")) }
+
+test "the basket marks what's short, and the pattern has her buy just the rest" {
+  set_time_limit(120s)
+  tab = open_amounts()
+  tab.click("Pattern")
+  tab.click("Your swatch")
+  enter(tab, "Meters in a ball", "100")
+  for (yarn, meters) in [("A", "182"), ("B", "127"), ("C", "0"), ("E", "500")] {
+    give_amount(tab, yarn, meters)
+  }
+
+  expect marks(tab)
+    == ["needs 182 m", "101 m short", "145 m short", "needs 132 m", "needs 76 m", "needs 76 m"]
+  expect tab.texts(css("summary .danger")) == ["2 short"]
+  expect column(tab, "Meters needed") == ["182", "228", "145", "132", "76", "76"]
+  expect column(tab, "Meters you have") == ["182", "127", "0", "–", "500", "–"]
+  expect column(tab, "Balls to buy") == ["0", "2", "2", "2", "0", "1"]
+
+  give_amount(tab, "B", "128")
+  give_amount(tab, "A", "181")
+  expect marks(tab)[..2] == ["1 m short", "100 m short"]
+  expect column(tab, "Balls to buy") == ["1", "1", "2", "2", "0", "1"]
+}
+
+test "the marks follow her other edits, and a yarn that no band uses isn't short" {
+  set_time_limit(120s)
+  tab = open_amounts()
+  give_amount(tab, "B", "230")
+  tab.click("Add a yarn")
+  give_amount(tab, "G", "0")
+  expect marks(tab)[6] == "not used" and tab.count(css(".controls .danger")) == 0
+  tab.type("Yarn weight", "Aran")
+  expect marks(tab)[1] == "37 m short"
+}
+
+test "an amount outlasts a new name or color, and goes with its yarn" {
+  set_time_limit(120s)
+  tab = open_amounts()
+  for yarn in ["C", "D"] { give_amount(tab, yarn, "50") }
+
+  tab.type("Name of yarn C", "Holly")
+  tab.type("Color of yarn C", "#112233")
+  expect tab.value("Meters you have of yarn C") == "50"
+  tab.click("Remove yarn C")
+  tab.click("Add a yarn")
+  expect tab.value("Meters you have of yarn C") == ""
+  expect tab.value("Meters you have of yarn D") == "50"
+  tab.click("Dale")
+  expect tab.value("Meters you have of yarn D") == ""
+}
+
+test "no amount moves a button or a field, and its table fits a phone" {
+  set_time_limit(120s)
+  tab = open_design(unusual_design())
+  tab.resize(each(1400, 360), 2000)
+  controls = css(":is(.controls, main) :is(button, input, select, summary)")
+  before = tab.bounding_boxes(controls)
+  for meters in ["", "9999", "0"] {
+    give_amount(tab, "B", meters)
+    expect tab.bounding_boxes(controls) == before
+  }
+
+  tab.click("Pattern")
+  expect not tab.overflows_horizontally(css("html"))
+  table = tab.bounding_box(css(".materials"))
+  balls = tab.bounding_box(css(".materials th:last-child"))
+  expect balls.x + balls.width <= table.x + table.width
+}
