@@ -1,8 +1,9 @@
 // Works out how much of each yarn the whole scarf takes.
+import ./fabric { Fabric }
 import ./gauge { Gauge, halves }
 import ./scarf { KnitBand }
 import ./stitches { is_stranded }
-import ./yarns { Amount, Basket, Letter, amount_of }
+import ./yarns { Amount, Basket, Letter, Pair, amount_of }
 
 // A knitted loop takes about four times its own width in yarn. A float takes just its width.
 const widths_in_a_loop = 4
@@ -20,11 +21,16 @@ pub fn estimate_yarns(bands: [KnitBand], gauge: Gauge, basket: Basket) -> List<E
       == any band in bands { band.look.yarns.has(letter) }
   }
 
+  claim every line in result {
+    line.meters == meters_needed(usages_of(bands, gauge), line.letter)
+  }
+
   claim every line in result { line.amount == amount_of(basket, line.letter) }
   claim every line in result { is_enough(line, gauge) and has_fewest_balls(line, gauge) }
 
   used = Letter.all.filter(letter => bands.any(band => band.look.yarns.has(letter)))
-  used.map(letter => estimate_yarn(bands, letter, gauge, amount_of(basket, letter)))
+  usages = usages_of(bands, gauge)
+  used.map(letter => estimate_yarn(usages, letter, gauge, amount_of(basket, letter)))
 }
 
 // She isn't sent home short: what she has and the balls hold the meters, and those are enough for a
@@ -40,64 +46,127 @@ spec fn has_fewest_balls(line: Estimate, gauge: Gauge) -> Bool {
       and (line.amount else 0) + (line.balls - 1) * gauge.ball_meters < line.meters)
 }
 
-fn estimate_yarn(bands: [KnitBand], letter: Letter, gauge: Gauge, amount: Amount?) -> Estimate {
-  claim result.letter == letter and result.amount == amount
-  claim is_enough(result, gauge) and has_fewest_balls(result, gauge)
-
-  var half_mm = end_mm(bands[0], letter, gauge), half_stitches = 0
-  for band in bands {
-    invariant half_mm * gauge.stitches.in_20_cm >= half_stitches * 4 * 200
-
-    half_mm += band_mm(band, letter, gauge)
-    half_stitches += stitches_in(band, letter)
+fn estimate_yarn(usages: [Usage], letter: Letter, gauge: Gauge, amount: Amount?) -> Estimate {
+  proved require every usage in usages {
+    usage.share_of(letter).mm * gauge.stitches.in_20_cm >= usage.share_of(letter).stitches * 4 * 200
   }
 
-  (meters, balls) =
-    to_buy(halves * half_mm + graft_mm(bands[bands.size - 1], letter, gauge), gauge, amount)
-  Estimate { letter, stitches: halves * half_stitches, meters, amount, balls }
+  claim result.letter == letter and result.amount == amount
+  claim is_enough(result, gauge) and has_fewest_balls(result, gauge)
+  claim result.meters == meters_needed(usages, letter)
+
+  var stitches = 0, needed_mm = 0
+  for at, usage in usages {
+    invariant needed_mm == total_mm(usages[..at], letter)
+    invariant needed_mm * gauge.stitches.in_20_cm >= stitches * 4 * 200
+
+    stitches += usage.share_of(letter).stitches
+    needed_mm += usage.share_of(letter).mm
+  }
+
+  meters = with_spare(needed_mm)
+  Estimate { letter, stitches, meters, amount, balls: balls_to_buy(meters, gauge, amount) }
 }
 
-// Returns meters and balls. Running out is worse than having some left, so both round up.
-fn to_buy(needed_mm: Int, gauge: Gauge, amount: Amount? = none) -> (Int, Int) {
-  claim result.0 * 1000 * 100 >= needed_mm * 110 > (result.0 - 1) * 1000 * 100
-  spec rest = max(result.0 - (amount else 0), 0)
-  claim result.1 * gauge.ball_meters >= rest > (result.1 - 1) * gauge.ball_meters
+// Returns meters. Running out is worse than having some left, so this rounds up.
+pub fn with_spare(needed_mm: Int) -> Int {
+  claim result * 1000 * 100 >= needed_mm * 110 > (result - 1) * 1000 * 100
 
-  meters = (needed_mm * (100 + spare_percent)).ceil_div(100 * 1000)
-  (meters, max(meters - (amount else 0), 0).ceil_div(gauge.ball_meters))
+  (needed_mm * (100 + spare_percent)).ceil_div(100 * 1000)
 }
 
-fn band_mm(band: KnitBand, letter: Letter, gauge: Gauge) -> Int {
-  claim result * gauge.stitches.in_20_cm >= stitches_in(band, letter) * 4 * 200
+fn balls_to_buy(meters: Int, gauge: Gauge, amount: Amount?) -> Int {
+  spec rest = max(meters - (amount else 0), 0)
+  claim result * gauge.ball_meters >= rest > (result - 1) * gauge.ball_meters
 
-  if not band.look.yarns.has(letter) { return 0 }
-  widths = widths_in_a_loop * stitches_in(band, letter) + stitches_passed(band, letter)
+  max(meters - (amount else 0), 0).ceil_div(gauge.ball_meters)
+}
+
+// What a band takes of one yarn, in the whole scarf.
+pub data Share { stitches: Int = 0, mm: Int = 0 }
+
+// A band's two shares are the same whichever yarns they're knitted in.
+pub data Usage { yarns: Pair, motif: Share, background: Share }
+
+pub fn Usage.share_of(self, letter: Letter) -> Share {
+  if letter == @yarns.motif {
+    @motif
+  } else if letter == @yarns.background {
+    @background
+  } else {
+    Share {}
+  }
+}
+
+pub spec fn total_mm(usages: [Usage], letter: Letter) -> Int {
+  usages.sum(usage => usage.share_of(letter).mm)
+}
+
+// The estimate for one yarn: its millimeters and a tenth more, rounded up to a meter.
+pub spec fn meters_needed(usages: [Usage], letter: Letter) -> Int {
+  (total_mm(usages, letter) * 110).ceil_div(100 * 1000)
+}
+
+pub fn usages_of(bands: [KnitBand], gauge: Gauge) -> List<Usage> {
+  List.filled_by(bands.size, at => {
+    (fabric, is_first, is_last) = (bands[at].fabric, at == 0, at == bands.size - 1)
+    Usage {
+      yarns: bands[at].look.yarns,
+      motif: share(fabric, is_first, is_last, gauge, is_motif_yarn: true),
+      background: share(fabric, is_first, is_last, gauge, is_motif_yarn: false),
+    }
+  })
+}
+
+fn share(
+  fabric: Fabric,
+  is_first: Bool,
+  is_last: Bool,
+  gauge: Gauge,
+  is_motif_yarn: Bool,
+) -> Share {
+  claim result.mm * gauge.stitches.in_20_cm >= result.stitches * 4 * 200
+
+  var mm = halves * band_mm(fabric, is_motif_yarn, gauge)
+  if is_first { mm += halves * end_mm(fabric, is_motif_yarn, gauge) }
+  if is_last { mm += graft_mm(fabric, is_motif_yarn, gauge) }
+  Share { stitches: halves * stitches_in(fabric, is_motif_yarn), mm }
+}
+
+fn band_mm(fabric: Fabric, is_motif_yarn: Bool, gauge: Gauge) -> Int {
+  claim result * gauge.stitches.in_20_cm >= stitches_in(fabric, is_motif_yarn) * 4 * 200
+
+  widths =
+    widths_in_a_loop * stitches_in(fabric, is_motif_yarn) + stitches_passed(fabric, is_motif_yarn)
   (widths * 200).ceil_div(gauge.stitches.in_20_cm) + tails_mm
 }
 
-fn stitches_in(band: KnitBand, letter: Letter) -> Int {
-  band.fabric.count(stitch => band.yarn_for(stitch) == letter)
+fn stitches_in(fabric: Fabric, is_motif_yarn: Bool) -> Int {
+  fabric.count(stitch => stitch.takes_motif_yarn() == is_motif_yarn)
 }
 
 // The stitches that this yarn is carried behind.
-fn stitches_passed(band: KnitBand, letter: Letter) -> Int {
-  stranded = band.fabric.rows.filter(row => is_stranded(row))
-  band.fabric.repeats() * stranded.sum(row => row.count(stitch => band.yarn_for(stitch) != letter))
+fn stitches_passed(fabric: Fabric, is_motif_yarn: Bool) -> Int {
+  stranded = fabric.rows.filter(row => is_stranded(row))
+  fabric.repeats()
+    * stranded.sum(row => row.count(stitch => stitch.takes_motif_yarn() != is_motif_yarn))
 }
 
-// One end's cast-on and fringe.
-fn end_mm(first: KnitBand, letter: Letter, gauge: Gauge) -> Int {
-  if letter != first.first_yarn() { return 0 }
-  round_mm(first, gauge) + tassels(first.fabric.stitch_count) * tassel_mm
+// One end's cast-on and fringe, which are in the yarn of the first stitch.
+fn end_mm(first: Fabric, is_motif_yarn: Bool, gauge: Gauge) -> Int {
+  if first.stitch(0, 0).takes_motif_yarn() != is_motif_yarn { return 0 }
+  round_mm(first, gauge) + tassels(first.stitch_count) * tassel_mm
 }
 
-fn graft_mm(last: KnitBand, letter: Letter, gauge: Gauge) -> Int {
-  if letter == last.last_yarn() { round_mm(last, gauge) + tails_mm } else { 0 }
+// The graft is in the yarn of the last stitch.
+fn graft_mm(last: Fabric, is_motif_yarn: Bool, gauge: Gauge) -> Int {
+  if last.stitch(last.rows.size - 1, -1).takes_motif_yarn() != is_motif_yarn { return 0 }
+  round_mm(last, gauge) + tails_mm
 }
 
 // Casting on and grafting each make a round of loops that's on no chart.
-fn round_mm(band: KnitBand, gauge: Gauge) -> Int {
-  (widths_in_a_loop * band.fabric.stitch_count * 200).ceil_div(gauge.stitches.in_20_cm)
+fn round_mm(fabric: Fabric, gauge: Gauge) -> Int {
+  (widths_in_a_loop * fabric.stitch_count * 200).ceil_div(gauge.stitches.in_20_cm)
 }
 
 // How many tassels close each end.

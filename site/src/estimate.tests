@@ -3,7 +3,7 @@ import ./fit { StitchCount }
 import ./gauge { Weight }
 import ./pictures { band_of }
 import ./scarf { knit_bands }
-import ./yarns { Colorway, Pair }
+import ./yarns { Colorway }
 
 const aran = Weight.aran.typical()
 const no_amounts = Colorway.dale.basket()
@@ -14,7 +14,7 @@ const no_amounts = Colorway.dale.basket()
 // B: 70 stitches and 10 passed make 1,450 mm. With all of those, it comes to 17.82 m.
 test "an estimate counts stitches, floats, tails and tassels, for both halves" {
   band = band_of(["....", "#..."], 40, Pair { motif: :a, background: :b })
-  expect band_mm(band, :a, aran) == 650 and band_mm(band, :b, aran) == 1750
+  expect band_mm(band.fabric, true, aran) == 650 and band_mm(band.fabric, false, aran) == 1750
   expect estimate_yarns([band], aran, no_amounts) == [
     Estimate { letter: :a, stitches: 20, meters: 2, balls: 1 },
     Estimate { letter: :b, stitches: 140, meters: 18, balls: 1 },
@@ -28,13 +28,14 @@ test "an accent is counted in the yarn that it's knitted with" {
 }
 
 test "one meter over a ball is another ball" {
-  expect to_buy(77_272, aran) == (85, 1) and to_buy(77_273, aran) == (86, 2)
+  expect with_spare(77_272) == 85 and balls_to_buy(85, aran, none) == 1
+  expect with_spare(77_273) == 86 and balls_to_buy(86, aran, none) == 2
 }
 
 test "the balls only make up what she hasn't got" {
-  expect to_buy(77_273, aran, amount: 0).1 == 2 and to_buy(77_273, aran, amount: 1).1 == 1
-  expect to_buy(77_273, aran, amount: 85).1 == 1 and to_buy(77_273, aran, amount: 86).1 == 0
-  expect to_buy(77_273, aran, amount: 9999) == (86, 0)
+  for (amount, balls) in [(0, 2), (1, 1), (85, 1), (86, 0), (9999, 0)] {
+    expect balls_to_buy(86, aran, amount) == balls
+  }
 }
 
 // Each band has 1,750 mm of its background and 650 mm of its motif, as in the first test. A grafts.
