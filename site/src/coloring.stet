@@ -7,25 +7,29 @@ import ./yarns { Basket, Pair, hex, letters_in }
 // Below this contrast, a motif is hard to make out in wool.
 pub const clear_contrast = 2.5
 
-// `below` has the yarns of the bands under this one, from the bottom up.
-pub fn pick(motif: Motif, basket: Basket, below: [Pair], edit rng: Rng) -> Pair {
+// `below` has the yarns of the bands under this one, from the bottom up. `above` is for a band
+// that goes in under another.
+pub fn pick(motif: Motif, basket: Basket, below: [Pair], edit rng: Rng, above: Pair? = none) -> Pair {
   claim result.is_in(basket)
 
   pairs = pairs_in(basket)
   var best = 0, least = F64.infinity()
   for index, pair in pairs {
-    cost = murkiness(pair, basket)
-      + oddness(motif, pair, basket)
-      + clash(motif, pair, below)
-      + 0.6 * rng.float()
+    cost = awkwardness(motif, pair, basket, below, above) + 0.6 * rng.float()
     if cost < least { (best, least) = (index, cost) }
   }
 
   pairs[best]
 }
 
-fn pairs_in(basket: Basket) -> List<Pair> {
-  claim every pair in result { pair.is_in(basket) }
+// How poorly these yarns suit a band in this place.
+pub fn awkwardness(motif: Motif, pair: Pair, basket: Basket, below: [Pair], above: Pair?) -> F64 {
+  merging = if above?.background == pair.background { 0.3 } else { 0.0 }
+  murkiness(pair, basket) + oddness(motif, pair, basket) + clash(motif, pair, below) + merging
+}
+
+pub fn pairs_in(basket: Basket) -> List<Pair> {
+  claim every pair: Pair { result.has(pair) == pair.is_in(basket) }
 
   var pairs = List<Pair>()
   for motif in letters_in(basket) {

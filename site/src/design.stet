@@ -1,13 +1,17 @@
 // All that the knitter has chosen. The stitches aren't kept, since they follow from it.
 import json { Json }
 import unicode
+import ./coloring { clear_contrast }
+import ./estimate { Usage, meters_needed, shortfall, total_mm, usages_of, with_spare }
 import ./fit { StitchCount }
 import ./gauge { Gauge, OwnGauge, Weight }
+import ./scarf { knit_bands }
 import ./snags { FloatLimit }
 import ./valley { Look }
-import ./yarns { Basket, Colorway, Letter, Pair, Yarn }
+import ./yarns { Amount, Basket, Colorway, Letter, Pair, Yarn, amount_of }
 
 part band_edits
+part thrift
 
 pub data Band { key id: Int, look: Look, is_locked: Bool = false }
 pub Band is Json

@@ -5,7 +5,7 @@ import ./fit { StitchCount }
 import ./pictures { lines_of, longest_float }
 import ./reading { unusual_design }
 import ./snags { FloatLimit }
-import ./yarns { Colorway, Yarn, hex }
+import ./yarns { Amount, Colorway, Yarn, hex }
 
 // The ids of the first bands, one that's missing, and those that added bands get.
 const ids = [12, 13, 14, 15, 16, 17, 0, 1]
@@ -20,7 +20,8 @@ type Edit =
   | add_yarn
   | remove_yarn(Letter)
   | recolor
-  | edit_yarn(Letter, Text, u16)
+  | make_yarn_last
+  | edit_yarn(Letter, Text, u16, Amount?)
   | toggle_lock(Which)
   | restyle(Which, Look)
   | reroll(Which, u16)
@@ -37,8 +38,9 @@ fn apply(edit design: Design, step: Edit) {
     :add_yarn => design.add_yarn()
     :remove_yarn(letter) => design.remove_yarn(letter)
     :recolor => design.recolor()
-    :edit_yarn(letter, name, shade) =>
-      design.edit_yarn(letter, Yarn { name, color: hex("#{shade.hex(6)}") })
+    :make_yarn_last => design.make_yarn_last()
+    :edit_yarn(letter, name, shade, amount) =>
+      design.edit_yarn(letter, Yarn { name, color: hex("#{shade.hex(6)}"), amount })
     :toggle_lock(which) => design.toggle_lock(ids[which])
     :restyle(which, look) => design.restyle(ids[which], look)
     :reroll(which, luck) => design.reroll(ids[which], luck)

@@ -1,4 +1,5 @@
 // How much she has of each yarn, and whether that's enough.
+import widgets/toasts
 import ../workbench
 import ../yarns { Amount, Letter, Yarn, letters_in }
 import ./entries { Fold, NumberField }
@@ -16,6 +17,10 @@ pub view Amounts() {
     <ul class="amounts" aria-label="Amounts">
       for letter in letters_in(@basket) { <AmountRow letter={letter} yarn={@basket[letter]}/> }
     </ul>
+    // It's never disabled, since pressing it is what enters an amount that she has just typed.
+    <button data-tip="Recolor unlocked bands that use a short yarn" on.click={make_yarn_last()}>
+      "Make my yarn last"
+    </button>
   </Fold>
 }
 
@@ -44,4 +49,24 @@ view AmountRow(letter: Letter, yarn: Yarn) {
       <small class="muted">"not used"</small>
     }
   </li>
+}
+
+fn make_yarn_last() {
+  before = workbench.current.bands
+  workbench.change(it => it.make_yarn_last())
+  changed = workbench.current.bands.count(band => not before.has(band))
+  done = if changed == 0 {
+    "Changed no bands."
+  } else {
+    "Changed {changed.with_noun("band", "bands")}."
+  }
+
+  still_short = workbench.estimates
+    .filter(line => line.short() > 0)
+    .map(line => "{line.letter.capital()} is still {line.short().with_commas()} m short.")
+  if still_short.is_empty() {
+    toasts.show("{done} No yarn is short.", kind: :success)
+  } else {
+    toasts.show("{done} {still_short.join(" ")}", kind: :warning, duration: 10s)
+  }
 }

@@ -1,5 +1,7 @@
 import test_tabs { BrowserTab, css, open_tab }
-import ../reading { column, enter, give_amount, open_design, unusual_design }
+import ../reading {
+  saved_design, pictures, column, enter, give_amount, open_design, unusual_design,
+}
 
 with test_tabs
 
@@ -77,4 +79,46 @@ test "no amount moves a button or a field, and its table fits a phone" {
   table = tab.bounding_box(css(".materials"))
   balls = tab.bounding_box(css(".materials th:last-child"))
   expect balls.x + balls.width <= table.x + table.width
+}
+
+test "with 170 m of each, her yarn can be made to last, and one Undo takes that back" {
+  set_time_limit(120s)
+  tab = open_amounts()
+  before = pictures(tab)
+  letters = ["A", "B", "C", "D", "E", "F"]
+  for yarn in letters { give_amount(tab, yarn, "170") }
+
+  expect tab.texts(css(".amounts .danger")) == ["12 m short", "58 m short"]
+  tab.click("Make my yarn last")
+  after = pictures(tab)
+  expect tab.count(css(".amounts .danger")) == 0 and not tab.is_visible("Low contrast")
+  changed = after.count(picture => not before.has(picture))
+  expect tab.is_visible("Changed {changed} bands. No yarn is short.")
+  for at, picture in after { expect picture[0] == before[at][0] }
+
+  for number in [3, 4, 7, 8, 10, 13, 16] { expect after[number - 1] == before[number - 1] }
+
+  tab.click("Make my yarn last")
+  expect pictures(tab) == after and tab.is_visible("Changed no bands. No yarn is short.")
+  tab.click("Undo")
+  expect pictures(tab) == before
+  for yarn in letters { expect tab.value("Meters you have of yarn {yarn}") == "170" }
+}
+
+test "with none of F, only a locked band keeps it, and the page says what's still short" {
+  tab = open_amounts()
+  tab.click("Lock band 9")
+  first = saved_design(tab) else panic("nothing was saved")
+
+  // She presses the button without entering the amount first.
+  tab.type("Meters you have of yarn F", "0")
+  tab.click("Make my yarn last")
+  expect tab.is_visible("Changed 5 bands. F is still 30 m short.")
+  for at, band in (saved_design(tab) else panic("nothing was saved")).bands {
+    if [4, 7, 10, 13, 16].has(at + 1) {
+      expect not band.look.yarns.has(:f)
+    } else {
+      expect band == first.bands[at]
+    }
+  }
 }
