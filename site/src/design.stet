@@ -4,7 +4,7 @@ import unicode
 import ./coloring { clear_contrast }
 import ./estimate { Usage, meters_needed, shortfall, total_mm, usages_of, with_spare }
 import ./fit { StitchCount }
-import ./gauge { Gauge, OwnGauge, Weight }
+import ./gauge { Gauge, LengthCm, OwnGauge, Weight }
 import ./scarf { knit_bands }
 import ./snags { FloatLimit }
 import ./valley { Look }
@@ -22,6 +22,7 @@ pub type Design {
   pub readonly limit: FloatLimit = 7,
   pub readonly weight: Weight = :dk,
   pub readonly own_gauge: OwnGauge = OwnGauge {},
+  pub readonly length_cm: LengthCm? = none,
   pub readonly seed: Text,
   pub readonly basket: Basket,
   pub readonly bands: List<Band>,
@@ -37,6 +38,7 @@ pub type Design {
   claim every method except [set_limit] { @limit == old @limit }
   claim every method except [set_weight] { @weight == old @weight }
   claim every method except [set_own_gauge] { @own_gauge == old @own_gauge }
+  claim every method except [set_length] { @length_cm == old @length_cm }
   claim every method except [reseed] { @seed == old @seed }
   claim every method except [use_basket, add_yarn, remove_yarn, edit_yarn] {
     identical(@basket, old @basket)
@@ -99,6 +101,13 @@ pub fn Design.set_own_gauge(edit self, own_gauge: OwnGauge) {
   claim identical(self, Design { ..old self, own_gauge })
 
   @own_gauge = own_gauge
+}
+
+// This only says what she wants. No band changes until she asks for that.
+pub fn Design.set_length(edit self, length_cm: LengthCm?) {
+  claim identical(self, Design { ..old self, length_cm })
+
+  @length_cm = length_cm
 }
 
 pub fn Design.gauge(self) -> Gauge { @own_gauge.or_typical(@weight) }

@@ -9,11 +9,14 @@ pub fn room(figures: [Text]) -> Room {
   Room { least: solid + figures.size, natural: solid + usual_gap * figures.size }
 }
 
+pub fn height(figures: [Text]) -> Int {
+  figures.map(figure => figure.lines().size).max() else panic("a shape has a figure")
+}
+
 // Stands the figures in a line, with the last gap split between the two ends.
 pub fn draw(figures: [Text], width: Int) -> List<Row> {
   gaps = fit.share(width - figures.sum(figure => width_of(figure)), figures.size)
-  height = figures.map(figure => figure.lines().size).max() else panic("a shape has a figure")
-  var rows = List.filled(height, List.filled(width, Stitch { is_motif: false }))
+  var rows = List.filled(height(figures), List.filled(width, Stitch { is_motif: false }))
   var start = gaps[gaps.size - 1].ceil_div(2)
   for index, figure in figures {
     stamp(edit rows, figure, start)

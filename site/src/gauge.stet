@@ -84,4 +84,20 @@ pub fn Gauge.length_mm(self, rounds_in_half: Int) -> Int {
   halves * rounds_in_half * 200 / @rounds.in_20_cm
 }
 
+pub type LengthCm = Int where 60 <= it <= 250, "Give a length from 60 to 250 cm."
+
+// The rounds that a half may have.
+pub data Target { least: Int, most: Int }
+
+pub fn Gauge.target_for(self, length_cm: LengthCm) -> Target {
+  // Half the length is `length_cm * in_20_cm / 40` rounds, and three more or fewer will do.
+  claim every rounds: Int {
+    (result.least <= rounds <= result.most)
+      == (-3 * 40 <= rounds * 40 - length_cm * @rounds.in_20_cm <= 3 * 40)
+  }
+
+  scaled = length_cm * @rounds.in_20_cm
+  Target { least: scaled.ceil_div(halves * 20) - 3, most: scaled / (halves * 20) + 3 }
+}
+
 pub fn show_size(mm: Int) -> Text { "{(mm + 5) / 10} cm ({(10 * mm + 127) / 254} in)" }

@@ -19,3 +19,9 @@ test "a density is read in halves from 10 to 50, and prints as it's written" {
     expect Density.read(text) is none
   }
 }
+
+test "a half may be three rounds from its length, and no fraction more" {
+  dk = Weight.dk.typical()
+  expect dk.target_for(180) == Target { least: 231, most: 237 }
+  expect dk.target_for(61) == Target { least: 77, most: 82 }
+}

@@ -101,6 +101,20 @@ pub fn Shape.room(self) -> Room {
   }
 }
 
+// A band is this tall at any stitch count.
+pub fn Motif.rounds(self, shape: Shape) -> Int { shape.height() + 2 * @margin() }
+
+fn Shape.height(self) -> Int {
+  match self {
+    :respaced(parts) => figures.height(parts)
+    :stretched(contour) => contour.height
+  }
+}
+
+fn Motif.margin(self) -> Int {
+  if @zone == :border { 1 } else { 2 }
+}
+
 // Draws one repeat, with plain rounds below and above it.
 pub fn Motif.draw(self, shape: Shape, repeat: Fit) -> List<Row> {
   claim has_plain_edges(result)
@@ -108,9 +122,8 @@ pub fn Motif.draw(self, shape: Shape, repeat: Fit) -> List<Row> {
   copies = repeat.shares().map(width => shape.draw(width))
   open = List.filled(repeat.width, Stitch { is_motif: false })
   ground = List.filled(repeat.width, Stitch { is_motif: @is_grounded })
-  margin = if @zone == :border { 1 } else { 2 }
   picture = List.filled_by(copies[0].size, row => copies.flat_map(rows => rows[row]))
-  List.filled(margin, ground) + picture + List.filled(margin, open)
+  List.filled(@margin(), ground) + picture + List.filled(@margin(), open)
 }
 
 fn Shape.draw(self, width: Int) -> List<Row> {

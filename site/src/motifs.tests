@@ -22,7 +22,7 @@ test "every shape can be drawn for every stitch count, with its figures whole" {
     for stitch_count in 32..=240 {
       repeat = fit.best(stitch_count, shape.room())
       drawn = motif.draw(shape, repeat)
-      expect drawn.all(row => row.size == repeat.width)
+      expect drawn.all(row => row.size == repeat.width) and drawn.size == motif.rounds(shape)
 
       // A figure that was clipped, or overlapped by the next, would have lost a stitch.
       if shape is :respaced(parts) {

@@ -108,6 +108,7 @@ test "a link whose design breaks a rule is refused" {
     (`"rounds":"21"`, `"rounds":"0"`),
     (`"ball_meters":90`, `"ball_meters":0`),
     (`"amount":12`, `"amount":-1`),
+    (`"length_cm":70`, `"length_cm":251`),
     (`"id":13`, `"id":12`),
     (`"motif":"a","background":"b"`, `"motif":"a","background":"a"`),
     (`"motif":"a","background":"b"`, `"motif":"a","background":"h"`),

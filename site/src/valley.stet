@@ -17,6 +17,8 @@ pub fn Look.shape(self) -> Shape {
   @motif.shapes()[@way % @motif.shapes().size]
 }
 
+pub fn Look.rounds(self) -> Int { @motif.rounds(@shape()) }
+
 const staples: List<Motif> = [:sheep, :firs, :hills]
 const borders = Motif.all.filter(motif => motif.zone == :border)
 const scenes = Motif.all.filter(motif => motif.zone != :border)
