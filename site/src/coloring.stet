@@ -9,7 +9,13 @@ pub const clear_contrast = 2.5
 
 // `below` has the yarns of the bands under this one, from the bottom up. `above` is for a band
 // that goes in under another.
-pub fn pick(motif: Motif, basket: Basket, below: [Pair], edit rng: Rng, above: Pair? = none) -> Pair {
+pub fn pick(
+  motif: Motif,
+  basket: Basket,
+  below: [Pair],
+  edit rng: Rng,
+  above: Pair? = none,
+) -> Pair {
   claim result.is_in(basket)
 
   pairs = pairs_in(basket)

@@ -1,16 +1,18 @@
 // All that the knitter has chosen. The stitches aren't kept, since they follow from it.
 import json { Json }
 import unicode
+import ./climb { tallest }
 import ./coloring { clear_contrast }
 import ./estimate { Usage, meters_needed, shortfall, total_mm, usages_of, with_spare }
 import ./fit { StitchCount }
-import ./gauge { Gauge, LengthCm, OwnGauge, Weight }
+import ./gauge { Gauge, LengthCm, OwnGauge, Target, Weight }
 import ./scarf { knit_bands }
 import ./snags { FloatLimit }
 import ./valley { Look }
 import ./yarns { Amount, Basket, Colorway, Letter, Pair, Yarn, amount_of }
 
 part band_edits
+part length
 part thrift
 
 pub data Band { key id: Int, look: Look, is_locked: Bool = false }
@@ -49,8 +51,9 @@ pub type Design {
       if band.is_locked { @bands.has(band) }
     }
   }
-  // It only shifts when she moves or removes a band, and only changes color with a yarn's own edit.
-  claim every method except [toggle_lock, move_band, remove_band, edit_yarn] {
+  // It only shifts when she moves or removes a band or fits the length, and only changes color with
+  // a yarn's own edit.
+  claim every method except [toggle_lock, move_band, remove_band, fit_to_length, edit_yarn] {
     keeps_locked(self, old self)
   }
 

@@ -59,7 +59,12 @@ pub fn unusual_design() -> Design {
   unusual.set_stitch_count(43)
   unusual.set_limit(5)
   unusual.set_weight(:aran)
-  unusual.set_own_gauge(OwnGauge { stitches: Density.read("18.5"), rounds: Density.read("21"), ball_meters: 90 })
+  unusual.set_own_gauge(OwnGauge {
+    stitches: Density.read("18.5"),
+    rounds: Density.read("21"),
+    ball_meters: 90,
+  })
+
   unusual.set_length(70)
   unusual
 }

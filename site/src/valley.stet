@@ -113,7 +113,7 @@ fn choose_height(motif: Motif, edit rng: Rng) -> Int {
   10 * Int(motif.zone) - rng.below(leeway)
 }
 
-fn choose_border(at: Int, count: Int, edit rng: Rng) -> Motif {
+pub fn choose_border(at: Int, count: Int, edit rng: Rng) -> Motif {
   is_path = rng.chance(0.5)
   if at == 0 { :water } else if is_path or 3 * at > 2 * count { :path } else { :fence }
 }

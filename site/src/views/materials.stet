@@ -24,11 +24,17 @@ pub view Materials() {
   })
 
   live has_amounts = @lines.any(line => line.amount is not none)
-  live columns = headings(@has_amounts)
-    .map(((field, label)) => data_table.column(field, label, sortable: false))
+  live columns =
+    headings(@has_amounts).map(((field, label)) => data_table.column(field, label, sortable: false))
   live table = data_table.table(@lines, line => line.yarn.capital(), @columns)
 
-  <data_table.Table table={@table} label="Yarn to buy" class="materials" class.with-amounts={@has_amounts} cards={false}>
+  <data_table.Table
+    table={@table}
+    label="Yarn to buy"
+    class="materials"
+    class.with-amounts={@has_amounts}
+    cards={false}
+  >
     view cell(line, field) {
       if field == "stitches" {
         {line.stitches.with_commas()}

@@ -1,0 +1,108 @@
+// Proposes where a valley should gain or lose a band, so that it still looks grown.
+import random { Rng }
+import ./coloring
+import ./motifs { Motif }
+import ./valley { Look, choose_border }
+import ./yarns { Basket }
+
+// One way to draw a motif, with its height.
+data Choice { motif: Motif, way: u8, rounds: Int }
+
+const choices: List<Choice> = Motif.all.flat_map(motif => {
+  shapes = motif.shapes()
+  List.filled_by(shapes.size, way => Choice {
+    motif,
+    way: u8(way),
+    rounds: motif.rounds(shapes[way]),
+  })
+})
+
+// The rounds in the tallest band that there is.
+pub const tallest = choices.map(choice => choice.rounds).max() else panic("there are motifs")
+
+// Returns a new band of `least` to `most` rounds, and the position that it should take. A scene has
+// at least `pace` rounds if it can.
+pub fn sprout(
+  looks: [Look],
+  least: Int,
+  most: Int,
+  pace: Int,
+  basket: Basket,
+  edit rng: Rng,
+) -> (Int, Look) {
+  motifs = looks.map(look => look.motif)
+  border_at = place_border(motifs)
+  border = choose_border(border_at, motifs.size + 1, edit rng)
+  is_border_due = 3 * motifs.count(is_border) <= motifs.size
+
+  // A border comes first if one is due, and then the scenes that the valley has least of.
+  var fitting = choices.filter(choice => least <= choice.rounds <= most)
+  rng.shuffle(edit fitting)
+  chosen = fitting.min_by(
+    choice => (
+      not (is_border_due and choice.motif == border),
+      is_border(choice.motif),
+      if is_border(choice.motif) { choice.motif != border } else { choice.rounds < pace },
+      motifs.count(motif => motif == choice.motif),
+      looks.count(look => look.motif == choice.motif and look.way == choice.way),
+    )
+  ) else panic("bands come in enough heights to reach any target")
+
+  at = if is_border(chosen.motif) { border_at } else { place_scene(chosen.motif, motifs) }
+  pairs = looks.map(look => look.yarns)
+  yarns = coloring.pick(chosen.motif, basket, pairs[..at], edit rng, above: pairs.get(at))
+  (at, Look { motif: chosen.motif, way: chosen.way, yarns })
+}
+
+fn place_border(motifs: [Motif]) -> Int {
+  best_place(motifs, at => unevenness(motifs[..at] + [Motif.path] + motifs[at..]))
+}
+
+fn place_scene(scene: Motif, motifs: [Motif]) -> Int {
+  best_place(motifs, at => {
+    is_beside_its_like = motifs.get(at) == scene or (at > 0 and motifs[at - 1] == scene)
+    100 * misplacement(scene, motifs[..at], motifs[at..])
+      + unevenness(motifs[..at] + [scene] + motifs[at..])
+      + if is_beside_its_like { 2 } else { 0 }
+  })
+}
+
+// Nothing goes under the border that a valley starts with.
+fn best_place(motifs: [Motif], cost: fn(Int) -> Int) -> Int {
+  lowest = if is_border(motifs[0]) { 1 } else { 0 }
+  var best = lowest, least = cost(lowest)
+  for at in lowest + 1..=motifs.size {
+    here = cost(at)
+    if here < least { (best, least) = (at, here) }
+  }
+
+  best
+}
+
+// Counts the scenes that would be on the wrong side of this one. She may have added land above the
+// sky, but new land doesn't follow it there.
+fn misplacement(scene: Motif, below: [Motif], above: [Motif]) -> Int {
+  strays = below.count(motif => not is_border(motif) and Int(motif.zone) > Int(scene.zone))
+    + above.count(motif => not is_border(motif) and Int(motif.zone) < Int(scene.zone))
+  if is_sky(scene) { return strays }
+  strays + below.count(is_sky) * if above.any(is_sky) { 4 } else { below.size + above.size }
+}
+
+// How far a valley is from starting with a border, and having two scenes after each.
+fn unevenness(motifs: [Motif]) -> Int {
+  var total = 0, missing = 0
+  for motif in motifs {
+    if is_border(motif) {
+      total += missing * missing
+      missing = 2
+    } else {
+      missing -= 1
+    }
+  }
+
+  total + missing * missing
+}
+
+fn is_border(motif: Motif) -> Bool { motif.zone == :border }
+
+fn is_sky(motif: Motif) -> Bool { motif.zone is :sky | :night }
