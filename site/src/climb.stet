@@ -1,8 +1,8 @@
-// Proposes where a valley should gain or lose a band, so that it still looks grown.
+// Proposes where a valley should gain a band, so that it still looks grown.
 import random { Rng }
 import ./coloring
 import ./motifs { Motif }
-import ./valley { Look, choose_border }
+import ./valley { Look, choose_border, staples }
 import ./yarns { Basket }
 
 // One way to draw a motif, with its height.
@@ -60,10 +60,8 @@ fn place_border(motifs: [Motif]) -> Int {
 
 fn place_scene(scene: Motif, motifs: [Motif]) -> Int {
   best_place(motifs, at => {
-    is_beside_its_like = motifs.get(at) == scene or (at > 0 and motifs[at - 1] == scene)
     100 * misplacement(scene, motifs[..at], motifs[at..])
       + unevenness(motifs[..at] + [scene] + motifs[at..])
-      + if is_beside_its_like { 2 } else { 0 }
   })
 }
 
@@ -79,19 +77,22 @@ fn best_place(motifs: [Motif], cost: fn(Int) -> Int) -> Int {
   best
 }
 
-// Counts the scenes that would be on the wrong side of this one. She may have added land above the
-// sky, but new land doesn't follow it there.
+// Weighs the scenes that would be on the wrong side of this one. A staple below it counts least,
+// since those wander downhill. She may have added land above the sky, but new land stays under it.
 fn misplacement(scene: Motif, below: [Motif], above: [Motif]) -> Int {
-  strays = below.count(motif => not is_border(motif) and Int(motif.zone) > Int(scene.zone))
-    + above.count(motif => not is_border(motif) and Int(motif.zone) < Int(scene.zone))
+  too_high = below.filter(motif => not is_border(motif) and Int(motif.zone) > Int(scene.zone))
+  too_low = above.count(motif => not is_border(motif) and Int(motif.zone) < Int(scene.zone))
+  strays = 3 * (too_high.size + too_low) - 2 * too_high.count(motif => staples.has(motif))
   if is_sky(scene) { return strays }
-  strays + below.count(is_sky) * if above.any(is_sky) { 4 } else { below.size + above.size }
+  strays + below.count(is_sky) * if above.any(is_sky) { 12 } else { 1000 }
 }
 
-// How far a valley is from starting with a border, and having two scenes after each.
+// How far a valley is from starting with a border, having two scenes after each, and never showing
+// a motif twice running.
 fn unevenness(motifs: [Motif]) -> Int {
   var total = 0, missing = 0
-  for motif in motifs {
+  for at, motif in motifs {
+    if at > 0 and motif == motifs[at - 1] { total += 1 }
     if is_border(motif) {
       total += missing * missing
       missing = 2

@@ -8,6 +8,7 @@ import ./fit { StitchCount }
 import ./gauge { Gauge, LengthCm, OwnGauge, Target, Weight }
 import ./scarf { knit_bands }
 import ./snags { FloatLimit }
+import ./thinning
 import ./valley { Look }
 import ./yarns { Amount, Basket, Colorway, Letter, Pair, Yarn, amount_of }
 

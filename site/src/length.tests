@@ -1,5 +1,7 @@
+import random
 import ./design { Band, Design }
 import ./gauge { Density, LengthCm, OwnGauge }
+import ./knitting
 import ./motifs { Motif }
 import ./scarf { count_rounds, knit_bands }
 import ./valley { Look }
@@ -90,4 +92,107 @@ test "locked bands that leave too few places make a length impossible" {
   refused = fitted(first, 244)
   expect refused.obstacle() == :too_many_locked and refused.bands == first.bands
   expect rounds_of(fitted(first, 243)) >= 313
+}
+
+test "a shorter valley is thinned all the way up, and keeps its foot, its top and some borders" (
+  seed: u16,
+  length_cm: LengthCm,
+) {
+  first = Design("{seed}")
+  design = fitted(first, length_cm)
+  if rounds_of(design) >= rounds_of(first) { return }
+  expect first.bands.filter(band => design.bands.has(band)) == design.bands
+  expect design.bands[0] == first.bands[0] and design.bands.last() == first.bands[16]
+
+  kept_low = design.bands.count(band => 1 <= band.id <= 7)
+  kept_high = design.bands.count(band => 9 <= band.id <= 15)
+  expect kept_low >= 1 and kept_high >= 1 and (kept_low - kept_high).abs() <= 3
+  motifs = motifs_of(design.bands)
+  expect motifs.count(is_border) >= 2 and longest_run(motifs, of_borders: true) == 1
+}
+
+// The locked bands have 65 rounds, and 60 cm needs 75 to 81. The deer's 18 are too many to keep.
+test "a band is swapped for a smaller one when no removal alone would do" {
+  var first = Design("Eskdale")
+  for id in [0, 1, 2, 3, 4, 5, 6, 9, 12, 13, 14, 15] { first.remove_band(id) }
+
+  first.restyle(7, Look { ..first.bands[0].look, motif: :deer })
+  for id in [8, 10, 11, 16] { first.toggle_lock(id) }
+
+  design = fitted(first, 60)
+  expect 75 <= rounds_of(design) <= 81 and not motifs_of(design.bands).has(:deer)
+}
+
+// Tries every way to fill the free places with bands as they're really knitted.
+fn is_possible(locked: Int, free: Int, length_cm: Int, rounds: Density) -> Bool {
+  var totals = Set.of([locked])
+  for _ in 0..free {
+    for total in totals.map(it => it) {
+      for height in knitted_heights {
+        if total + height <= 700 { totals.add(total + height) }
+      }
+    }
+  }
+
+  totals.any(total => is_near(total, length_cm, rounds))
+}
+
+const knitted_heights = [5, 7, 8, 9, 10, 11, 12, 13, 14, 15, 16, 17, 18, 19]
+
+test "the model knows every height that a band can have" {
+  heights = Motif.all.flat_map(
+    motif => motif.shapes().map(shape => knitting.knit(motif, shape, 96, 7).rows.size)
+  )
+  expect Set.of(heights) == Set.of(knitted_heights)
+}
+
+fn is_near(total: Int, length_cm: Int, rounds: Density) -> Bool {
+  wanted = F64(length_cm) / 2.0 * F64(rounds.in_20_cm) / 20.0
+  (F64(total) - wanted).abs() <= 3.000001
+}
+
+type BandCount = Int where 1 <= it <= 60
+
+test "any scarf is fitted to any length, unless its locked bands make that impossible" (
+  band_count: BandCount,
+  length_cm: LengthCm,
+  rounds: Density,
+  luck: u16,
+) {
+  set_time_limit(120s)
+  var first = Design("Eskdale"), rng = random.new(luck)
+  for id in band_count..17 { first.remove_band(id) }
+
+  for _ in 17..band_count { first.add_band(rng.below(1 << 30)) }
+
+  (locking, shrinking) = (rng.float() * rng.float(), rng.float())
+  for id in 0..band_count {
+    if rng.chance(shrinking) {
+      first.restyle(id, Look { ..first.bands[id].look, motif: :path })
+    }
+
+    if rng.chance(if luck % 4 == 0 { 1.0 - locking } else { locking }) { first.toggle_lock(id) }
+  }
+
+  design = fitted(first, length_cm, rounds)
+  (before, after) = (knit_bands(first), rounds_of(design))
+  locked = before.filter(band => band.is_locked)
+  if not is_possible(count_rounds(locked), 60 - locked.size, length_cm, rounds) {
+    expect design.bands == first.bands and design.obstacle() is not none
+    return
+  }
+
+  expect is_near(after, length_cm, rounds) and design.obstacle() is none
+  stayed = first.bands.filter(band => design.bands.has(band))
+  expect stayed == design.bands.filter(band => band.id < band_count)
+  expect stayed.count(band => band.is_locked) == locked.size
+  if after > count_rounds(before) and design.bands.size < 60 { expect stayed == first.bands }
+  if is_near(count_rounds(before), length_cm, rounds) { expect design.bands == first.bands }
+  expect fitted(design, length_cm, rounds) == design
+}
+
+test "a little shortening doesn't just take it off the top" {
+  first = Design("Eskdale")
+  design = fitted(first, each(120..=138))
+  expect first.bands[..12].any(band => not design.bands.has(band))
 }

@@ -2,6 +2,7 @@
 // measures the rules again without the functions that the claims are written in.
 import json
 import ./fit { StitchCount }
+import ./gauge { LengthCm, OwnGauge }
 import ./pictures { lines_of, longest_float }
 import ./reading { unusual_design }
 import ./snags { FloatLimit }
@@ -21,6 +22,7 @@ type Edit =
   | remove_yarn(Letter)
   | recolor
   | make_yarn_last
+  | fit(LengthCm, OwnGauge)
   | edit_yarn(Letter, Text, u16, Amount?)
   | toggle_lock(Which)
   | restyle(Which, Look)
@@ -38,6 +40,11 @@ fn apply(edit design: Design, step: Edit) {
     :add_yarn => design.add_yarn()
     :remove_yarn(letter) => design.remove_yarn(letter)
     :recolor => design.recolor()
+    :fit(length_cm, own_gauge) => {
+      design.set_length(length_cm)
+      design.set_own_gauge(own_gauge)
+      design.fit_to_length()
+    }
     :make_yarn_last => design.make_yarn_last()
     :edit_yarn(letter, name, shade, amount) =>
       design.edit_yarn(letter, Yarn { name, color: hex("#{shade.hex(6)}"), amount })

@@ -19,7 +19,7 @@ pub fn Look.shape(self) -> Shape {
 
 pub fn Look.rounds(self) -> Int { @motif.rounds(@shape()) }
 
-const staples: List<Motif> = [:sheep, :firs, :hills]
+pub const staples: List<Motif> = [:sheep, :firs, :hills]
 const borders = Motif.all.filter(motif => motif.zone == :border)
 const scenes = Motif.all.filter(motif => motif.zone != :border)
 
