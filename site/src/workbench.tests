@@ -80,6 +80,9 @@ type Control =
   | recolor
   | rename_yarn
   | amount
+  | make_yarn_last
+  | length
+  | fit_to_length
   | lock
   | unlock
 
@@ -146,6 +149,18 @@ fn use_control(tab: BrowserTab, control: Control, edit wanted: Design) {
       enter(tab, "Meters you have of yarn C", "75")
       wanted.edit_yarn(:c, Yarn { ..wanted.basket[:c], amount: 75 })
     }
+    :make_yarn_last => {
+      tab.click("Make my yarn last")
+      wanted.make_yarn_last()
+    }
+    :length => {
+      enter(tab, "Length in cm", "200")
+      wanted.set_length(200)
+    }
+    :fit_to_length => {
+      tab.click("Fit to length")
+      wanted.fit_to_length()
+    }
     :lock => {
       tab.click("Lock band 4")
       wanted.toggle_lock(12)
@@ -199,6 +214,7 @@ const number_entries = [
   ("Stitches to 10 cm", "22.5", ""),
   ("Rounds to 10 cm", "", "30"),
   ("Meters in a ball", "100", "200"),
+  ("Length in cm", "", "180"),
   ("Meters you have of yarn B", "0", ""),
 ]
 

@@ -4,6 +4,7 @@ import ../fit
 import ../gauge { Density, OwnGauge, Weight }
 import ../workbench
 import ./entries { Fold, NumberField }
+import ./length { LengthSettings }
 
 pub view SeedSettings() {
   <section class="stack">
@@ -61,7 +62,7 @@ pub view TubeSettings() {
       }
     </small>
     <LimitSlider/>
-    <SwatchSettings/>
+    <div><SwatchSettings/><LengthSettings/></div>
   </section>
 }
 

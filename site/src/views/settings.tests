@@ -52,6 +52,7 @@ test "whatever she's typing, the browser prints what it would once she had left 
     ("Rounds to 10 cm", ""),
     ("Meters in a ball", "100"),
     ("Meters you have of yarn A", "5"),
+    ("Length in cm", "200"),
     ("Seed", "Mine"),
     ("Longest float", "9"),
     ("Name of yarn A", "Sea"),
@@ -127,6 +128,7 @@ const optional_numbers: List<(Text, List<Text>, List<Text>)> = [
   ("Stitches to 10 cm", ["10", "50"], ["9.5", "50.5", "22.3"]),
   ("Rounds to 10 cm", ["10", "50"], ["9.5", "50.5", "22.3"]),
   ("Meters in a ball", ["10", "2000"], ["9", "2001", "100.5"]),
+  ("Length in cm", ["60", "250"], ["59", "251", "100.5"]),
   ("Meters you have of yarn B", ["0", "9999"], ["-1", "10000", "7.5"]),
 ]
 
@@ -143,6 +145,9 @@ test "a number of her own takes its whole range and a blank, and nothing else" {
   for text in taken + [""] {
     enter(tab, field, text)
     tab.reload()
+
+    // A fold that has no figures left is closed again.
+    if field == "Length in cm" and text == "" { tab.click("Your length") }
     expect tab.value(field) == text
   }
 }

@@ -1,0 +1,1 @@
+.asking { display: grid; grid-template-columns: 1fr 1fr; align-items: end; gap: 0.6rem }

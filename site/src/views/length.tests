@@ -1,0 +1,82 @@
+import test_tabs { BrowserTab, css, open_tab }
+import ../design { Band, Design }
+import ../reading { enter, saved_design }
+
+with test_tabs
+
+fn open_length(locked: [Int] = []) -> BrowserTab {
+  tab = open_tab("/")
+  tab.click("Your length")
+  for number in locked { tab.click("Lock band {number}") }
+
+  tab
+}
+
+// She presses the button without entering the length first.
+fn fit_to(tab: BrowserTab, length_cm: Int) {
+  tab.type("Length in cm", "{length_cm}")
+  tab.click("Fit to length")
+}
+
+fn bands_of(tab: BrowserTab) -> List<Band> {
+  (saved_design(tab) else panic("nothing was saved")).bands
+}
+
+// The rounds in a half, as the pattern gives them.
+fn rounds_of(tab: BrowserTab) -> Int {
+  tab.click("Pattern")
+  (_, rest) = tab.texts(css(".steps li"))[1].cut_text("rounds 1 to ")
+  tab.click("Bands")
+  rest?.cut('.').0.to_int() else panic("the step has changed")
+}
+
+test "180 cm keeps all her bands, one Undo takes it back, and a new gauge doesn't refit it" {
+  set_time_limit(120s)
+  (tab, first) = (open_length(), Design("Eskdale").bands)
+  fit_to(tab, 180)
+  longer = bands_of(tab)
+  expect tab.has_text(css(".toasts"), "with {longer.size} bands.")
+  expect 231 <= rounds_of(tab) <= 237 and longer.filter(band => first.has(band)) == first
+  names = tab.texts(css(".caption strong"))
+  stars = longer.reversed().find(first[16]) else panic("the stars have gone")
+  expect names.last() == "Water"
+  expect names[..stars].all(name => name is "Stars" | "Clouds" | "Birds" | "Path" | "Fence")
+
+  tab.click("Fit to length")
+  expect bands_of(tab) == longer and tab.has_text(css(".toasts"), "The scarf already fits")
+  tab.click("Undo")
+  expect bands_of(tab) == first and tab.value("Length in cm") == "180"
+
+  tab.click("Your swatch")
+  enter(tab, "Rounds to 10 cm", "20")
+  expect bands_of(tab) == first and tab.texts(css(".sizes dd"))[0] == "190 cm (75 in)"
+  tab.click("Fit to length")
+  expect 177 <= rounds_of(tab) <= 183
+}
+
+test "120 cm keeps the water, the stars and her locked sheep" {
+  tab = open_length(locked: [6])
+  first = bands_of(tab)
+  fit_to(tab, 120)
+  left = bands_of(tab).filter(band => first.has(band))
+  expect 153 <= rounds_of(tab) <= 159 and left.size >= 12
+  expect left.has(first[0]) and left.has(first[16]) and left.has(first[5])
+  expect tab.texts(css(".locked strong")) == ["Sheep"]
+}
+
+test "locked bands of 82 rounds are too long for 60 cm, and are all of 61 cm" {
+  set_time_limit(120s)
+  tab = open_length(locked: [9, 11, 12, 14, 17])
+  first = bands_of(tab)
+  fit_to(tab, 60)
+  expect tab.has_text(css(".toasts"), "Your locked bands alone are too long")
+    and bands_of(tab) == first
+  fit_to(tab, 61)
+  expect bands_of(tab) == first.filter(band => band.is_locked) and rounds_of(tab) == 82
+}
+
+test "with no length, the button asks for one" {
+  tab = open_length()
+  tab.click("Fit to length")
+  expect tab.is_visible("Give a length first.") and tab.is_disabled("Undo")
+}
