@@ -1,5 +1,5 @@
 import test_tabs { BrowserTab, TabStorageArea, css, open_tab }
-import ./reading { open_design, pictures, saved_design, unusual_design }
+import ./reading { column, enter, open_design, pictures, saved_design, unusual_design }
 
 with test_tabs
 
@@ -159,4 +159,76 @@ test "every yarn is opaque, however the design arrives and however its color is 
 
   expect tab.count(css(".band [fill^='#'][fill$='ff']")) == 2 * design.bands.size
   expect link_from(tab) == "/#{prefix}{codec.base64(json.encode(design))}"
+}
+
+const own_fields = [
+  "Stitches to 10 cm", "Rounds to 10 cm", "Meters in a ball", "Length in cm",
+  "Meters you have of yarn A", "Meters you have of yarn C",
+]
+
+fn unfold(tab: BrowserTab) {
+  for title in ["Your swatch", "Your length", "Yarn you have"] { tab.click(title) }
+}
+
+test "her figures outlast a new basket but for the yarns that it replaces, a reload and a link" {
+  set_time_limit(120s)
+  tab = open_tab("/")
+  unfold(tab)
+  for at, text in ["22.5", "28", "100", "180", "200", "50"] { enter(tab, own_fields[at], text) }
+
+  tab.type("Name of yarn A", "Shetland")
+  tab.click("Lock band 1")
+  tab.click("Nordic")
+  link = link_from(tab)
+  tab.reload()
+  for either in [tab, open_tab(link, browser: "friend")] {
+    expect own_fields.map(field => either.value(field)) == ["22.5", "28", "100", "180", "200", ""]
+    expect either.value("Name of yarn A") == "Shetland"
+      and either.value("Name of yarn C") == "Fjord"
+    expect either.count(css(".band")) == 17
+  }
+}
+
+// The first valley, as the page wrote it before it had her swatch, her amounts or her length.
+const older_design = [
+  `{"stitch_count":96,"limit":7,"weight":"dk","seed":"Eskdale","basket":[`,
+  `["a",{"name":"Fleece","color":"#f5eedc"}],["b",{"name":"Midnight","color":"#1f3550"}],`,
+  `["c",{"name":"Pine","color":"#2d5c46"}],["d",{"name":"Sky","color":"#a9cbd6"}],`,
+  `["e",{"name":"Gorse","color":"#e3b448"}],["f",{"name":"Rowan","color":"#a8402f"}]],`,
+  `"bands":[`,
+  `{"id":0,"look":{"motif":"water","way":0,"yarns":{"motif":"a","background":"b"}},"is_locked":false},`,
+  `{"id":1,"look":{"motif":"boats","way":1,"yarns":{"motif":"a","background":"b"}},"is_locked":false},`,
+  `{"id":2,"look":{"motif":"hares","way":0,"yarns":{"motif":"c","background":"d"}},"is_locked":false},`,
+  `{"id":3,"look":{"motif":"path","way":0,"yarns":{"motif":"f","background":"e"}},"is_locked":false},`,
+  `{"id":4,"look":{"motif":"hills","way":1,"yarns":{"motif":"c","background":"a"}},"is_locked":false},`,
+  `{"id":5,"look":{"motif":"sheep","way":2,"yarns":{"motif":"a","background":"c"}},"is_locked":false},`,
+  `{"id":6,"look":{"motif":"path","way":1,"yarns":{"motif":"f","background":"e"}},"is_locked":false},`,
+  `{"id":7,"look":{"motif":"hills","way":2,"yarns":{"motif":"c","background":"d"}},"is_locked":false},`,
+  `{"id":8,"look":{"motif":"cottages","way":1,"yarns":{"motif":"f","background":"a"}},"is_locked":false},`,
+  `{"id":9,"look":{"motif":"fence","way":1,"yarns":{"motif":"d","background":"f"}},"is_locked":false},`,
+  `{"id":10,"look":{"motif":"firs","way":1,"yarns":{"motif":"c","background":"a"}},"is_locked":false},`,
+  `{"id":11,"look":{"motif":"firs","way":2,"yarns":{"motif":"b","background":"d"}},"is_locked":false},`,
+  `{"id":12,"look":{"motif":"path","way":2,"yarns":{"motif":"e","background":"f"}},"is_locked":false},`,
+  `{"id":13,"look":{"motif":"mountains","way":0,"yarns":{"motif":"b","background":"a"}},"is_locked":false},`,
+  `{"id":14,"look":{"motif":"clouds","way":0,"yarns":{"motif":"d","background":"b"}},"is_locked":false},`,
+  `{"id":15,"look":{"motif":"path","way":0,"yarns":{"motif":"f","background":"e"}},"is_locked":false},`,
+  `{"id":16,"look":{"motif":"stars","way":0,"yarns":{"motif":"e","background":"b"}},"is_locked":false}]}`,
+].join("")
+
+test "an older link or save opens with her figures blank, and the same estimates" {
+  set_time_limit(120s)
+  is_link = each(true, false)
+  tab = open_tab(if is_link { "/#{prefix}{codec.base64(older_design)}" } else { "/" })
+  if not is_link {
+    tab.store(:unsent, "design", older_design.replace("Fleece", "Wool"))
+    tab.reload()
+  }
+
+  expect decode(codec.base64(older_design)) == Design("Eskdale")
+  expect tab.value("Name of yarn A") == (if is_link { "Fleece" } else { "Wool" })
+  unfold(tab)
+  tab.click("Pattern")
+  expect own_fields.all(field => tab.value(field) == "")
+  expect column(tab, "Meters") == ["182", "228", "145", "132", "76", "76"]
+  expect tab.texts(css(".sizes dd"))[..2] == ["146 cm (58 in)", "20 cm (8 in)"]
 }
