@@ -5,20 +5,17 @@ import ./motifs { Motif }
 import ./valley { Look, choose_border, staples }
 import ./yarns { Basket }
 
-// One way to draw a motif, with its height.
-data Choice { motif: Motif, way: u8, rounds: Int }
+// One way to draw a motif.
+data Choice { motif: Motif, way: u8 }
 
-const choices: List<Choice> = Motif.all.flat_map(motif => {
-  shapes = motif.shapes()
-  List.filled_by(shapes.size, way => Choice {
-    motif,
-    way: u8(way),
-    rounds: motif.rounds(shapes[way]),
-  })
-})
+fn Choice.rounds(self) -> Int { @motif.rounds(@motif.shapes()[@way]) }
+
+const choices: List<Choice> = Motif.all.flat_map(
+  motif => List.filled_by(motif.shapes().size, way => Choice { motif, way: u8(way) })
+)
 
 // The rounds in the tallest band that there is.
-pub const tallest = choices.map(choice => choice.rounds).max() else panic("there are motifs")
+pub const tallest = choices.map(choice => choice.rounds()).max() else panic("there are motifs")
 
 // Returns a new band of `least` to `most` rounds, and the position that it should take. A scene has
 // at least `pace` rounds if it can.
@@ -30,19 +27,21 @@ pub fn sprout(
   basket: Basket,
   edit rng: Rng,
 ) -> (Int, Look) {
+  claim least <= result.1.rounds() <= most and result.1.yarns.is_in(basket)
+
   motifs = looks.map(look => look.motif)
   border_at = place_border(motifs)
   border = choose_border(border_at, motifs.size + 1, edit rng)
   is_border_due = 3 * motifs.count(is_border) <= motifs.size
 
   // A border comes first if one is due, and then the scenes that the valley has least of.
-  var fitting = choices.filter(choice => least <= choice.rounds <= most)
+  var fitting = choices.filter(choice => least <= choice.rounds() <= most)
   rng.shuffle(edit fitting)
   chosen = fitting.min_by(
     choice => (
       not (is_border_due and choice.motif == border),
       is_border(choice.motif),
-      if is_border(choice.motif) { choice.motif != border } else { choice.rounds < pace },
+      if is_border(choice.motif) { choice.motif != border } else { choice.rounds() < pace },
       motifs.count(motif => motif == choice.motif),
       looks.count(look => look.motif == choice.motif and look.way == choice.way),
     )

@@ -38,8 +38,19 @@ pub fn pairs_in(basket: Basket) -> List<Pair> {
   claim every pair: Pair { result.has(pair) == pair.is_in(basket) }
 
   var pairs = List<Pair>()
-  for motif in letters_in(basket) {
-    for background in letters_in(basket) {
+  letters = letters_in(basket)
+  for done, motif in letters {
+    invariant every pair: Pair {
+      pairs.has(pair) == (letters[..done].has(pair.motif) and letters.has(pair.background))
+    }
+
+    for paired, background in letters {
+      invariant every pair: Pair {
+        pairs.has(pair)
+          == ((letters[..done].has(pair.motif) and letters.has(pair.background))
+            or (pair.motif == motif and letters[..paired].has(pair.background)))
+      }
+
       if motif != background { pairs.push(Pair { motif, background }) }
     }
   }

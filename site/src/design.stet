@@ -10,7 +10,7 @@ import ./scarf { knit_bands }
 import ./snags { FloatLimit }
 import ./thinning
 import ./valley { Look }
-import ./yarns { Amount, Basket, Colorway, Letter, Pair, Yarn, amount_of }
+import ./yarns { Basket, Colorway, Letter, Pair, Yarn, amount_of }
 
 part band_edits
 part length

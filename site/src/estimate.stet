@@ -30,7 +30,9 @@ pub fn estimate_yarns(bands: [KnitBand], gauge: Gauge, basket: Basket) -> List<E
 
   used = Letter.all.filter(letter => bands.any(band => band.look.yarns.has(letter)))
   usages = usages_of(bands, gauge)
-  used.map(letter => estimate_yarn(usages, letter, gauge, amount_of(basket, letter)))
+  lines = used.map(letter => estimate_yarn(usages, letter, gauge, amount_of(basket, letter)))
+  prove every at, letter in used { lines[at].letter == letter }
+  lines
 }
 
 // She isn't sent home short: what she has and the balls hold the meters, and those are enough for a

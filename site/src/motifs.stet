@@ -117,7 +117,7 @@ fn Motif.margin(self) -> Int {
 
 // Draws one repeat, with plain rounds below and above it.
 pub fn Motif.draw(self, shape: Shape, repeat: Fit) -> List<Row> {
-  claim has_plain_edges(result)
+  claim has_plain_edges(result) and result.size == @rounds(shape)
 
   copies = repeat.shares().map(width => shape.draw(width))
   open = List.filled(repeat.width, Stitch { is_motif: false })
@@ -127,6 +127,8 @@ pub fn Motif.draw(self, shape: Shape, repeat: Fit) -> List<Row> {
 }
 
 fn Shape.draw(self, width: Int) -> List<Row> {
+  claim result.size == @height()
+
   match self {
     :respaced(parts) => figures.draw(parts, width)
     :stretched(contour) => contour.draw(width)

@@ -30,6 +30,14 @@ pub fn knit_bands(design: Design) -> List<KnitBand> {
   claim every band in result { has_plain_edges(band.fabric.rows) }
   claim every at, band in result { is_as_designed(band, design.bands[at], design.basket) }
   claim every band in result { shows_its_motif(band) }
+  claim every band in result { band.fabric.rows.size == band.look.rounds() }
+  claim every band in result {
+    identical(
+      band.fabric,
+      knitting.knit(band.look.motif, band.look.shape(), design.stitch_count, design.limit),
+    )
+  }
+
   claim every at, band in result {
     band.number == at + 1
       and band.first_round == 1 + result[..at].sum(below => below.fabric.rows.size)

@@ -30,13 +30,27 @@ pub fn choose(bands: [Band], target: Target) -> List<Int> {
       rounds = stage.rounds + heights[at]
       if rounds <= target.most {
         if band.look.motif.zone == :border {
-          offer(edit next, Stage { rounds, scenes: 0 }, even, plan.dropped, harm + unevenness(stage))
+          offer(
+            edit next,
+            Stage { rounds, scenes: 0 },
+            even,
+            plan.dropped,
+            harm + unevenness(stage),
+          )
         } else {
-          offer(edit next, Stage { rounds, scenes: min(stage.scenes + 1, 6) }, even, plan.dropped, harm)
+          offer(
+            edit next,
+            Stage { rounds, scenes: min(stage.scenes + 1, 6) },
+            even,
+            plan.dropped,
+            harm,
+          )
         }
       }
 
-      if not band.is_locked { offer(edit next, stage, even, plan.dropped + [band.id], harm + missed) }
+      if not band.is_locked {
+        offer(edit next, stage, even, plan.dropped + [band.id], harm + missed)
+      }
     }
 
     plans = next
@@ -46,6 +60,7 @@ pub fn choose(bands: [Band], target: Target) -> List<Int> {
     missing = max(target.least - stage.rounds, 0)
     plans[stage].harm + unevenness(stage) + harm_of_a_new_band * F64(missing)
   }) else panic("the locked bands aren't too long")
+
   plans[best].dropped
 }
 

@@ -12,16 +12,35 @@ pub fn Design.make_yarn_last(edit self) {
   }
 
   // It only stops when no such change to one band would help.
-  claim every at, band in @bands {
-    every yarns: Pair {
-      not (may_recolor(band, yarns, @usages(), @basket) and helps(at, yarns, @usages(), @basket))
-    }
-  }
+  claim cannot_be_helped(@bands, @usages(), @basket)
 
   var usages = @usages()
+  spec first = usages
   while best_saving(@bands, usages, @basket) is some(saving) {
+    invariant keeps_landscape(@bands, old @bands)
+    invariant usages.size == @bands.size
+      and every at, band in @bands { usages[at] == Usage { ..first[at], yarns: band.look.yarns } }
+
+    invariant every letter: Letter {
+      short_of(letter, usages, @basket) <= short_of(letter, first, @basket)
+    }
+
+    invariant every at, band in old @bands {
+      @bands[at] == band or may_recolor(band, @bands[at].look.yarns, first, @basket)
+    }
+
     usages[saving.at].yarns = saving.yarns
     @bands[saving.at].look.yarns = saving.yarns
+  }
+
+  // Knitting the new design afresh would give the figures that were kept up here.
+  proof if @usages() returns _ {
+    prove every at in 0..@bands.size {
+      identical(knit_bands(self)[at].fabric, knit_bands(old self)[at].fabric)
+    }
+
+    prove every at in 0..@bands.size { @usages()[at] == usages[at] }
+    prove identical(@usages(), usages)
   }
 }
 
@@ -52,12 +71,30 @@ spec fn helps(at: Int, yarns: Pair, usages: [Usage], basket: Basket) -> Bool {
     }
 }
 
+spec fn cannot_be_helped(bands: [Band], usages: [Usage], basket: Basket) -> Bool {
+  every at, band in bands {
+    every yarns: Pair {
+      not (may_recolor(band, yarns, usages, basket) and helps(at, yarns, usages, basket))
+    }
+  }
+}
+
+spec fn is_sound(saving: Saving, bands: [Band], usages: [Usage], basket: Basket) -> Bool {
+  0 <= saving.at < bands.size
+    and may_recolor(bands[saving.at], saving.yarns, usages, basket)
+    and helps(saving.at, saving.yarns, usages, basket)
+}
+
 // Giving the band at this position these yarns takes `meters` off her shortfalls.
 data Saving { at: Int, yarns: Pair, meters: Int }
 
 // The largest saving comes first, so that few bands change. Among equals, a band keeps one of its
 // yarns if it can, and takes the pair that suits it best.
 fn best_saving(bands: [Band], usages: [Usage], basket: Basket) -> Saving? {
+  proved require usages.size == bands.size
+  claim if result is some(saving) { is_sound(saving, bands, usages, basket) }
+  claim if result is none { cannot_be_helped(bands, usages, basket) }
+
   found = savings(bands, usages, basket)
   most = try found.map(saving => saving.meters).max()
   pairs = bands.map(band => band.look.yarns)
@@ -72,17 +109,28 @@ fn best_saving(bands: [Band], usages: [Usage], basket: Basket) -> Saving? {
 }
 
 fn savings(bands: [Band], usages: [Usage], basket: Basket) -> List<Saving> {
+  proved require usages.size == bands.size
+  claim every saving in result { is_sound(saving, bands, usages, basket) }
+  claim if result.is_empty() { cannot_be_helped(bands, usages, basket) }
+
   stocks = Letter.all.map(letter => stock_of(letter, usages, basket))
   clear_pairs = coloring.pairs_in(basket).filter(pair => pair.contrast(basket) >= clear_contrast)
   var found = List<Saving>()
   for at, band in bands {
-    if band.is_locked
-        or not stocks.any(stock => stock.short > 0 and band.look.yarns.has(stock.letter)) {
-      continue
-    }
+    invariant every saving in found { is_sound(saving, bands, usages, basket) }
+    invariant if found.is_empty() { cannot_be_helped(bands[..at], usages, basket) }
 
-    for yarns in clear_pairs {
-      meters = meters_saved(usages[at], yarns, stocks)
+    (motif, background) =
+      (stocks[Int(band.look.yarns.motif)], stocks[Int(band.look.yarns.background)])
+    if band.is_locked or motif.short + background.short == 0 { continue }
+    for tried, yarns in clear_pairs {
+      invariant every saving in found { is_sound(saving, bands, usages, basket) }
+      invariant if found.is_empty() {
+        cannot_be_helped(bands[..at], usages, basket)
+          and every pair in clear_pairs[..tried] { not helps(at, pair, usages, basket) }
+      }
+
+      meters = meters_saved(at, yarns, usages, stocks, basket)
       if meters > 0 { found.push(Saving { at, yarns, meters }) }
     }
   }
@@ -91,21 +139,43 @@ fn savings(bands: [Band], usages: [Usage], basket: Basket) -> List<Saving> {
 }
 
 // How one yarn stands, before a change.
-data Stock { letter: Letter, amount: Amount?, needed_mm: Int, short: Int }
+data Stock { needed_mm: Int, short: Int }
 
-fn stock_of(letter: Letter, usages: [Usage], basket: Basket) -> Stock {
-  amount = amount_of(basket, letter)
-  needed_mm = usages.sum(usage => usage.share_of(letter).mm)
-  Stock { letter, amount, needed_mm, short: shortfall(with_spare(needed_mm), amount) }
+spec fn is_stock_of(stock: Stock, letter: Letter, usages: [Usage], basket: Basket) -> Bool {
+  stock.needed_mm == total_mm(usages, letter) and stock.short == short_of(letter, usages, basket)
 }
 
-// A change that would leave her shorter of any yarn saves nothing.
-fn meters_saved(usage: Usage, yarns: Pair, stocks: [Stock]) -> Int {
-  recolored = Usage { ..usage, yarns }
+fn stock_of(letter: Letter, usages: [Usage], basket: Basket) -> Stock {
+  claim is_stock_of(result, letter, usages, basket)
+
+  needed_mm = usages.sum(usage => usage.share_of(letter).mm)
+  Stock { needed_mm, short: shortfall(with_spare(needed_mm), amount_of(basket, letter)) }
+}
+
+// `stocks` has one for each letter. A change that would leave her shorter of any saves nothing.
+fn meters_saved(at: Int, yarns: Pair, usages: [Usage], stocks: [Stock], basket: Basket) -> Int {
+  proved require 0 <= at < usages.size and stocks.size == Letter.all.size
+  proved require every letter: Letter { is_stock_of(stocks[Int(letter)], letter, usages, basket) }
+  claim (result > 0) == helps(at, yarns, usages, basket)
+
+  recolored = Usage { ..usages[at], yarns }
+  spec changed = usages.with_item_at(at, recolored)
   var saved = 0
-  for stock in stocks {
-    change_mm = recolored.share_of(stock.letter).mm - usage.share_of(stock.letter).mm
-    short = shortfall(with_spare(stock.needed_mm + change_mm), stock.amount)
+  for done, letter in Letter.all {
+    invariant every other: Letter {
+      Int(other) >= done or short_of(other, changed, basket) <= short_of(other, usages, basket)
+    }
+
+    invariant saved >= 0
+      and (saved > 0) == any other: Letter {
+        Int(other) < done and short_of(other, changed, basket) < short_of(other, usages, basket)
+      }
+
+    stock = stocks[Int(letter)]
+    needed_mm = stock.needed_mm + recolored.share_of(letter).mm - usages[at].share_of(letter).mm
+    prove needed_mm == total_mm(changed, letter)
+    short = shortfall(with_spare(needed_mm), amount_of(basket, letter))
+    prove short == short_of(letter, changed, basket)
     if short > stock.short { return 0 }
     saved += stock.short - short
   }
