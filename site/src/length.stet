@@ -12,6 +12,33 @@ pub fn Design.obstacle(self) -> Obstacle? {
   none
 }
 
+// When a length is refused, no scarf with those locked bands could have it.
+pub proof fn refuses_only_the_impossible(design: Design, length_cm: LengthCm, other: [Band]) {
+  require design.length_cm == length_cm and other.size <= 60
+  require other.filter(band => band.is_locked) == design.bands.filter(band => band.is_locked)
+  require every band in other {
+    band.look.rounds() returns _ and 0 <= band.look.rounds() <= tallest
+  }
+
+  spec target = design.gauge().target_for(length_cm)
+  claim if design.obstacle() is not none { not target.least <= rounds_of(other) <= target.most }
+
+  locked_bound_the_rest(other)
+}
+
+proof fn locked_bound_the_rest(bands: [Band]) {
+  require every band in bands {
+    band.look.rounds() returns _ and 0 <= band.look.rounds() <= tallest
+  }
+
+  spec locked = bands.filter(band => band.is_locked)
+  claim rounds_of(locked)
+    <= rounds_of(bands)
+    <= rounds_of(locked) + (bands.size - locked.size) * tallest
+
+  if bands.size > 0 { locked_bound_the_rest(bands[..bands.size - 1]) }
+}
+
 pub fn Design.fit_to_length(edit self) {
   claim if old @obstacle() is not none { identical(self, old self) }
   claim if @length_cm is some(length_cm) and old @obstacle() is none {
