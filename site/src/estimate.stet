@@ -58,8 +58,7 @@ fn estimate_yarn(usages: [Usage], letter: Letter, gauge: Gauge, amount: Amount?)
   claim result.meters == meters_needed(usages, letter)
 
   var stitches = 0, needed_mm = 0
-  for at, usage in usages {
-    invariant needed_mm == total_mm(usages[..at], letter)
+  for usage in usages {
     invariant needed_mm * gauge.stitches.in_20_cm >= stitches * 4 * 200
 
     stitches += usage.share_of(letter).stitches

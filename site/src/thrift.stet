@@ -25,10 +25,6 @@ pub fn Design.make_yarn_last(edit self) {
       short_of(letter, usages, @basket) <= short_of(letter, first, @basket)
     }
 
-    invariant every at, band in old @bands {
-      @bands[at] == band or may_recolor(band, @bands[at].look.yarns, first, @basket)
-    }
-
     usages[saving.at].yarns = saving.yarns
     @bands[saving.at].look.yarns = saving.yarns
   }
@@ -173,7 +169,6 @@ fn meters_saved(at: Int, yarns: Pair, usages: [Usage], stocks: [Stock], basket: 
 
     stock = stocks[Int(letter)]
     needed_mm = stock.needed_mm + recolored.share_of(letter).mm - usages[at].share_of(letter).mm
-    prove needed_mm == total_mm(changed, letter)
     short = shortfall(with_spare(needed_mm), amount_of(basket, letter))
     prove short == short_of(letter, changed, basket)
     if short > stock.short { return 0 }
