@@ -52,13 +52,15 @@ knitted one of its scarves yet.
 
 1. Type a seed or press **New valley**. Set the stitch count, the longest float and your yarns.
 2. In **Bands**, lock the ones that you like, and grow the rest again. You can also pick a band's
-   motif and yarns, drag it elsewhere, or add and remove bands to change the length.
-3. **Floats** shows the strands behind the work, and how they'd hang without the accents.
-4. **Print pattern** gives the size, the yarn to buy, the steps and a chart for each band. The
+   motif and yarns, drag it elsewhere, or add and remove bands.
+3. If you like, open **Your swatch** to give your gauge and ball, **Your length** to fit the scarf to
+   it, and **Yarn you have** to see what's short and make it last.
+4. **Floats** shows the strands behind the work, and how they'd hang without the accents.
+5. **Print pattern** gives the size, the yarn to buy, the steps and a chart for each band. The
    **Pattern** tab can put the charts in black and white, and spell the rounds out in words.
 
 The design is saved in your browser. Changes can be undone, and **Copy link** shares all of it.
-Ctrl+Z is the page's Undo, even in the seed. In the stitch count it only takes back your typing.
+Ctrl+Z is the page's Undo, even in the seed. In a number's field it only takes back your typing.
 
 ## What's proved
 
@@ -85,11 +87,11 @@ Ctrl+Z is the page's Undo, even in the seed. In the stitch count it only takes b
   have less or you ask for black and white (charting.stet). That measure ignores opacity, but a
   design that's read from text has only opaque yarns (design.stet). That links and storage are read
   that way, and keep their colors otherwise, is only tested.
-- **No edit changes your stitch count, limit, yarn weight or seed,** but the one that sets it
-  (design.stet).
+- **No edit changes your stitch count, limit, yarn weight, swatch, ball, length or seed,** but the
+  one that sets it (design.stet).
 - **A locked band can't be restyled or removed.** It keeps its place unless you move or remove a
-  band, and its colors unless you edit one of its yarns. So **Recolor** never changes it
-  (design.stet).
+  band or fit the length, and its colors unless you edit one of its yarns. So **Recolor**, **Make my
+  yarn last** and **Fit to length** never change it (design.stet).
 - **Adding a yarn changes no band, and removing one changes only those that used it.** A removal is
   refused, and changes nothing, just if the yarn is in a locked band or is one of the last two
   (design.stet).
@@ -99,9 +101,21 @@ Ctrl+Z is the page's Undo, even in the seed. In the stitch count it only takes b
   removed or edited, changes those yarns and no motif. **Recolor** changes no motif or style, nor the
   basket (design.stet, band_edits.stet). Which motifs and yarns get picked is only tested.
 - **Every yarn in the scarf is on the list to buy.** Its meters cover four widths for each stitch
-  that's counted, with 10% to spare, and its balls hold those meters (estimate.stet). A ball's length
-  is roughly in step with its weight's gauge (gauge.stet). Counting the stitches, floats, tails,
-  cast-on, graft and fringe is only tested.
+  that's counted, with 10% to spare. What you have and the balls to buy hold those meters, and one
+  ball fewer wouldn't (estimate.stet). The gauge and ball are yours wherever you've given them, and a
+  typical ball's length is roughly in step with its weight's gauge (gauge.stet). Counting the
+  stitches, floats, tails, cast-on, graft and fringe is only tested, and so is that the page passes
+  your gauge to the estimate.
+- **Make my yarn last never leaves you shorter of any yarn,** by that same estimate. It changes only
+  the yarns of unlocked bands that used a short one, to a pair with a contrast of at least 2.5 to 1.
+  When it stops, no such change to one band would cut a shortfall without adding to another
+  (thrift.stet). What the page then says is only tested.
+- **Fit to length leaves each half within three rounds of half your length, or refuses and changes
+  nothing.** The bands that stay are untouched and in order. A scarf that fits doesn't change, and one
+  that's too short loses no band if filling its 60 places with the tallest would be enough
+  (length.stet, gauge.stet, scarf.stet). It only refuses a length that no scarf with your locked bands
+  could have, given that every band has from 0 to 19 rounds, which is tested for every style. That it
+  always finds an answer, and that the valley still looks grown, is only tested.
 
 The proofs stop at the design, the stitches and the chart's layout, and cover the calls that return.
 Undo, a link and another tab replace the whole design, so the rules about edits don't apply to them.
@@ -109,8 +123,10 @@ The accents aren't always as few as possible: a few in the background could be l
 
 ## What's checked as the page runs
 
-- A design from a link or from the browser's storage is refused if its stitch count, limit or number
-  of bands is out of range, if two bands share an id, or if a band hasn't two of the basket's yarns.
+- A design from a link or from the browser's storage is refused if its stitch count, limit, number
+  of bands, swatch, ball, length or an amount is out of range, if two bands share an id, or if a band
+  hasn't two of the basket's yarns.
+- A shortened valley is checked on every call not to be too long still, or the page panics.
 - A drawing has to be as wide as its repeat in every row, with no accents yet, or the page panics.
 
 ## What's only tested
@@ -124,7 +140,9 @@ The accents aren't always as few as possible: a few in the background could be l
   the meters against a model that knits every step. The gauges and ball lengths are typical ones,
   and haven't been checked against real yarn.
 - That following the charts leaves just each one's two yarns attached.
-- That a control makes its own edit and no other, and that a link carries all of a design.
+- That a control makes its own edit and no other, and that a link carries all of a design. That an
+  amount outlasts a yarn's new name or color, and that older saves and links open.
+- Where new bands go and which are thinned out, on valleys grown from many seeds.
 - Undo, saving, the notice of an unreadable design, printing, the view of the floats, and fitting a
   phone. Two things have only been tried by hand: that a design outlasts a crash of the browser, and
   that Chromium redraws a count that's still being typed in time for its PDF.
@@ -144,15 +162,27 @@ The accents aren't always as few as possible: a few in the background could be l
   basket, so a second press changes nothing, and the page says so.
 - A dismissed notice stays dismissed after a reload. A link opens without asking in place of a design
   that can't be read, and the notice stays up.
-- Estimates assume a typical gauge for the yarn's weight, and that a stitch takes four times its
-  width in yarn. They count floats, tails, the fringe, and a round for each cast-on and the graft.
+- Estimates assume that a stitch takes four times its width in yarn. They count floats, tails, the
+  fringe, and a round for each cast-on and the graft.
+- Your swatch, length and amounts are folded away until you open them or they have figures. The
+  pattern's table only shows what you have once a yarn in it has an amount. On a phone, that takes the
+  place of the stitches.
+- A ready-made basket clears the amount of every yarn that no locked band uses, even if it brings the
+  same yarn back.
+- **Make my yarn last** takes the largest saving first, so that few bands change. It may swap a band's
+  two yarns, and may use more of one that you've left blank.
+- Shortening keeps the bottom band and the highest scene if there's room for them. It adds a band
+  where no removals alone would reach the length with those two kept. At the limit of 60, lengthening
+  swaps as few bands as it can, the shortest first, so the new ones are mostly tall firs.
+- **Add a band** still puts any motif on top, and **Fit to length** doesn't move it into the climb.
 
 ## The code
 
 In site/src, a design (design.stet, which valley.stet grows) becomes stitches in knitting.stet: fit
 a repeat, draw the motif, suggest accents, and mend. placement.stet only proposes where accents look
-good, and mending.stet keeps the rules whatever it proposes. charting.stet lays out a chart,
-workbench.stet holds the design, and views/ draws it.
+good, and mending.stet keeps the rules whatever it proposes. In the same way, climb.stet and
+thinning.stet only propose which bands come and go, and length.stet keeps the rules. thrift.stet makes
+the yarn last, charting.stet lays out a chart, workbench.stet holds the design, and views/ draws it.
 
 The page uses Stet's look, icons, tabs, popover, dialog, toasts, tooltips, shortcuts, undo, sortable
 list and data table. It leaves out extra/zoomable, since wide charts are cut into pieces that fit on

@@ -122,3 +122,11 @@ test "with none of F, only a locked band keeps it, and the page says what's stil
     }
   }
 }
+
+test "once she folds her amounts away they stay so, and the basket still marks what's short" {
+  tab = open_amounts()
+  give_amount(tab, "B", "230")
+  tab.click("Yarn you have")
+  tab.type("Yarn weight", "Aran")
+  expect not tab.is_visible("Meters you have of yarn B") and tab.is_visible("1 short")
+}
