@@ -13,6 +13,9 @@ data Plan { dropped: List<Int>, harm: F64 }
 const harm_of_a_new_band = 1_000.0
 const harm_of_losing_an_end = 100_000.0
 
+// Longer runs of scenes count as this, to keep the stages few.
+const longest_run = 6
+
 // Returns ids. It goes up the valley a band at a time, and keeps the best plan for every stage.
 pub fn choose(bands: [Band], target: Target) -> List<Int> {
   heights = bands.map(band => band.look.rounds())
@@ -23,33 +26,18 @@ pub fn choose(bands: [Band], target: Target) -> List<Int> {
   for at, band in bands {
     // This is how high an evenly thinned valley would be by now.
     even = F64(heights[..=at].sum() * target.most) / F64(heights.sum())
-    missed = loss(bands, at)
+    (missed, is_border) = (loss(bands, at), band.look.motif.zone == :border)
     var next = Map<Stage, Plan>()
     for stage, plan in plans {
-      harm = plan.harm
-      rounds = stage.rounds + heights[at]
-      if rounds <= target.most {
-        if band.look.motif.zone == :border {
-          offer(
-            edit next,
-            Stage { rounds, scenes: 0 },
-            even,
-            plan.dropped,
-            harm + unevenness(stage),
-          )
-        } else {
-          offer(
-            edit next,
-            Stage { rounds, scenes: min(stage.scenes + 1, 6) },
-            even,
-            plan.dropped,
-            harm,
-          )
-        }
+      scenes = if is_border { 0 } else { min(stage.scenes + 1, longest_run) }
+      if_kept = Stage { rounds: stage.rounds + heights[at], scenes }
+      if if_kept.rounds <= target.most {
+        harm = plan.harm + if is_border { unevenness(stage) } else { 0.0 }
+        offer(edit next, if_kept, even, plan.dropped, harm)
       }
 
       if not band.is_locked {
-        offer(edit next, stage, even, plan.dropped + [band.id], harm + missed)
+        offer(edit next, stage, even, plan.dropped + [band.id], plan.harm + missed)
       }
     }
 
@@ -64,6 +52,7 @@ pub fn choose(bands: [Band], target: Target) -> List<Int> {
   plans[best].dropped
 }
 
+// Keeps a plan if it's the best yet for its stage. Drifting a small band from `even` does a harm of 1.
 fn offer(edit plans: Map<Stage, Plan>, stage: Stage, even: F64, dropped: [Int], so_far: F64) {
   drift = (F64(stage.rounds) - even) / 8.0
   harm = so_far + drift * drift
