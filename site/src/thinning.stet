@@ -52,7 +52,8 @@ pub fn choose(bands: [Band], target: Target) -> List<Int> {
   plans[best].dropped
 }
 
-// Keeps a plan if it's the best yet for its stage. Drifting a small band from `even` does a harm of 1.
+// Keeps a plan if it's the best yet for its stage. Drifting a small band from `even` does a harm
+// of 1.
 fn offer(edit plans: Map<Stage, Plan>, stage: Stage, even: F64, dropped: [Int], so_far: F64) {
   drift = (F64(stage.rounds) - even) / 8.0
   harm = so_far + drift * drift
