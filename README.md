@@ -47,12 +47,24 @@ knitted one of its scarves yet.
   new number. Each is one step of Undo. No other edit refits the length or makes the yarn last.
 - **Your swatch, amounts and length are saved, linked, undone and printed as the stitch count is.**
   Any of them can be cleared, and older saves and links open with them blank.
+- **Face the other way makes a band its mirror image,** accents and all, with the same repeat, rounds
+  and yarns. You still read its chart from right to left. The word "turned" stands by its name in
+  Bands and on its chart. Turning it back gives exactly the chart that you had, turning one band
+  changes no other, and a locked band never changes the way that it faces.
+- **Your float limit outranks the mirror.** Each round runs on into the next at the join, and rounds
+  that are backwards meet there differently. Where the exact mirror would have too long a float
+  across the join, the turned band gets one more accent in the repeat to break it. If that float is
+  only too long because of an accent in the background, that accent moves instead. Every other round
+  is exactly backwards. This is common, and can shift an estimate a little.
+- **A band stays turned until it's regrown or gets another motif.** New bands aren't turned. Each turn
+  is one step of Undo, and is saved and linked. Older saves and links open with no band turned, and
+  with the charts that they had.
 
 ## Using it
 
 1. Type a seed or press **New valley**. Set the stitch count, the longest float and your yarns.
 2. In **Bands**, lock the ones that you like, and grow the rest again. You can also pick a band's
-   motif and yarns, drag it elsewhere, or add and remove bands.
+   motif and yarns, have it face the other way, drag it elsewhere, or add and remove bands.
 3. If you like, open **Your swatch** to give your gauge and ball, **Your length** to fit the scarf to
    it, and **Yarn you have** to see what's short and make it last.
 4. **Floats** shows the strands behind the work, and how they'd hang without the accents.
