@@ -2,7 +2,8 @@
 import ./fit { StitchCount }
 import ./mending { Place, keeps_outlines }
 import ./snags { FloatLimit, never_snags }
-import ./stitches { Row, Stitch, is_drawing }
+import ./stitches { Row, Stitch, is_drawing, without_accents }
+import ./turning { is_turned_from }
 
 // `rows` is one repeat, from the bottom up, and is `width` stitches wide.
 pub type Fabric {
@@ -31,6 +32,14 @@ pub fn Fabric.new(
   Fabric { rows: mending.mend(drawn, limit, wishes), width, stitch_count, limit }
 }
 
+// The same band, facing the other way.
+pub fn Fabric.turned(self) -> Fabric {
+  claim result.width == @width and result.stitch_count == @stitch_count and result.limit == @limit
+  claim is_turned_from(result.rows, @rows, @limit)
+
+  Fabric { ..self, rows: turning.turn(@rows, @limit) }
+}
+
 pub fn Fabric.repeats(self) -> Int {
   claim result * @width == @stitch_count
 
@@ -50,6 +59,4 @@ pub fn Fabric.count(self, is_wanted: fn(Stitch) -> Bool) -> Int {
 }
 
 // The repeat as it was before its accents were added.
-pub fn Fabric.as_drawn(self) -> List<Row> {
-  @rows.map(row => row.map(stitch => Stitch { is_motif: stitch.is_motif }))
-}
+pub fn Fabric.as_drawn(self) -> List<Row> { without_accents(@rows) }

@@ -3,14 +3,15 @@
 // It all rests on one move. An accent only goes where its neighbors share its yarn, so it cuts one
 // float in two and can't lengthen any other.
 import ./snags { FloatLimit, is_clear, is_in_snag, never_snags, snags_at }
-import ./stitches { Row, Stitch, is_drawing, is_rectangle, is_stranded }
+import ./stitches { Row, Stitch, is_rectangle, is_stranded }
 
 pub data Place { row: Int, column: Int }
 
 // `wishes` are the places where accents would look best. They can be anything at all, since each
-// is only granted if it breaks a long float, and whatever they miss is mended afterward.
+// is only granted if it breaks a long float, and whatever they miss is mended afterward. Any
+// accents that `drawn` already has are kept.
 pub fn mend(drawn: List<Row>, limit: FloatLimit, wishes: [Place]) -> List<Row> {
-  require is_drawing(drawn)
+  proved require is_rectangle(drawn) and keeps_outlines(drawn)
   claim never_snags(result, limit)
   claim is_faithful(result, drawn, limit)
   claim keeps_outlines(result)
@@ -88,12 +89,13 @@ pub fn is_flanked(rows: [Row], row: Int, column: Int) -> Bool {
     and (column < last or row == rows.size - 1 or rows[row + 1][0].takes_motif_yarn() == yarn)
 }
 
-// The drawing is unchanged, but for accents on floats that were too long as it was drawn.
+// The drawing is unchanged, but for new accents on floats that were too long as it was drawn.
 pub spec fn is_faithful(rows: [Row], drawn: [Row], limit: FloatLimit) -> Bool {
   rows.size == drawn.size and every row in 0..rows.size {
     rows[row].size == drawn[row].size and every column in 0..rows[row].size {
-      rows[row][column].is_motif == drawn[row][column].is_motif
-        and (not rows[row][column].is_accent or is_in_snag(drawn, row, column, limit))
+      rows[row][column] == drawn[row][column]
+        or (rows[row][column] == Stitch { ..drawn[row][column], is_accent: true }
+          and is_in_snag(drawn, row, column, limit))
     }
   }
 }

@@ -1,7 +1,7 @@
 // Suggests where accents would look best: evenly spaced, centered, and clear of outlines and of
 // each other, so that they read as falling snow. This is only taste. mending.stet keeps the rules.
 import ./mending { Place, is_flanked }
-import ./snags { FloatLimit, snags_over }
+import ./snags { FloatLimit, snags_at, snags_over }
 import ./stitches { Row, Stitch }
 
 // Stitches of one yarn in a line. A run may go off the end of its row and on at the beginning.
@@ -23,6 +23,30 @@ pub fn suggest(drawn: List<Row>, limit: FloatLimit) -> List<Place> {
         wishes.push(Place { row, column })
       }
     }
+  }
+
+  wishes
+}
+
+// For a repeat that has its accents, and only snags across the join: one more for each such float.
+pub fn suggest_at_joins(mended: List<Row>, limit: FloatLimit) -> List<Place> {
+  var rows = copy mended, wishes = List<Place>()
+  for row in 1..rows.size {
+    width = rows[row].size
+    starts = List
+      .filled_by(limit, at => width - limit + at)
+      .filter(start => snags_at(rows[row - 1], rows[row], start, limit))
+    (first, last) = (starts.first() else continue, starts[starts.size - 1])
+
+    // An accent anywhere from `last` to `first + limit` leaves both sides short enough.
+    choices = List.filled_by(first + limit - last + 1, offset => last + offset)
+    best = choices.min_by(at => {
+      crowding(rows, row - 1 + at / width, at % width) + (2 * at - first - last - limit).abs()
+    }) else panic("every stitch at the join is a choice")
+
+    wish = Place { row: row - 1 + best / width, column: best % width }
+    rows[wish.row][wish.column].is_accent = true
+    wishes.push(wish)
   }
 
   wishes

@@ -25,6 +25,10 @@ pub fn is_drawing(rows: [Row]) -> Bool {
   is_rectangle(rows) and rows.all(row => row.all(stitch => not stitch.is_accent))
 }
 
+pub fn without_accents(rows: [Row]) -> List<Row> {
+  rows.map(row => row.map(stitch => Stitch { is_motif: stitch.is_motif }))
+}
+
 // A band that begins and ends with a round in one yarn has no float that runs on into the next.
 pub spec fn has_plain_edges(rows: [Row]) -> Bool {
   rows.size >= 2 and not is_stranded(rows[0]) and not is_stranded(rows[rows.size - 1])
