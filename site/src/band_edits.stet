@@ -14,16 +14,31 @@ pub fn Design.toggle_lock(edit self, id: Int) {
   @bands[at].is_locked = not @bands[at].is_locked
 }
 
-pub fn Design.restyle(edit self, id: Int, look: Look) {
+pub fn Design.toggle_turn(edit self, id: Int) {
   claim changes_only(id, @bands, old @bands)
   claim every at, band in old @bands {
-    if band.id == id and not band.is_locked and look.yarns.is_in(@basket) {
-      @bands[at] == Band { ..band, look }
+    if band.id == id and not band.is_locked {
+      @bands[at] == Band { ..band, is_turned: not band.is_turned }
     }
   }
 
   at = @position_of(id) else return
-  if not @bands[at].is_locked and look.yarns.is_in(@basket) { @bands[at].look = look }
+  if not @bands[at].is_locked { @bands[at].is_turned = not @bands[at].is_turned }
+}
+
+pub fn Design.restyle(edit self, id: Int, look: Look) {
+  claim changes_only(id, @bands, old @bands)
+  claim every at, band in old @bands {
+    if band.id == id and not band.is_locked and look.yarns.is_in(@basket) {
+      @bands[at]
+        == Band { ..band, look, is_turned: band.is_turned and look.motif == band.look.motif }
+    }
+  }
+
+  at = @position_of(id) else return
+  if @bands[at].is_locked or not look.yarns.is_in(@basket) { return }
+  if look.motif != @bands[at].look.motif { @bands[at].is_turned = false }
+  @bands[at].look = look
 }
 
 // `luck` is a random number, which decides what the band becomes.

@@ -16,7 +16,7 @@ part band_edits
 part length
 part thrift
 
-pub data Band { key id: Int, look: Look, is_locked: Bool = false }
+pub data Band { key id: Int, look: Look, is_locked: Bool = false, is_turned: Bool = false }
 pub Band is Json
 
 // The bands run from the bottom up.
@@ -46,7 +46,7 @@ pub type Design {
   claim every method except [use_basket, add_yarn, remove_yarn, edit_yarn] {
     identical(@basket, old @basket)
   }
-  // Until she unlocks a band, no edit can remove or restyle it.
+  // Until she unlocks a band, no edit can remove, restyle or turn it.
   claim every method except [toggle_lock] {
     every band in old @bands {
       if band.is_locked { @bands.has(band) }
@@ -57,6 +57,8 @@ pub type Design {
   claim every method except [toggle_lock, move_band, remove_band, fit_to_length, edit_yarn] {
     keeps_locked(self, old self)
   }
+  // A band stays turned until it's regrown or gets another motif, and only her switch turns one.
+  claim every method except [toggle_turn, reseed] { keeps_facing(@bands, old @bands) }
 
 pub Design is Json
 
@@ -129,6 +131,15 @@ pub spec fn keeps_locked(after: Design, before: Design) -> Bool {
   }
 }
 
+// The bands that are turned are just those that were, and that still have their motifs.
+spec fn keeps_facing(after: [Band], before: [Band]) -> Bool {
+  every band in after {
+    band.is_turned == any was in before {
+      was.id == band.id and was.is_turned and was.look.motif == band.look.motif
+    }
+  }
+}
+
 // The bands are as they were, except that each unlocked one has taken the look in its place.
 spec fn has_looks(after: [Band], before: [Band], looks: [Look]) -> Bool {
   after.size == before.size == looks.size and every at, band in before {
@@ -154,11 +165,15 @@ pub fn Design.reseed(edit self, seed: Str) {
     @bands == old @bands
   } else {
     has_looks(@bands, old @bands, valley.grow(seed, @bands.size, @basket))
+      and every at, band in old @bands {
+        @bands[at].is_turned == (band.is_turned and band.is_locked)
+      }
   }
 
   if unicode.trim(seed) != unicode.trim(@seed) {
     looks = valley.grow(seed, @bands.size, @basket)
     @bands = restyled(@bands, looks)
+      .map(band => Band { ..band, is_turned: band.is_turned and band.is_locked })
   }
 
   @seed = seed

@@ -4,7 +4,7 @@ import ./fit { StitchCount }
 import ./mending { is_faithful }
 import ./motifs { Motif, Shape }
 import ./placement
-import ./snags { FloatLimit }
+import ./snags { FloatLimit, is_in_snag }
 import ./stitches { Row, has_plain_edges, is_drawing }
 
 pub fn knit(motif: Motif, shape: Shape, stitch_count: StitchCount, limit: FloatLimit) -> Fabric {
@@ -25,4 +25,15 @@ pub spec fn drawing(motif: Motif, shape: Shape, stitch_count: StitchCount) -> [R
 // The fabric is this drawing, but for accents on floats that were too long as it was drawn.
 pub spec fn is_knitted_from(fabric: Fabric, drawn: [Row]) -> Bool {
   is_drawing(drawn) and is_faithful(fabric.rows, drawn, fabric.limit)
+}
+
+// The fabric is this drawing but for its accents, and those in the motif are on floats that were too
+// long as it was drawn.
+pub spec fn spares_drawing(fabric: Fabric, drawn: [Row]) -> Bool {
+  is_drawing(drawn) and fabric.rows.size == drawn.size and every row in 0..drawn.size {
+    fabric.rows[row].size == drawn[row].size and every column, stitch in fabric.rows[row] {
+      stitch.is_motif == drawn[row][column].is_motif
+        and if stitch.is_motif and stitch.is_accent { is_in_snag(drawn, row, column, fabric.limit) }
+    }
+  }
 }

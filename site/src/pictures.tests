@@ -22,6 +22,7 @@ pub fn band_of(lines: [Str], stitch_count: StitchCount, pair: Pair) -> KnitBand 
     first_round: 1,
     look: Look { motif: :path, way: 0, yarns: pair },
     is_locked: false,
+    is_turned: false,
     motif_color: hex("#000000"),
     background_color: hex("#ffffff"),
     fabric: Fabric(rows_of(lines), lines[0].size, stitch_count, 5),

@@ -4,8 +4,9 @@ import palette
 import ./coloring { clear_contrast }
 import ./design { Band, Design }
 import ./fabric { Fabric }
-import ./knitting { drawing, is_knitted_from }
+import ./knitting { drawing, is_knitted_from, spares_drawing }
 import ./stitches { Stitch, has_plain_edges }
+import ./turning { mirrored }
 import ./valley { Look }
 import ./yarns { Basket, Letter }
 
@@ -16,6 +17,7 @@ pub data KnitBand {
   first_round: Int,
   look: Look,
   is_locked: Bool,
+  is_turned: Bool,
   motif_color: Color,
   background_color: Color,
   fabric: Fabric,
@@ -32,10 +34,8 @@ pub fn knit_bands(design: Design) -> List<KnitBand> {
   claim every band in result { shows_its_motif(band) }
   claim every band in result { band.fabric.rows.size == band.look.rounds() }
   claim every band in result {
-    identical(
-      band.fabric,
-      knitting.knit(band.look.motif, band.look.shape(), design.stitch_count, design.limit),
-    )
+    unturned = knitting.knit(band.look.motif, band.look.shape(), design.stitch_count, design.limit)
+    identical(band.fabric, if band.is_turned { unturned.turned() } else { unturned })
   }
 
   claim every at, band in result {
@@ -56,28 +56,34 @@ pub spec fn is_as_designed(band: KnitBand, chosen: Band, basket: Basket) -> Bool
   band.id == chosen.id
     and band.look == chosen.look
     and band.is_locked == chosen.is_locked
+    and band.is_turned == chosen.is_turned
     and band.motif_color == basket[chosen.look.yarns.motif].color
     and band.background_color == basket[chosen.look.yarns.background].color
 }
 
+// A turned band keeps the accents in its background, even one that only the old join needed.
 pub spec fn shows_its_motif(band: KnitBand) -> Bool {
-  is_knitted_from(
-    band.fabric,
-    drawing(band.look.motif, band.look.shape(), band.fabric.stitch_count),
-  )
+  drawn = drawing(band.look.motif, band.look.shape(), band.fabric.stitch_count)
+  if band.is_turned {
+    spares_drawing(band.fabric, mirrored(drawn))
+  } else {
+    is_knitted_from(band.fabric, drawn)
+  }
 }
 
 fn knit_band(design: Design, band: Band, number: Int, first_round: Int) -> KnitBand {
   look = band.look
+  fabric = knitting.knit(look.motif, look.shape(), design.stitch_count, design.limit)
   KnitBand {
     id: band.id,
     number,
     first_round,
     look,
     is_locked: band.is_locked,
+    is_turned: band.is_turned,
     motif_color: design.basket[look.yarns.motif].color,
     background_color: design.basket[look.yarns.background].color,
-    fabric: knitting.knit(look.motif, look.shape(), design.stitch_count, design.limit),
+    fabric: if band.is_turned { fabric.turned() } else { fabric },
   }
 }
 

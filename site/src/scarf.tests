@@ -25,6 +25,7 @@ type Edit =
   | fit(LengthCm, OwnGauge)
   | edit_yarn(Letter, Text, u16, Amount?)
   | toggle_lock(Which)
+  | toggle_turn(Which)
   | restyle(Which, Look)
   | reroll(Which, u16)
   | add_band(u16)
@@ -49,6 +50,7 @@ fn apply(edit design: Design, step: Edit) {
     :edit_yarn(letter, name, shade, amount) =>
       design.edit_yarn(letter, Yarn { name, color: hex("#{shade.hex(6)}"), amount })
     :toggle_lock(which) => design.toggle_lock(ids[which])
+    :toggle_turn(which) => design.toggle_turn(ids[which])
     :restyle(which, look) => design.restyle(ids[which], look)
     :reroll(which, luck) => design.reroll(ids[which], luck)
     :add_band(luck) => design.add_band(luck)
@@ -70,6 +72,37 @@ test "any edits leave a scarf that can be knitted, and a design that can be read
     expect 1 <= longest_float(rows, repeats) <= design.limit
     expect only_wide_motifs_have_accents(lines_of(rows), design.limit)
   }
+}
+
+test "after any edits, turning a band changes no other, and turning it back restores it" (
+  steps: List<Edit>,
+  which: Which,
+) {
+  var design = unusual_design()
+  for step in steps { apply(edit design, step) }
+
+  before = knit_bands(design)
+  design.toggle_turn(ids[which])
+  for at, band in knit_bands(design) {
+    expect (band == before[at]) == (band.id != ids[which] or band.is_locked)
+  }
+
+  design.toggle_turn(ids[which])
+  expect knit_bands(design) == before
+}
+
+// Firs on 40 stitches at a limit of 4 are one of the two repeats whose mirrored accent has to move.
+test "turned firs keep to her limit across the join, with no needless accent in the motif" {
+  (stitch_count, limit) = each((96, 7), (96, 9), (40, 4))
+  var design = Design("Eskdale")
+  design.restyle(0, Look { ..design.bands[0].look, motif: :firs, way: 0 })
+  design.set_stitch_count(stitch_count)
+  design.set_limit(limit)
+  mirror = knit_bands(design)[0].fabric.rows.map(row => row.reversed())
+  design.toggle_turn(0)
+  rows = knit_bands(design)[0].fabric.rows
+  expect longest_float(rows, 2) <= limit < longest_float(mirror, 2)
+  expect only_wide_motifs_have_accents(lines_of(rows), limit)
 }
 
 // Whether each accent in a motif is in a stretch of it that's wider than the limit, either round
