@@ -27,8 +27,8 @@ pub spec fn is_knitted_from(fabric: Fabric, drawn: [Row]) -> Bool {
   is_drawing(drawn) and is_faithful(fabric.rows, drawn, fabric.limit)
 }
 
-// The fabric is this drawing but for its accents, and those in the motif are on floats that were too
-// long as it was drawn.
+// The fabric is this drawing but for its accents, and those in the motif are on floats that were
+// too long as it was drawn.
 pub spec fn spares_drawing(fabric: Fabric, drawn: [Row]) -> Bool {
   is_drawing(drawn) and fabric.rows.size == drawn.size and every row in 0..drawn.size {
     fabric.rows[row].size == drawn[row].size and every column, stitch in fabric.rows[row] {

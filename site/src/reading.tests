@@ -78,3 +78,25 @@ pub fn column(tab: BrowserTab, heading: Str) -> List<Text> {
 pub fn give_amount(tab: BrowserTab, capital: Str, meters: Str) {
   enter(tab, "Meters you have of yarn {capital}", meters)
 }
+
+// The first valley, with a longest float of 9 and these bands turned.
+pub fn open_turned(numbers: [Int]) -> BrowserTab {
+  tab = open_tab("/")
+  tab.type("Longest float", "9")
+  for number in numbers { turn_band(tab, number) }
+
+  tab
+}
+
+pub fn turn_band(tab: BrowserTab, number: Int) {
+  tab.click("Bands")
+  tab.click("Edit band {number}")
+  tab.click("Face the other way")
+  tab.press("escape")
+}
+
+// The bands that say "turned" in Bands, from the bottom up, as in "3 Hares".
+pub fn turned_bands(tab: BrowserTab) -> List<Text> {
+  names = tab.texts(css(".caption > div")).reversed()
+  List.filled_by(names.size, at => "{at + 1} {names[at]}").filter_map(name => name.strip_suffix(" turned")?.text())
+}

@@ -1,4 +1,4 @@
-// A small form for choosing one band's motif and yarns by hand.
+// A small form for choosing one band's motif and yarns by hand, and the way that it faces.
 import icons { Icon }
 import widgets/menus
 import ../motifs { Motif }
@@ -34,6 +34,17 @@ pub view BandEditor(band: KnitBand) {
         </button>
       }
     </div>
+    // Undo can lock a band while its form is open.
+    <label>
+      <input
+        type="checkbox"
+        role="switch"
+        checked={band.is_turned}
+        disabled={band.is_locked}
+        on.change={workbench.change(it => it.toggle_turn(band.id))}
+      />
+      "Face the other way"
+    </label>
     <YarnSelect
       label="Motif yarn"
       chosen={look.yarns.motif}

@@ -20,12 +20,15 @@
 .ordinal { text-align: end; font-variant-numeric: tabular-nums }
 .caption { display: grid; line-height: 1.2 }
 .caption strong { font-family: var(--font-heading); font-weight: 600 }
+.turned { font-size: 0.75rem; font-style: italic }
 .buttons { display: flex }
 .locked .lock { background: var(--primary); color: var(--primary-foreground) }
 .badge { position: absolute; top: 0.5rem; left: 0.5rem; background: var(--paper) }
 
-/* There's no room for a caption on a phone. */
+/* There's no room for a caption on a phone, so "turned" goes on the corner of the picture. */
 @media (width < 36rem) {
   .band { grid-template-columns: minmax(0, 1fr) 1.25rem auto; column-gap: 0.25rem }
-  .caption { display: none }
+  .caption { position: absolute; grid-area: 1 / 1 / 2 / 2; right: 0.25rem; bottom: 0.125rem }
+  .caption strong, .caption small { display: none }
+  .turned { display: block; padding-inline: 0.35rem; border-radius: var(--radius); background: var(--paper) }
 }

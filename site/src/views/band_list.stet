@@ -38,7 +38,10 @@ view BandRow(band: KnitBand) {
     <Swatch band={band}/>
     <span class="ordinal muted">"{band.number}"</span>
     <div class="caption">
-      <strong>{band.look.motif.label}</strong>
+      <div>
+        <strong>{band.look.motif.label}</strong>
+        if band.is_turned { " " <span class="turned">"turned"</span> }
+      </div>
       <small class="muted">"{band.fabric.repeats()} × {band.fabric.width} sts"</small>
     </div>
     <BandButtons band={band}/>

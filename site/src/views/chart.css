@@ -2,6 +2,7 @@
 .chart.written { width: 100% }
 figcaption { margin-bottom: 0.35rem; color: inherit; break-after: avoid }
 h4 { margin: 0; font-family: var(--font-heading); font-size: 1rem }
+.turned { font-size: 0.85rem; font-style: italic; font-weight: normal }
 p { margin: 0; font-size: 0.8rem }
 .repeat { color: var(--muted-foreground) }
 .cut { break-before: avoid }

@@ -16,7 +16,10 @@ pub view Chart(band: KnitBand, to_cut: [Letter], is_monochrome: Bool, is_written
 
   <figure class="chart" id="chart-{band.number}" class.written={is_written}>
     <figcaption>
-      <h4>"{band.number}. {band.look.motif.label}"</h4>
+      <h4>
+        "{band.number}. {band.look.motif.label}"
+        if band.is_turned { " " <span class="turned">"turned"</span> }
+      </h4>
       <p class="repeat">
         "{fabric.width} stitches, {fabric.repeats().with_noun("time", "times")} around"
       </p>

@@ -3,7 +3,10 @@ import palette
 import test_tabs { BrowserTab, css, open_tab }
 import ../knitting
 import ../pictures { lines_of, longest_float, rows_of }
-import ../reading { enter, open_design, open_one_band, picture_of, unusual_design }
+import ../reading {
+  column, enter, open_design, open_one_band, open_turned, picture_of, turn_band, turned_bands,
+  unusual_design,
+}
 import ../yarns { hex }
 
 with test_tabs
@@ -253,4 +256,93 @@ test "in any colors a chart is clear, and in black and white just if its band is
     tab.click("Black and white")
     tab.click("Bands")
   }
+}
+
+fn all_charts(tab: BrowserTab) -> List<List<Text>> {
+  tab.click("Pattern")
+  List.filled_by(17, at => read_with_rings(tab, at + 1))
+}
+
+fn backwards(rounds: [Text]) -> List<Text> {
+  rounds.map(line => line.bytes.reversed().utf8_lossy())
+}
+
+test "turning the hares reverses each of their rounds, and changes nothing else" {
+  set_time_limit(120s)
+  tab = open_turned([])
+  (before, sizes) = (all_charts(tab), tab.texts(css(".sizes dd")))
+  tab.click("Rounds in words")
+  expect tab.texts(css("#chart-3 li"))[28 - 22] == "7 D, 1 C, 1 D, 2 C, 1 D"
+  expect column(tab, "Meters") == ["182", "228", "143", "134", "76", "76"]
+
+  turn_band(tab, 3)
+  expect turned_bands(tab) == ["3 Hares"]
+  expect all_charts(tab) == before[..2] + [backwards(before[2])] + before[3..]
+  expect tab.texts(css(".chart h4")).filter(name => name.contains("turned")) == ["3. Hares turned"]
+  expect tab.texts(css("#chart-3 .repeat")) == ["12 stitches, 8 times around"]
+  expect tab.texts(css("#chart-3 .round")) == List.filled_by(13, at => "{22 + at}")
+  words = tab.texts(css("#chart-3 li"))
+  expect words[28 - 22] == "1 D, 2 C, 1 D, 1 C, 7 D" and words[25 - 22] == "3 D, 7 C, 2 D"
+  expect column(tab, "Meters") == ["182", "228", "143", "134", "76", "76"]
+  expect tab.texts(css(".sizes dd")) == sizes
+}
+
+// The round and the stitch of each ring on the sheep's chart, which begins with round 50.
+fn rings_on_sheep(tab: BrowserTab) -> List<(Int, Int)> {
+  tab.click("Pattern")
+  var rings = List<(Int, Int)>()
+  for row, line in read_with_rings(tab, 6) {
+    for at, mark in line.bytes {
+      if mark is '*' | 'o' { rings.push((50 + row, at + 1)) }
+    }
+  }
+
+  rings
+}
+
+test "the sheep's rings turn with them, and turning back is a step of Undo" {
+  set_time_limit(120s)
+  tab = open_turned([])
+  before = all_charts(tab)
+  tab.click("Rounds in words")
+  expect tab.texts(css("#chart-6 li"))[58 - 50] == "4 C, 4 A, 3 C, 7 A, 1 C, 4 A, 1 C"
+
+  turn_band(tab, 6)
+  turned = [(55, 10), (56, 8), (57, 10), (60, 16), (60, 23)]
+  expect rings_on_sheep(tab) == turned
+  expect tab.texts(css("#chart-6 li"))[58 - 50] == "1 C, 4 A, 1 C, 7 A, 3 C, 4 A, 4 C"
+
+  turn_band(tab, 6)
+  expect rings_on_sheep(tab) == [(55, 15), (56, 17), (57, 15), (60, 2), (60, 9)]
+  expect all_charts(tab) == before
+  tab.click("Undo")
+  expect rings_on_sheep(tab) == turned
+}
+
+test "the pictures in wool and the floats show the turned chart" {
+  tab = open_one_band(:hares)
+
+  // With 48 stitches, every picture begins at the edge of a repeat.
+  enter(tab, "Stitches around", "48")
+  unturned = corners(tab, "#band-1 .motif")
+  turn_band(tab, 1)
+  in_wool = corners(tab, "#band-1 .motif")
+  expect in_wool != unturned
+  expect corners(tab, ".preview .end-of-scarf:last-child > g:nth-child(2) path") == in_wool
+  tab.click("Floats")
+  expect corners(tab, "#inside-1 path[fill='#2d5c46ff']") == in_wool
+  tab.click("Pattern")
+  expect corners(tab, "#chart-1 .squares") == in_wool
+}
+
+test "turned firs keep to her limit, though their exact mirror has a float of 10 at the join" {
+  set_time_limit(120s)
+  tab = open_turned([])
+  before = all_charts(tab)
+  expect longest_float(rows_of(backwards(read_chart(tab, 11)).map(line => line[..])), 8) == 10
+  turn_band(tab, 11)
+  tab.click("Pattern")
+  expect longest_float(rows_of(read_chart(tab, 11).map(line => line[..])), 8) == 9
+  turn_band(tab, 11)
+  expect all_charts(tab) == before
 }

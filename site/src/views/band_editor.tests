@@ -1,0 +1,107 @@
+import test_tabs { BrowserTab, css }
+import ../reading {
+  enter, give_amount, open_turned, picture_of, saved_design, turn_band, turned_bands,
+}
+
+with test_tabs
+
+// The hares begin with round 22.
+fn round_28(tab: BrowserTab) -> Text {
+  tab.click("Pattern")
+  if not tab.is_checked("Rounds in words") { tab.click("Rounds in words") }
+  words = tab.texts(css("#chart-3 li"))[28 - 22]
+  tab.click("Bands")
+  words
+}
+
+test "the hares stay turned through a new count, yarn, basket, limit and style" {
+  set_time_limit(120s)
+  tab = open_turned([3])
+  enter(tab, "Stitches around", "100")
+  expect tab.texts(css("#band-3 small")) == ["10 × 10 sts"]
+  expect round_28(tab) == "2 C, 1 D, 1 C, 6 D"
+
+  enter(tab, "Stitches around", "96")
+  tab.click("Edit band 3")
+  tab.type("Background yarn", "A · Fleece")
+  tab.press("escape")
+  expect round_28(tab) == "1 A, 2 C, 1 A, 1 C, 7 A"
+  for button in ["Recolor", "Nordic"] {
+    tab.click(button)
+    expect turned_bands(tab) == ["3 Hares"]
+  }
+
+  tab.type("Longest float", "5")
+  tab.click("Edit band 3")
+  tab.click("Hare and tulip")
+  expect turned_bands(tab) == ["3 Hares"] and tab.is_checked("Face the other way")
+}
+
+test "a new seed leaves just the locked band turned, and its switch is out of reach" {
+  tab = open_turned([3, 6])
+  hares = picture_of(tab, 3)
+  tab.click("Lock band 3")
+  tab.type("Seed", "Wasdale")
+  expect turned_bands(tab) == ["3 Hares"] and picture_of(tab, 3) == hares
+  expect tab.is_disabled("Edit band 3") and not tab.is_visible("Face the other way")
+}
+
+test "the switch is disabled if Undo locks the band while its form is open" {
+  tab = open_turned([])
+  for _ in 0..2 { tab.click("Lock band 3") }
+
+  tab.click("Edit band 3")
+  tab.press_in("Face the other way", "ctrl+z")
+  expect tab.is_disabled("Face the other way")
+}
+
+test "each press of the switch is one step of Undo, and the switch follows it" {
+  tab = open_turned([])
+  tab.click("Edit band 3")
+  for _ in 0..3 { tab.click("Face the other way") }
+
+  for is_turned in [false, true, false] {
+    tab.press_in("Face the other way", "ctrl+z")
+    expect tab.is_checked("Face the other way") == is_turned
+    expect turned_bands(tab).has("3 Hares") == is_turned
+  }
+}
+
+test "another motif clears the switch, in the same step of Undo" {
+  tab = open_turned([3, 6])
+  tab.click("Another motif for band 3")
+  tab.click("Edit band 6")
+  tab.type("Motif", "Deer")
+  expect turned_bands(tab).is_empty() and not tab.is_checked("Face the other way")
+  tab.press("escape")
+  for _ in 0..2 { tab.click("Undo") }
+
+  expect turned_bands(tab) == ["3 Hares", "6 Sheep"]
+}
+
+test "the hares stay turned when she fits the length and makes her yarn last" {
+  set_time_limit(120s)
+  tab = open_turned([3])
+  tab.click("Your length")
+  enter(tab, "Length in cm", "180")
+  tab.click("Fit to length")
+  fitted = saved_design(tab) else panic("nothing was saved")
+  at = fitted.bands.find_where(band => band.id == 2) else panic("the hares have gone")
+  expect fitted.bands.size > 17 and turned_bands(tab) == ["{at + 1} Hares"]
+
+  tab.click("Yarn you have")
+  give_amount(tab, "D", "0")
+  tab.click("Make my yarn last")
+  expect saved_design(tab)?.bands[at].look.yarns.has(:d) == false
+  expect turned_bands(tab) == ["{at + 1} Hares"]
+}
+
+test "the switch finds a band by its id, and a phone still says that it's turned" {
+  tab = open_turned([])
+  tab.click("Edit band 1")
+  tab.click("Remove this band")
+  tab.resize(360, 740)
+  turn_band(tab, 2)
+  expect saved_design(tab)?.bands.filter(band => band.is_turned).map(band => band.id) == [2]
+  expect tab.is_visible(css("#band-2 .turned")) and not tab.overflows_horizontally(css("html"))
+}
