@@ -1,5 +1,8 @@
+import fnv
 import test_tabs { BrowserTab, TabStorageArea, css, open_tab }
-import ./reading { column, enter, open_design, pictures, saved_design, unusual_design }
+import ./reading {
+  column, enter, open_design, open_turned, pictures, saved_design, turned_bands, unusual_design,
+}
 
 with test_tabs
 
@@ -231,4 +234,38 @@ test "an older link or save opens with her figures blank, and the same estimates
   expect own_fields.all(field => tab.value(field) == "")
   expect column(tab, "Meters") == ["182", "228", "145", "132", "76", "76"]
   expect tab.texts(css(".sizes dd"))[..2] == ["146 cm (58 in)", "20 cm (8 in)"]
+}
+
+test "turned bands outlast a reload, and a link carries them" {
+  set_time_limit(120s)
+  tab = open_turned([3, 6])
+  (link, before) = (link_from(tab), pictures(tab))
+  tab.reload()
+  for either in [tab, open_tab(link, browser: "friend")] {
+    expect turned_bands(either) == ["3 Hares", "6 Sheep"] and pictures(either) == before
+  }
+}
+
+// Both the text and the hash come from the page as it was just before bands could be turned.
+test "an older link or save opens with no band turned, and with the charts that it had" {
+  set_time_limit(120s)
+  text = older_design.replace(`"seed"`, `"own_gauge":{},"seed"`)
+  is_link = each(true, false)
+  tab = open_tab(if is_link { "/#{prefix}{codec.base64(text)}" } else { "/" })
+  if not is_link {
+    tab.store(:unsent, "design", text.replace("Fleece", "Wool"))
+    tab.reload()
+  }
+
+  expect decode(codec.base64(text)) == Design("Eskdale")
+  expect tab.value("Name of yarn A") == (if is_link { "Fleece" } else { "Wool" })
+  expect turned_bands(tab).is_empty()
+  tab.click("Pattern")
+  charts = List.filled_by(
+    17,
+    at => [".squares", ".accents"]
+      .filter_map(part => tab.attribute(css("#chart-{at + 1} {part}"), "d"))
+      .join(" "),
+  )
+  expect fnv.hash_32(charts.join("\n")) == 3666585081
 }
