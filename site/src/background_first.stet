@@ -1,7 +1,6 @@
 // Proves that accents go in the background whenever that's enough. None of this file is compiled.
 import ./fabric { Fabric }
-import ./knitting { is_knitted_from }
-import ./mending { is_faithful }
+import ./knitting { spares_drawing }
 import ./snags { FloatLimit, is_in_snag, never_snags, snags_at, snags_over, yarn_at }
 import ./stitches { Row, Stitch, is_drawing, is_stranded }
 
@@ -14,7 +13,7 @@ pub proof fn background_comes_first(
   row: Int,
   column: Int,
 ) {
-  require is_knitted_from(fabric, drawn)
+  require spares_drawing(fabric, drawn)
   require rival.size == drawn.size
     and every at in 0..drawn.size { spares_motif(rival[at], drawn[at]) }
   require 0 <= row < drawn.size and 0 <= column < drawn[row].size and drawn[row][column].is_motif
@@ -22,25 +21,28 @@ pub proof fn background_comes_first(
   claim fabric.rows[row][column] == Stitch { is_motif: true, is_accent: false }
 
   if fabric.rows[row][column].is_accent {
-    motif_accent_is_forced(drawn, fabric.rows, rival, row, column, fabric.limit)
+    motif_accent_is_forced(fabric, drawn, rival, row, column)
   }
 }
 
 // Take any stitch of the motif that a mend has made an accent, and any rival chart that only
 // touches the background. The rival has a float that's too long, behind that very stitch.
 pub proof fn motif_accent_is_forced(
+  fabric: Fabric,
   drawn: [Row],
-  mended: [Row],
   rival: [Row],
   row: Int,
   column: Int,
-  limit: FloatLimit,
 ) {
-  require is_drawing(drawn) and is_faithful(mended, drawn, limit)
+  spec mended = fabric.rows
+  spec limit = fabric.limit
+
+  require spares_drawing(fabric, drawn)
   require rival.size == drawn.size
     and every at in 0..drawn.size { spares_motif(rival[at], drawn[at]) }
   require 0 <= row < mended.size and 0 <= column < mended[row].size
   require mended[row][column].is_motif and mended[row][column].is_accent
+
   claim is_in_snag(rival, row, column, limit)
   claim not never_snags(rival, limit)
 

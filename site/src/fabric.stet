@@ -2,8 +2,8 @@
 import ./fit { StitchCount }
 import ./mending { Place, keeps_outlines }
 import ./snags { FloatLimit, never_snags }
-import ./stitches { Row, Stitch, is_drawing, without_accents }
-import ./turning { is_turned_from }
+import ./stitches { Row, Stitch, has_plain_edges, is_drawing, without_accents }
+import ./turning { is_turned_from, needs_its_motif_accents }
 
 // `rows` is one repeat, from the bottom up, and is `width` stitches wide.
 pub type Fabric {
@@ -36,6 +36,8 @@ pub fn Fabric.new(
 pub fn Fabric.turned(self) -> Fabric {
   claim result.width == @width and result.stitch_count == @stitch_count and result.limit == @limit
   claim is_turned_from(result.rows, @rows, @limit)
+  claim needs_its_motif_accents(result.rows, @limit)
+  claim if has_plain_edges(@rows) { has_plain_edges(result.rows) }
 
   Fabric { ..self, rows: turning.turn(@rows, @limit) }
 }

@@ -5,7 +5,8 @@ import ./mending { is_faithful }
 import ./motifs { Motif, Shape }
 import ./placement
 import ./snags { FloatLimit, is_in_snag }
-import ./stitches { Row, has_plain_edges, is_drawing }
+import ./stitches { Row, has_plain_edges, is_drawing, without_accents }
+import ./turning { is_turned_from, mirrored }
 
 pub fn knit(motif: Motif, shape: Shape, stitch_count: StitchCount, limit: FloatLimit) -> Fabric {
   claim result.stitch_count == stitch_count and result.limit == limit
@@ -15,6 +16,26 @@ pub fn knit(motif: Motif, shape: Shape, stitch_count: StitchCount, limit: FloatL
   repeat = fit.best(stitch_count, shape.room())
   drawn = motif.draw(shape, repeat)
   Fabric(drawn, repeat.width, stitch_count, limit, placement.suggest(drawn, limit))
+}
+
+// The same band, facing the other way.
+pub fn knit_turned(
+  motif: Motif,
+  shape: Shape,
+  stitch_count: StitchCount,
+  limit: FloatLimit,
+) -> Fabric {
+  spec unturned = knit(motif, shape, stitch_count, limit)
+  claim result.stitch_count == stitch_count and result.limit == limit
+  claim result.width == unturned.width and is_turned_from(result.rows, unturned.rows, limit)
+  claim has_plain_edges(result.rows)
+  claim spares_drawing(result, mirrored(drawing(motif, shape, stitch_count)))
+
+  fabric = knit(motif, shape, stitch_count, limit)
+  turned = fabric.turned()
+  spec drawn = mirrored(drawing(motif, shape, stitch_count))
+  prove identical(without_accents(turned.rows), drawn)
+  turned
 }
 
 // One repeat of the motif, fitted to the tube, before any accents.

@@ -98,5 +98,7 @@ pub fn turn_band(tab: BrowserTab, number: Int) {
 // The bands that say "turned" in Bands, from the bottom up, as in "3 Hares".
 pub fn turned_bands(tab: BrowserTab) -> List<Text> {
   names = tab.texts(css(".caption > div")).reversed()
-  List.filled_by(names.size, at => "{at + 1} {names[at]}").filter_map(name => name.strip_suffix(" turned")?.text())
+  List
+    .filled_by(names.size, at => "{at + 1} {names[at]}")
+    .filter_map(name => name.strip_suffix(" turned")?.text())
 }

@@ -4,7 +4,7 @@ import palette
 import ./coloring { clear_contrast }
 import ./design { Band, Design }
 import ./fabric { Fabric }
-import ./knitting { drawing, is_knitted_from, spares_drawing }
+import ./knitting { drawing, is_knitted_from, knit, knit_turned, spares_drawing }
 import ./stitches { Stitch, has_plain_edges }
 import ./turning { mirrored }
 import ./valley { Look }
@@ -34,8 +34,12 @@ pub fn knit_bands(design: Design) -> List<KnitBand> {
   claim every band in result { shows_its_motif(band) }
   claim every band in result { band.fabric.rows.size == band.look.rounds() }
   claim every band in result {
-    unturned = knitting.knit(band.look.motif, band.look.shape(), design.stitch_count, design.limit)
-    identical(band.fabric, if band.is_turned { unturned.turned() } else { unturned })
+    (motif, shape) = (band.look.motif, band.look.shape())
+    if band.is_turned {
+      identical(band.fabric, knit_turned(motif, shape, design.stitch_count, design.limit))
+    } else {
+      identical(band.fabric, knit(motif, shape, design.stitch_count, design.limit))
+    }
   }
 
   claim every at, band in result {
@@ -64,16 +68,18 @@ pub spec fn is_as_designed(band: KnitBand, chosen: Band, basket: Basket) -> Bool
 // A turned band keeps the accents in its background, even one that only the old join needed.
 pub spec fn shows_its_motif(band: KnitBand) -> Bool {
   drawn = drawing(band.look.motif, band.look.shape(), band.fabric.stitch_count)
-  if band.is_turned {
-    spares_drawing(band.fabric, mirrored(drawn))
-  } else {
-    is_knitted_from(band.fabric, drawn)
-  }
+  spares_drawing(band.fabric, if band.is_turned { mirrored(drawn) } else { drawn })
+    and (band.is_turned or is_knitted_from(band.fabric, drawn))
 }
 
 fn knit_band(design: Design, band: Band, number: Int, first_round: Int) -> KnitBand {
   look = band.look
-  fabric = knitting.knit(look.motif, look.shape(), design.stitch_count, design.limit)
+  fabric = if band.is_turned {
+    knit_turned(look.motif, look.shape(), design.stitch_count, design.limit)
+  } else {
+    knit(look.motif, look.shape(), design.stitch_count, design.limit)
+  }
+
   KnitBand {
     id: band.id,
     number,
@@ -83,7 +89,7 @@ fn knit_band(design: Design, band: Band, number: Int, first_round: Int) -> KnitB
     is_turned: band.is_turned,
     motif_color: design.basket[look.yarns.motif].color,
     background_color: design.basket[look.yarns.background].color,
-    fabric: if band.is_turned { fabric.turned() } else { fabric },
+    fabric,
   }
 }
 
