@@ -86,12 +86,20 @@ Ctrl+Z is the page's Undo, even in the seed. In a number's field it only takes b
   up the tube, so the pattern says to twist it in or cut it. That's only tested.
 - **Accents go in the background whenever that's enough.** If a stitch of a motif becomes an accent,
   then any repeat that changed only the background, short of filling in a whole row, would still
-  have a long float behind that stitch (background_first.stet). An accent is only added where the
-  drawing had a float that was too long. In its row it's a lone stitch, and never at a motif's edge
+  have a long float behind that stitch (background_first.stet). For a turned band, that's checked on
+  every call. In a band that isn't turned, an accent is only added where the drawing had a float that
+  was too long. In its row an accent is always a lone stitch, and never at a motif's edge
   (mending.stet).
 - **Each band is the one that you designed.** It has the motif, yarns and colors of the design's band
-  in that place, your stitch count and your limit. Its stitches are that motif's drawing, apart from
-  the accents (scarf.stet, knitting.stet). Making the drawing is only tested.
+  in that place, your stitch count and your limit. Its stitches are that motif's drawing, mirrored if
+  it's turned, apart from the accents (scarf.stet, knitting.stet). Making the drawing is only tested.
+- **A turned band is the exact mirror image whenever that keeps to your limit.** Otherwise its motif
+  still is, and each mirrored accent stays unless it's in a long float itself. If none is, the only new
+  accents are on the mirror's long floats (turning.stet, knitting.stet). That each such float gets at
+  most one more, and that a moved accent changes only the rounds at its join, is only tested.
+- **Turning a band changes no other's stitches, and turning it back restores its own**
+  (turning_back.stet). A band stays turned through every other edit, until it gets another motif or a
+  new seed regrows it. Nothing but the switch turns a band, so new ones aren't turned (design.stet).
 - **A chart is laid out from those stitches.** Its pieces cover the repeat once, each square has its
   own stitch's yarn, and just the accents have rings (charting.stet). Turning that layout into SVG
   is only tested.
@@ -101,8 +109,8 @@ Ctrl+Z is the page's Undo, even in the seed. In a number's field it only takes b
   that way, and keep their colors otherwise, is only tested.
 - **No edit changes your stitch count, limit, yarn weight, swatch, ball, length or seed,** but the
   one that sets it (design.stet).
-- **A locked band can't be restyled or removed.** It keeps its place unless you move or remove a
-  band or fit the length, and its colors unless you edit one of its yarns. So **Recolor**, **Make my
+- **A locked band can't be restyled, turned or removed.** It keeps its place unless you move or remove
+  a band or fit the length, and its colors unless you edit one of its yarns. So **Recolor**, **Make my
   yarn last** and **Fit to length** never change it (design.stet).
 - **Adding a yarn changes no band, and removing one changes only those that used it.** A removal is
   refused, and changes nothing, just if the yarn is in a locked band or is one of the last two
@@ -131,7 +139,8 @@ Ctrl+Z is the page's Undo, even in the seed. In a number's field it only takes b
 
 The proofs stop at the design, the stitches and the chart's layout, and cover the calls that return.
 Undo, a link and another tab replace the whole design, so the rules about edits don't apply to them.
-The accents aren't always as few as possible: a few in the background could be left out.
+The accents aren't always as few as possible: a few in the background could be left out. A
+turned band also keeps any there that only its old join needed, since you asked for accents and all.
 
 ## What's checked as the page runs
 
@@ -140,14 +149,16 @@ The accents aren't always as few as possible: a few in the background could be l
   hasn't two of the basket's yarns.
 - A shortened valley is checked on every call not to be too long still, or the page panics.
 - A drawing has to be as wide as its repeat in every row, with no accents yet, or the page panics.
+- Each accent in a turned band's motif has to be on a float that the drawing makes too long, or the
+  page panics. Tests try every repeat that you can get, and none does.
 
 ## What's only tested
 
 - That the page draws those stitches. Tests read the charts back square by square, with their rings
   and colors, measure their floats, and compare them with the rounds in words and the pictures in
   wool.
-- That every motif can be drawn whole and knitted, for every stitch count and every limit. All of
-  those repeats are tried. Where the accents are placed is tested on examples.
+- That every motif can be drawn whole and knitted, for every stitch count and every limit, facing
+  either way. All of those repeats are tried. Where the accents are placed is tested on examples.
 - The sizes, the yarn estimates and the printed steps, against figures worked out by hand, and
   the meters against a model that knits every step. The gauges and ball lengths are typical ones,
   and haven't been checked against real yarn.
@@ -186,15 +197,17 @@ The accents aren't always as few as possible: a few in the background could be l
 - Shortening keeps the bottom band and the highest scene if there's room for them. It adds a band
   where no removals alone would reach the length with those two kept. At the limit of 60, lengthening
   swaps as few bands as it can, the shortest first, so the new ones are mostly tall firs.
+- A phone has no room for names in **Bands**, so "turned" stands on the corner of the band's picture.
 - **Add a band** still puts any motif on top, and **Fit to length** doesn't move it into the climb.
 
 ## The code
 
 In site/src, a design (design.stet, which valley.stet grows) becomes stitches in knitting.stet: fit
-a repeat, draw the motif, suggest accents, and mend. placement.stet only proposes where accents look
-good, and mending.stet keeps the rules whatever it proposes. In the same way, climb.stet and
-thinning.stet only propose which bands come and go, and length.stet keeps the rules. thrift.stet makes
-the yarn last, charting.stet lays out a chart, workbench.stet holds the design, and views/ draws it.
+a repeat, draw the motif, suggest accents, and mend. turning.stet mirrors the result for a turned
+band, and mends its new join. placement.stet only proposes where accents look good, and mending.stet
+keeps the rules whatever it proposes. In the same way, climb.stet and thinning.stet only propose
+which bands come and go, and length.stet keeps the rules. thrift.stet makes the yarn last,
+charting.stet lays out a chart, workbench.stet holds the design, and views/ draws it.
 
 The page uses Stet's look, icons, tabs, popover, dialog, toasts, tooltips, shortcuts, undo, sortable
 list and data table. It leaves out extra/zoomable, since wide charts are cut into pieces that fit on
