@@ -52,10 +52,10 @@ knitted one of its scarves yet.
   Bands and on its chart. Turning it back gives exactly the chart that you had, turning one band
   changes no other, and a locked band never changes the way that it faces.
 - **Your float limit outranks the mirror.** Each round runs on into the next at the join, and rounds
-  that are backwards meet there differently. Where the exact mirror would have too long a float
-  across the join, the turned band gets one more accent in the repeat to break it. If that float is
-  only too long because of an accent in the background, that accent moves instead. Every other round
-  is exactly backwards. This is common, and can shift an estimate a little.
+  that are backwards meet there differently. Each float that the exact mirror would make too long
+  across the join gets one more accent in the repeat to break it. If that float is only too long
+  because of an accent in the background, that accent moves instead. Every other round is exactly
+  backwards. This happens in about half of all repeats, and can shift an estimate a little.
 - **A band stays turned until it's regrown or gets another motif.** New bands aren't turned. Each turn
   is one step of Undo, and is saved and linked. Older saves and links open with no band turned, and
   with the charts that they had.
@@ -84,19 +84,18 @@ Ctrl+Z is the page's Undo, even in the seed. In a number's field it only takes b
   whole_tube.stet). A round in one color is taken to carry no yarn. Each band begins and ends with
   one, so no float runs along a round from one band into the next. A resting yarn would still hang
   up the tube, so the pattern says to twist it in or cut it. That's only tested.
-- **Accents go in the background whenever that's enough.** If a stitch of a motif becomes an accent,
-  then any repeat that changed only the background, short of filling in a whole row, would still
-  have a long float behind that stitch (background_first.stet). For a turned band, that's checked on
-  every call. In a band that isn't turned, an accent is only added where the drawing had a float that
-  was too long. In its row an accent is always a lone stitch, and never at a motif's edge
-  (mending.stet).
+- **Accents go in the background whenever that's enough.** A stitch of a motif only becomes an accent
+  if no change to the background, short of filling in a whole round, could break the long float behind
+  it (background_first.stet). For a turned band, that's checked on every call. In a band that isn't
+  turned, an accent is only added where the drawing had a float that was too long. In its round an
+  accent is always a lone stitch, and never at a motif's edge (mending.stet).
 - **Each band is the one that you designed.** It has the motif, yarns and colors of the design's band
   in that place, your stitch count and your limit. Its stitches are that motif's drawing, mirrored if
   it's turned, apart from the accents (scarf.stet, knitting.stet). Making the drawing is only tested.
-- **A turned band is the exact mirror image whenever that keeps to your limit.** Otherwise its motif
-  still is, and each mirrored accent stays unless it's in a long float itself. If none is, the only new
-  accents are on the mirror's long floats (turning.stet, knitting.stet). That each such float gets at
-  most one more, and that a moved accent changes only the rounds at its join, is only tested.
+- **A turned band is the exact mirror image whenever that keeps to your limit.** Otherwise only its
+  accents differ. It may gain some, even inside the motif, and only loses one that would itself be part
+  of a long float (turning.stet, knitting.stet). That it gains at most one for each long float, and
+  that the rounds away from those floats are exactly backwards, is only tested.
 - **Turning a band changes no other's stitches, and turning it back restores its own**
   (turning_back.stet). A band stays turned through every other edit, until it gets another motif or a
   new seed regrows it. Nothing but the switch turns a band, so new ones aren't turned (design.stet).
@@ -109,9 +108,10 @@ Ctrl+Z is the page's Undo, even in the seed. In a number's field it only takes b
   that way, and keep their colors otherwise, is only tested.
 - **No edit changes your stitch count, limit, yarn weight, swatch, ball, length or seed,** but the
   one that sets it (design.stet).
-- **A locked band can't be restyled, turned or removed.** It keeps its place unless you move or remove
-  a band or fit the length, and its colors unless you edit one of its yarns. So **Recolor**, **Make my
-  yarn last** and **Fit to length** never change it (design.stet).
+- **A locked band can't be restyled, turned or removed,** even by **Recolor**, **Make my yarn last**
+  or **Fit to length**. It keeps its place unless you move or remove a band or fit the length, and its
+  colors unless you edit one of its yarns (design.stet). Its chart still changes with your stitch
+  count and limit.
 - **Adding a yarn changes no band, and removing one changes only those that used it.** A removal is
   refused, and changes nothing, just if the yarn is in a locked band or is one of the last two
   (design.stet).
@@ -131,16 +131,19 @@ Ctrl+Z is the page's Undo, even in the seed. In a number's field it only takes b
   When it stops, no such change to one band would cut a shortfall without adding to another
   (thrift.stet). What the page then says is only tested.
 - **Fit to length leaves each half within three rounds of half your length, or refuses and changes
-  nothing.** The bands that stay are untouched and in order. A scarf that fits doesn't change, and one
-  that's too short loses no band if filling its 60 places with the tallest would be enough
-  (length.stet, gauge.stet, scarf.stet). It only refuses a length that no scarf with your locked bands
-  could have, given that every band has from 0 to 19 rounds, which is tested for every style. That it
-  always finds an answer, and that the valley still looks grown, is only tested.
+  nothing.** The bands that stay are untouched and in order, and a scarf that fits doesn't change. One
+  that's too short loses no band, if adding the tallest bands up to the limit of 60 would be enough
+  (length.stet, gauge.stet, scarf.stet). That a shortened scarf is short enough is checked on every
+  call. A length is only refused if no scarf with your locked bands could have it, which relies on a
+  test that no band has over 19 rounds. That it always finds an answer, and that the valley still looks
+  grown, is only tested.
 
-The proofs stop at the design, the stitches and the chart's layout, and cover the calls that return.
-Undo, a link and another tab replace the whole design, so the rules about edits don't apply to them.
-The accents aren't always as few as possible: a few in the background could be left out. A
-turned band also keeps any there that only its old join needed, since you asked for accents and all.
+The proofs cover the design, the stitches and the chart's layout. They don't cover which edit a button
+or a key makes, or promise that a step finishes without an error. Undo, a link and another tab replace
+the whole design, so the rules about edits don't apply to them.
+
+The accents aren't always as few as possible. A few in the background could be left out, and a turned
+band keeps its mirrored accents even where it no longer needs them, which is occasionally in the motif.
 
 ## What's checked as the page runs
 
