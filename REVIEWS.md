@@ -62,3 +62,71 @@ README.md names each of these, so I haven't counted them as bugs.
   words. A phone's width.
 
 I didn't try another browser, or a crash of this one.
+
+## 2027-01-08, at 5c1af47
+
+A second look at the same code, where the review above didn't go. I found another way into its bug,
+and one small new one. The steps start from the first valley with nothing saved, in the released
+page in Chromium 156.
+
+### Bug: the browser's own Undo command changes the seed, with no number's field involved
+
+**Input.** Type "Wasdale" over the seed, a letter at a time. In band 3's form, switch on **Face the
+other way**, and press Escape. Now give the browser's Undo command, as Edit > Undo does. A headless
+browser has no menus, so I sent the editing command "undo" through DevTools.
+
+**Right answer.** Either the turn is taken back, as Ctrl+Z does there, or nothing happens. She isn't
+in the seed, and her last change wasn't to it.
+
+**What it did.** The seed became "Wasdal", and the unlocked bands were regrown: band 4 went from Path
+to Fence, and band 8 from Hills to Fir trees. The focus stayed on band 3's button, and there was no
+message. That was saved, and after a reload the page's Undo can't take it back.
+
+It's the same harm as the bug above, but Ctrl+Z is never pressed.
+
+### Bug: choosing a band's motif yarn by the arrow keys changes its background too
+
+**Input.** Band 1 is A on B. Open its form, Tab to **Motif yarn**, and press the down arrow three
+times, with the list closed, to choose D.
+
+**Right answer.** D on B. She chose only a motif yarn, and not the one that the background had.
+README.md says that a control makes its own edit and no other.
+
+**What it did.** The band became D on A, which is Sky on Fleece, and was marked "Low contrast". It
+happens when the arrows pass the background's yarn on the way. Band 3 goes from C on D to E on C in
+two presses, though typing "e" there gives E on D. She can see the change in the form, and undo it.
+
+### For the owner to decide
+
+1. **A design that a link replaced can be gone before any page is closed.** Make the seed "Wasdale",
+   open a link in a second tab, and press **Open it**. The first tab now shows the link's valley too.
+   Lock a band there, and neither tab's Undo can reach Wasdale. The question had said that it would be
+   gone "once this page is closed or reloaded", and both pages are still open.
+2. **Fit to length goes ahead with the old length when the new one is refused.** Fit to 100 cm, press
+   Undo, type 182.5, and press **Fit to length**. She asked for a longer scarf, but it loses five
+   bands, and goes from 146 cm to 102. One message refuses the 182.5, and another gives the new size.
+   Undo brings the bands back. **Make my yarn last** likewise says "No yarn is short" as it refuses
+   100.5 m of B, which needs 228.
+3. **A link can be dropped without a word after a crash.** Make a first change, kill the browser a
+   second later, and start it again at a link. Her own design is recovered, and takes the place of the
+   link's with no question.
+4. **Two printouts are untidy.** The browser's Print, while a link's question is open, gives the
+   question and four nearly blank sheets. From a phone, on A4, with an amount given, the yarn table
+   breaks names in the middle, as in "Midni ght".
+
+### What I tried that held up
+
+- Killing the browser 0.1 to 5 seconds after a change, and closing or reloading straight after a
+  key. Back and Forward, with and without the browser's cache of pages, and a frozen tab, while
+  another tab changed the design. Full storage and a refused clipboard each give a message.
+- 561 presses of **Fit to length**, at 10 to 50 rounds to 10 cm, with locked bands at the bottom, at
+  the top or scattered. A separate script checked the length, the order, the locks, the refusals, the
+  two ends, and that shortening only adds a band when it must.
+- 150 random edits by mouse and keys, with drags, and then Undo and Redo through all 123 states.
+- Ctrl+Z with the focus on nothing, in a band's form, in the middle of a move, in the link's question,
+  with Caps Lock and on Russian and German keyboards. Double clicks on the buttons that remove things.
+- Seeds in emoji, in Arabic, from a Japanese input method, and of 20,000 letters. Links with all
+  but the Japanese one, and links that had lost their padding, been percent-encoded or gained a query.
+- Touch on a phone's screen, a slow network, and printing with a notice or a band's form open.
+
+I didn't try another browser. I didn't check the floats again, since the review above did.
