@@ -1,0 +1,43 @@
+import test_tabs { BrowserTab, css, open_tab }
+import ../reading { turn_band, turned_bands }
+
+with test_tabs
+
+fn is_wasdale_with_turned_boats(tab: BrowserTab) -> Bool {
+  tab.value("Seed") == "Wasdale"
+    and turned_bands(tab) == ["3 Boats"]
+    and tab.texts(css(":is(#band-4, #band-8) strong")) == ["Hills", "Path"]
+}
+
+test "Undo and Redo in the count leave her seed, her bands and the focus" {
+  set_time_limit(120s)
+  tab = open_tab("/")
+  tab.type("Seed", "Wasdale")
+  turn_band(tab, 3)
+  tab.click("Stitches around")
+  tab.press("up")
+  for keys in ["ctrl+z", "ctrl+shift+z"] {
+    for _ in 0..5 {
+      tab.press(keys)
+      expect is_wasdale_with_turned_boats(tab) and tab.is_focused("Stitches around")
+    }
+  }
+
+  tab.reload()
+  expect is_wasdale_with_turned_boats(tab)
+}
+
+test "Undo in a number's field leaves a yarn's new name, and takes back her typing there" {
+  set_time_limit(120s)
+  tab = open_tab("/")
+  tab.type("Name of yarn A", "Cream")
+  tab.click("Yarn you have")
+  tab.click("Meters you have of yarn B")
+  tab.press("ctrl+z")
+  expect tab.value("Name of yarn A") == "Cream"
+  tab.type("Stitches around", "100")
+  tab.press("ctrl+z")
+  expect tab.value("Stitches around") == "96" and tab.value("Name of yarn A") == "Cream"
+  tab.press("ctrl+shift+z")
+  expect tab.value("Stitches around") == "100"
+}
