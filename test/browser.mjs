@@ -20,3 +20,36 @@ test("the browser's Undo and Redo leave her seed and her turned band", async () 
     assert.deepEqual(names, ["Boats turned", "Path", "Hills"]);
   }
 });
+
+// Unfolds the page, and gives a selector for each field that can be typed in.
+function findFields() {
+  for (const fold of document.querySelectorAll("details")) fold.open = true;
+  return [...document.querySelectorAll("input")]
+    .filter(field => ["text", "number"].includes(field.type))
+    .map((field, at) => `[data-field="${field.dataset.field = at}"]`);
+}
+
+// All that Undo could disturb, apart from a number that she's in.
+const readOthers = () => ({
+  focus: [...document.querySelectorAll("*")].indexOf(document.activeElement),
+  fields: [...document.querySelectorAll("input:not([type=number]:focus)")].map(it => it.value),
+  pattern: document.querySelector(".pattern").textContent,
+});
+
+test("wherever she typed last, those commands change nothing but a number that she's in", async () => {
+  const tab = await openTab();
+  const fields = await tab.run(findFields);
+  assert.equal(fields.length, 18);
+  for (const [at, field] of fields.entries()) {
+    await tab.type(field, "60");
+    const next = fields[(at + 1) % fields.length];
+    for (const place of [next, "[type=number]", "[role=tab]", "h1", field]) {
+      await tab.click(place);
+      const before = await tab.run(readOthers);
+      for (const command of ["undo", "undo", "redo", "redo"]) {
+        await tab.command(command);
+        assert.deepEqual(await tab.run(readOthers), before, `${command} in ${place}, after ${field}`);
+      }
+    }
+  }
+});

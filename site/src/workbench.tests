@@ -283,6 +283,23 @@ test "Ctrl+Z in a half-typed number takes back the typing, and not her last chan
   expect tab.value(field) == shown and saved_design(tab) == before
 }
 
+test "whatever she entered last, the keys in a number's field change nothing but that field" {
+  set_time_limit(120s)
+  (number, _, _) = each(number_entries)
+  others = (number_entries[..] + running_entries).filter(entry => entry.0 != number)
+  tab = open_design(unusual_design())
+  for (field, text, _) in others {
+    tab.type(field, text)
+    tab.focus(number)
+    before = (saved_design(tab), others.map(other => tab.value(other.0)))
+    for keys in ["ctrl+z", "ctrl+shift+z"] {
+      tab.press(keys)
+      expect (saved_design(tab), others.map(other => tab.value(other.0))) == before
+      expect tab.is_focused(number)
+    }
+  }
+}
+
 // A test can't kill the browser, so this looks for the design in the area that outlasts that.
 test "the design is kept where a crash can't take it" {
   tab = open_tab("/")
