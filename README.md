@@ -23,6 +23,9 @@ knitted one of its scarves yet.
   until you dismiss it or change the design. Before a link replaces it, the page warns that it will
   be gone for good, and offers to copy a link to it.
 - **The browser's own Print takes a count that's typed but not entered,** as **Print pattern** does.
+- **Undo in a number's field never changes anything but that field.** There, Undo and Redo, by keys
+  or menu, act on your typing in it, or do nothing once you've typed in another. Anywhere else, the
+  browser's own Undo and Redo commands, as in its Edit menu, do nothing.
 - **Accents never fill in all of a round's background,** since the outline matters more. So a round
   that's nearly all motif, such as the foot of a hill, gets its accents in the motif.
 - **A tube has 32 to 240 stitches, and the float limit is from 4 to 12.**

@@ -5,6 +5,7 @@ import widgets/tooltips
 import ./sharing
 import ./views/band_list { BandList }
 import ./views/basket { BasketSettings }
+import ./views/entries
 import ./views/hanging { Preview }
 import ./views/inside { Inside }
 import ./views/masthead { Masthead }
@@ -34,6 +35,7 @@ view Page() {
   <div
     class="page"
     on.change={workbench.finish_entry()}
+    on.beforeinput={entries.confine_browser_undo(event.handle)}
     on.keydown={
       // These work in text fields too. The browser's own undo would only bring back a seed's
       // letters, and not the bands that typing them replaced.

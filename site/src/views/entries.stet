@@ -1,14 +1,25 @@
 // The parts that the settings' numbers are entered with.
 import browser
 
-// A half-typed number isn't in the design yet, so this field keeps the browser's own undo.
+// A half-typed number isn't in the design yet, so this field keeps the browser's own undo. Its
+// digits can't be dragged out, since that would make one step of undo with the field that they went
+// to.
 pub view NumberField(...input) {
   <input
     type="number"
     on.keydown={event.stop_propagation()}
+    on.dragstart={event.prevent_default()}
     on.mount={enter_before_printing(element)}
     ...
   />
+}
+
+// The browser has one undo list for all the fields, and its Undo and Redo act on whichever is next
+// in that, wherever she is. This only lets them act on the number that she's in.
+pub fn confine_browser_undo(handle: EventHandle) {
+  input = browser.event_of(handle)?.as<InputEvent>() else return
+  if input.input_type is not "historyUndo" | "historyRedo" { return }
+  if input.target?.as<Element>()?.matches("[type=number]:focus") != true { input.prevent_default() }
 }
 
 // "Print pattern" enters a number by taking the focus from its field. The browser's Print doesn't.

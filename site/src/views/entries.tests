@@ -41,3 +41,17 @@ test "Undo in a number's field leaves a yarn's new name, and takes back her typi
   tab.press("ctrl+shift+z")
   expect tab.value("Stitches around") == "100"
 }
+
+test "dragging a number toward the seed doesn't let Undo in its field change the seed" {
+  set_time_limit(120s)
+  tab = open_tab("/")
+  tab.press_in("Stitches around", "ctrl+a")
+  tab.point_at("Stitches around", 18.0, 16.0)
+  tab.pointer_down()
+  for x in [120.0, 130.0] { tab.point_at("Seed", x, 16.0) }
+
+  tab.pointer_up()
+  seed = tab.value("Seed")
+  tab.press_in("Stitches around", "ctrl+z")
+  expect tab.value("Seed") == seed
+}
