@@ -1,10 +1,11 @@
 #!/usr/bin/env node
-// What Stet's test tabs can't do: give the browser's own commands.
+// What Stet's test tabs can't do: give the browser's own commands, and see whether it prints.
 import assert from "node:assert/strict";
 import { test } from "node:test";
 import { openTab } from "./support/chromium.mjs";
 
 const seed = "[aria-label=Seed]";
+const printButton = ".masthead .outlined";
 const escape = { key: "Escape", windowsVirtualKeyCode: 27 };
 
 test("the browser's Undo and Redo leave her seed and her turned band", async () => {
@@ -52,4 +53,24 @@ test("wherever she typed last, those commands change nothing but a number that s
       }
     }
   }
+});
+
+// Gives a function that lists the cast-on of each pattern that has been sent to the printer.
+async function watchPrinter(tab) {
+  await tab.run(() => {
+    window.printed = [];
+    window.print = () => printed.push(document.body.textContent.match(/cast on \d+ stitches/)[0]);
+  });
+  return () => tab.run(() => printed);
+}
+
+test("a press that has her count refused prints nothing, and the next prints 96 stitches", async () => {
+  const tab = await openTab();
+  const printed = await watchPrinter(tab);
+  await tab.type("[type=number]", "300");
+  await tab.click(printButton);
+  assert.deepEqual(await printed(), []);
+  assert.match(await tab.text("#notices"), /Stitches around/);
+  await tab.click(printButton);
+  assert.deepEqual(await printed(), ["cast on 96 stitches"]);
 });

@@ -130,3 +130,19 @@ test "once she folds her amounts away they stay so, and the basket still marks w
   tab.type("Yarn weight", "Aran")
   expect not tab.is_visible("Meters you have of yarn B") and tab.is_visible("1 short")
 }
+
+test "a press that has her amount refused recolors nothing, and the next uses the one that's shown" {
+  set_time_limit(120s)
+  (tab, field) = (open_amounts(), "Meters you have of yarn B")
+  before = pictures(tab)
+  tab.type(field, "100.5")
+  tab.click("Make my yarn last")
+  expect tab.has_text(css("#notices"), field) and not tab.screen().contains("No yarn is short")
+
+  enter(tab, field, "100")
+  tab.type(field, "300.5")
+  tab.click("Make my yarn last")
+  expect pictures(tab) == before and marks(tab)[1] == "128 m short"
+  tab.click("Make my yarn last")
+  expect tab.is_visible("Changed 3 bands. No yarn is short.") and marks(tab)[1] == "needs 94 m"
+}

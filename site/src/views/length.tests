@@ -80,3 +80,32 @@ test "with no length, the button asks for one" {
   tab.click("Fit to length")
   expect tab.is_visible("Give a length first.") and tab.is_disabled("Undo")
 }
+
+fn size_of(tab: BrowserTab) -> (Text, Int) { (tab.texts(css(".sizes dd"))[0], bands_of(tab).size) }
+
+test "a press that has her number refused fits nothing, and the next uses the length that's shown" {
+  set_time_limit(120s)
+  (field, text, is_by_tab) = each(
+    ("Length in cm", "300", false),
+    ("Length in cm", "182.5", false),
+    ("Length in cm", "300", true),
+    ("Rounds to 10 cm", "32.3", false),
+  )
+  tab = open_length()
+  tab.click("Your swatch")
+  enter(tab, "Length in cm", "120")
+  tab.type(field, text)
+  if is_by_tab {
+    for key in ["tab", "enter"] { tab.press(key) }
+  } else {
+    tab.click("Fit to length")
+  }
+
+  expect size_of(tab) == ("146 cm (58 in)", 17)
+  expect tab.has_text(css("#notices"), field) and not tab.screen().contains("The scarf is now")
+  tab.click("Fit to length")
+  expect size_of(tab) == ("118 cm (46 in)", 13) and tab.screen().contains("The scarf is now")
+  tab.click("Undo")
+  fit_to(tab, 182)
+  expect size_of(tab) == ("183 cm (72 in)", 21)
+}
