@@ -2,6 +2,7 @@ import widgets/shortcuts
 import widgets/tabs
 import widgets/toasts
 import widgets/tooltips
+import ./design { Design }
 import ./sharing
 import ./views/band_list { BandList }
 import ./views/basket { BasketSettings }
@@ -27,6 +28,11 @@ const commands = [
   shortcuts.Command { id: Step.redo, label: "Redo", keys: "mod+shift+z" },
 ]
 
+// Nothing acts on her figures when she has just had one refused, whichever control asks for it.
+claim before Design.fit_to_length(_) { entries.follows_refusal returned false }
+claim before Design.make_yarn_last(_) { entries.follows_refusal returned false }
+claim before Window.print() { entries.follows_refusal returned false }
+
 var open_view = Tab.bands
 
 view Page() {
@@ -34,6 +40,7 @@ view Page() {
 
   <div
     class="page"
+    on.mount={entries.watch_presses()}
     on.change={workbench.finish_entry()}
     on.beforeinput={entries.confine_browser_undo(event.handle)}
     on.keydown={

@@ -54,6 +54,14 @@ after(async () => {
   rmSync(profile, { recursive: true, force: true, maxRetries: 10 });
 });
 
+// Unfolds the page, and gives a selector for each field of these types.
+function findFields(...types) {
+  for (const fold of document.querySelectorAll("details")) fold.open = true;
+  return [...document.querySelectorAll("input")]
+    .filter(field => types.includes(field.type))
+    .map((field, at) => `[data-field="${field.dataset.field = at}"]`);
+}
+
 // Opens the first valley, with nothing saved. Its steps find an element by a CSS selector.
 export async function openTab() {
   const { browserContextId } = await send("Target.createBrowserContext");
@@ -104,6 +112,7 @@ export async function openTab() {
 
   return {
     run, click, press, command, type,
+    findFields: (...types) => run(findFields, ...types),
     text: selector => run(it => document.querySelector(it).textContent, selector),
     value: selector => run(it => document.querySelector(it).value, selector),
   };

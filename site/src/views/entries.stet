@@ -1,5 +1,12 @@
 // The parts that the settings' numbers are entered with.
 import browser
+import widgets/toasts
+
+// Whether a number has been refused, and she has neither pressed nor typed anything since.
+var is_just_refused = false
+
+// Whether her latest press came straight after that.
+var is_press_after_refusal = false
 
 // A half-typed number isn't in the design yet, so this field keeps the browser's own undo. Its
 // digits can't be dragged out, since that would make one step of undo with the field that they went
@@ -8,11 +15,43 @@ pub view NumberField(...input) {
   <input
     type="number"
     on.keydown={event.stop_propagation()}
+    on.blur={note_refusal(event.handle)}
     on.dragstart={event.prevent_default()}
     on.mount={enter_before_printing(element)}
     ...
   />
 }
+
+// Stet refuses a number as she leaves its field, and puts the old one back before a button is
+// pressed. Going to another window doesn't count as leaving.
+action note_refusal(handle: EventHandle) {
+  overlap if running
+
+  field = browser.event_of(handle)?.target?.as<HTMLInputElement>() else return
+  if field.validity.valid or field.is_same_node(document.active_element) { return }
+  @is_just_refused = true
+  if field.validity.bad_input {
+    // Stet leaves text such as "e" in a field that was blank, to be refused again at each Tab.
+    _ = await Window.next_frame()
+    if field.validity.bad_input { field.value = "" }
+  } else if field.value.is_empty() {
+    // Stet has no notice for this.
+    toasts.show("That number can't be blank, so it has been put back.", kind: :warning)
+  }
+}
+
+// These capture, so as to hear each click first, and even one that dismisses the refusal.
+pub fn watch_presses() {
+  window.on_click(
+    _ => @is_press_after_refusal = replace(edit @is_just_refused, false),
+    capture: true,
+  )
+  window.on_input(input => if input.is_trusted { @is_just_refused = false }, capture: true)
+}
+
+// Whether she came to this press straight from a refused number. If so, the figure that's shown is
+// one that she meant to replace.
+pub fn follows_refusal() -> Bool { @is_press_after_refusal }
 
 // The browser has one undo list for all the fields, and its Undo and Redo act on whichever is next
 // in that, wherever she is. This only lets them act on the number that she's in.

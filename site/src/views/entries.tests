@@ -1,5 +1,5 @@
 import test_tabs { BrowserTab, css, open_tab }
-import ../reading { turn_band, turned_bands }
+import ../reading { enter, turn_band, turned_bands }
 
 with test_tabs
 
@@ -54,4 +54,45 @@ test "dragging a number toward the seed doesn't let Undo in its field change the
   seed = tab.value("Seed")
   tab.press_in("Stitches around", "ctrl+z")
   expect tab.value("Seed") == seed
+}
+
+fn open_at_120_cm() -> BrowserTab {
+  tab = open_tab("/")
+  tab.click("Your length")
+  enter(tab, "Length in cm", "120")
+  tab
+}
+
+test "a blank count stops a press too, and says why" {
+  set_time_limit(120s)
+  tab = open_at_120_cm()
+  tab.type("Stitches around", "")
+  tab.click("Fit to length")
+  expect tab.count(css(".band")) == 17 and tab.value("Stitches around") == "96"
+  expect tab.is_visible("That number can't be blank, so it has been put back.")
+}
+
+type Detour = mend_it | dismiss_notice | lock_band | click_page
+
+test "once she has done something else after a refusal, one press is enough" {
+  set_time_limit(120s)
+  tab = open_at_120_cm()
+  tab.type("Length in cm", "300")
+  match each(Detour.all) {
+    :mend_it => {
+      for key in ["tab", "shift+tab", "ctrl+a", "1", "2", "1"] { tab.press(key) }
+    }
+    :dismiss_notice => {
+      tab.press("tab")
+      tab.click("Dismiss")
+    }
+    :lock_band => {
+      tab.click("Lock band 17")
+      expect tab.count(css(".band.locked")) == 1
+    }
+    :click_page => tab.click(css("h1"))
+  }
+
+  tab.click("Fit to length")
+  expect tab.count(css(".band")) < 17
 }
