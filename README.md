@@ -48,6 +48,10 @@ knitted one of its scarves yet.
   valley. It refuses, and changes no band, only when locked bands make the length impossible.
 - **Neither button removes a locked band, or changes its motif, style or yarns,** though it may get a
   new number. Each is one step of Undo. No other edit refits the length or makes the yarn last.
+- **A press that has your number refused changes no band.** If you go straight from any refused
+  number to **Fit to length**, **Make my yarn last** or **Print pattern**, by pointer or by Tab, that
+  press does nothing, and the refusal still shows. A second press uses the figures then shown, and a
+  good number needs only one.
 - **Your swatch, amounts and length are saved, linked, undone and printed as the stitch count is.**
   Any of them can be cleared, and older saves and links open with them blank.
 - **Face the other way makes a band its mirror image,** accents and all, with the same repeat, rounds

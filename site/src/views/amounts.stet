@@ -2,7 +2,7 @@
 import widgets/toasts
 import ../workbench
 import ../yarns { Amount, Letter, Yarn, letters_in }
-import ./entries { Fold, NumberField }
+import ./entries { Fold, NumberField, follows_refusal }
 
 pub view Amounts() {
   live basket = workbench.current.basket
@@ -52,6 +52,7 @@ view AmountRow(letter: Letter, yarn: Yarn) {
 }
 
 fn make_yarn_last() {
+  if follows_refusal() { return }
   before = workbench.current.bands
   workbench.change(it => it.make_yarn_last())
   changed = workbench.current.bands.count(band => not before.has(band))

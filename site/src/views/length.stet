@@ -3,7 +3,7 @@ import widgets/toasts
 import ../design { Obstacle }
 import ../gauge { show_size }
 import ../workbench
-import ./entries { Fold, NumberField }
+import ./entries { Fold, NumberField, follows_refusal }
 
 pub view LengthSettings() {
   live length_cm = workbench.current.length_cm
@@ -29,6 +29,7 @@ pub view LengthSettings() {
 }
 
 fn fit_to_length() {
+  if follows_refusal() { return }
   if workbench.current.obstacle() is some(obstacle) {
     toasts.show(explain(obstacle), kind: :warning, duration: 10s)
     return

@@ -2,6 +2,7 @@
 import icons { Icon }
 import ../sharing
 import ../workbench
+import ./entries { follows_refusal }
 
 pub view Masthead() {
   <header class="masthead">
@@ -31,7 +32,7 @@ pub view Masthead() {
       <button class="ghost" on.click={sharing.copy_link()}>
         <Icon name={icons.link}/>"Copy link"
       </button>
-      <button class="outlined" on.click={Window.print()}>
+      <button class="outlined" on.click={if not follows_refusal() { Window.print() }}>
         <Icon name={icons.printer}/>"Print pattern"
       </button>
     </div>
