@@ -54,6 +54,33 @@ test "the question warns that hers will be gone, and gives her a link that bring
   expect tab.value("Seed") == "Mine" and saved_design(tab) == own
 }
 
+// She has made Wasdale in the first tab, and the second asks about a link to Eskdale.
+fn open_question() -> (BrowserTab, BrowserTab) {
+  first = open_tab("/")
+  link = link_from(first)
+  first.type("Seed", "Wasdale")
+  (first, open_tab(link))
+}
+
+test "the question promises no more than she gets, whichever tab she goes on in" {
+  set_time_limit(120s)
+  (first, second) = open_question()
+  expect second.texts(css("dialog p")) == [
+    "The link's valley replaces yours in every tab. Yours may be gone for good unless you copy a link to it first.",
+  ]
+  expect second.texts(css("dialog button")) == ["Keep mine", "Copy a link to mine", "Open it"]
+  second.click("Open it")
+  expect [first, second].all(tab => tab.value("Seed") == "Eskdale")
+  if each(true, false) {
+    second.click("Undo")
+    expect [first, second].all(tab => tab.value("Seed") == "Wasdale")
+  } else {
+    first.click("Lock band 1")
+    first.click("Undo")
+    expect [first, second].all(tab => tab.value("Seed") == "Eskdale" and tab.is_disabled("Undo"))
+  }
+}
+
 test "a link that was cut short says so" {
   tab = open_tab("/")
   tab.visit(link_from(tab).first_bytes(200))
