@@ -20,8 +20,11 @@ knitted one of its scarves yet.
 - **Spaces at the seed's ends change no band.** Any other change to it regrows the unlocked bands.
   A hand edit doesn't lock a band.
 - **One design is saved, and it never goes without a word.** If it can't be read, a notice says so
-  until you dismiss it or change the design. Before a link replaces it, the page warns that it will
-  be gone for good, and offers to copy a link to it.
+  until you dismiss it or change the design. Before a link replaces it, the page warns that this
+  happens in every tab, and that it may be gone for good unless you copy a link to it first. Undo
+  brings it back straight afterwards, but not after a reload or a change in another tab.
+- **A link that's opened just after a crash may give way to your recovered design,** with no
+  question. If so, open the link again.
 - **The browser's own Print takes a count that's typed but not entered,** as **Print pattern** does.
 - **Undo in a number's field never changes anything but that field.** There, Undo and Redo, by keys
   or menu, act on your typing in it, or do nothing once you've typed in another. Anywhere else, the

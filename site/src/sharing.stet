@@ -54,7 +54,7 @@ pub view Offer() {
     <div class="stack">
       <h2>"Open the valley in this link?"</h2>
       <p>
-        "It takes the place of the one that you were working on. Yours will be gone for good once this page is closed or reloaded."
+        "The link's valley replaces yours in every tab. Yours may be gone for good unless you copy a link to it first."
       </p>
       <div class="row">
         <button on.click={@offered = none}>"Keep mine"</button>

@@ -36,14 +36,14 @@ test "a link asks before it replaces someone's own work" {
   expect tab.value("Seed") == seed
 }
 
-test "the question warns that hers will be gone, and gives her a link that brings it back" {
+test "the question warns that hers may be gone, and gives her a link that brings it back" {
   set_time_limit(120s)
   other = link_from(open_tab("/", browser: "friend"))
   tab = open_design(each(Design("Eskdale"), unusual_design()))
   tab.type("Seed", "Mine")
   own = saved_design(tab)
   tab.visit(other)
-  expect tab.has_text(css("dialog"), "gone for good once this page is closed or reloaded")
+  expect tab.has_text(css("dialog"), "gone for good unless you copy a link to it first")
   link = link_from(tab, button: "Copy a link to mine")
   expect tab.is_visible("A link to your valley has been copied.") and saved_design(tab) == own
   tab.click("Open it")
