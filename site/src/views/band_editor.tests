@@ -1,4 +1,4 @@
-import test_tabs { BrowserTab, css }
+import test_tabs { BrowserTab, css, open_tab }
 import ../reading {
   enter, give_amount, open_turned, picture_of, saved_design, turn_band, turned_bands,
 }
@@ -104,4 +104,32 @@ test "the switch finds a band by its id, and a phone still says that it's turned
   turn_band(tab, 2)
   expect saved_design(tab)?.bands.filter(band => band.is_turned).map(band => band.id) == [2]
   expect tab.is_visible(css("#band-2 .turned")) and not tab.overflows_horizontally(css("html"))
+}
+
+// The motif's yarn and the background's, as in "AB".
+fn yarns_shown(tab: BrowserTab) -> Text {
+  "{tab.value("Motif yarn")}{tab.value("Background yarn")}".upper_ascii()
+}
+
+test "arrowing past a band's other yarn leaves that yarn alone" {
+  (number, list, presses, before, after) = each(
+    (1, "Motif yarn", 3, "AB", "DB"),
+    (3, "Motif yarn", 2, "CD", "ED"),
+    (5, "Background yarn", 3, "CA", "CD"),
+  )
+  tab = open_tab("/")
+  tab.click("Edit band {number}")
+  expect yarns_shown(tab) == before
+  for _ in 0..presses { tab.press_in(list, "down") }
+
+  expect yarns_shown(tab) == after
+}
+
+test "picking a band's other yarn swaps the two, and the next pick goes on from there" {
+  tab = open_tab("/")
+  tab.click("Edit band 2")
+  for (yarn, after) in [("B · Midnight", "BA"), ("C · Pine", "CA")] {
+    tab.type("Motif yarn", yarn)
+    expect yarns_shown(tab) == after
+  }
 }
