@@ -1,6 +1,6 @@
 import test_tabs { BrowserTab, css, open_tab }
 import ../reading {
-  enter, give_amount, open_turned, picture_of, saved_design, turn_band, turned_bands,
+  enter, give_amount, open_one_band, open_turned, picture_of, saved_design, turn_band, turned_bands,
 }
 
 with test_tabs
@@ -132,4 +132,67 @@ test "picking a band's other yarn swaps the two, and the next pick goes on from 
     tab.type("Motif yarn", yarn)
     expect yarns_shown(tab) == after
   }
+}
+
+table YarnList | label: Str {
+  motif        | "Motif yarn"
+  background   | "Background yarn"
+}
+
+type Arrow = up | down | home | end
+type YarnNumber = Int where 0 <= it < 6
+type Move = arrow(Arrow) | pick(YarnNumber) | other_list | leave | undo
+type Moves = List<Move> where it.size <= 16
+
+// The yarn in this list, and the band's other one, as places in the basket.
+fn places(tab: BrowserTab, list: YarnList) -> (Int, Int) {
+  shown = yarns_shown(tab)
+  (Int(shown[Int(list)] - 'A'), Int(shown[1 - Int(list)] - 'A'))
+}
+
+fn check_moves(take list: YarnList, moves: [Move]) {
+  tab = open_one_band(:path)
+  tab.click("Edit band 1")
+  names = ["A · Fleece", "B · Midnight", "C · Pine", "D · Sky", "E · Gorse", "F · Rowan"]
+  var start = places(tab, list)
+  for move in moves {
+    (own, other) = places(tab, list)
+    match move {
+      :arrow(key) => {
+        tab.press_in(list.label, key.name)
+        last = [max(own - 1, 0), min(own + 1, 5), 0, 5][Int(key)]
+        expect places(tab, list) == (last, if last == start.1 { start.0 } else { start.1 })
+        continue
+      }
+      :pick(yarn) => {
+        if yarn == own { continue }
+        tab.type(list.label, names[yarn])
+        expect places(tab, list) == (yarn, if yarn == other { own } else { other })
+      }
+      :other_list => {
+        list = YarnList.all[1 - Int(list)]
+        tab.focus(list.label)
+      }
+      :leave => tab.focus("Motif")
+      :undo => tab.press_in(list.label, "ctrl+z")
+    }
+
+    start = places(tab, list)
+  }
+}
+
+test "arrows give what picking their last yarn would, whatever she did before" (
+  list: YarnList,
+  moves: Moves,
+) {
+  set_time_limit(120s)
+  check_moves(list, moves)
+}
+
+test "a swap that she stopped on stays, and one that she only passed doesn't" {
+  set_time_limit(120s)
+  stop = each(Move.arrow(:home), :pick(3), :other_list, :leave, :undo)
+
+  // The band is C on A, so Home swaps them.
+  check_moves(:motif, [:arrow(:home), stop, :arrow(:down), :arrow(:end)])
 }
