@@ -17,6 +17,9 @@ knitted one of its scarves yet.
   colors. A transparent color in a link or a saved design is taken as opaque.
 - **Adding or removing a yarn never changes a band that didn't use it.** **Recolor** picks the
   unlocked bands' yarns afresh, and never changes a locked band, a motif, a style or the basket.
+- **Choosing one of a band's yarns leaves its other yarn alone, unless that's the one that you end
+  on,** which swaps the two. With the list closed, the keys give what picking their last yarn directly
+  would.
 - **Spaces at the seed's ends change no band.** Any other change to it regrows the unlocked bands.
   A hand edit doesn't lock a band.
 - **One design is saved, and it never goes without a word.** If it can't be read, a notice says so

@@ -5,7 +5,7 @@ import ../motifs { Motif }
 import ../scarf { KnitBand }
 import ../valley { Look }
 import ../workbench
-import ../yarns { Letter, letters_in }
+import ../yarns { Letter, Pair, letters_in }
 
 pub view BandEditor(band: KnitBand) {
   fn restyle(look: Look) { workbench.change(it => it.restyle(band.id, look)) }
@@ -45,16 +45,13 @@ pub view BandEditor(band: KnitBand) {
       />
       "Face the other way"
     </label>
-    <YarnSelect
-      label="Motif yarn"
-      chosen={look.yarns.motif}
-      on.choose={restyle(Look { ..look, yarns: look.yarns.with_motif(value) })}
-    />
-    <YarnSelect
-      label="Background yarn"
-      chosen={look.yarns.background}
-      on.choose={restyle(Look { ..look, yarns: look.yarns.with_background(value) })}
-    />
+    for role in Role.all {
+      <YarnSelect
+        role={role}
+        yarns={look.yarns}
+        on.choose={restyle(Look { ..look, yarns: value })}
+      />
+    }
     <button
       disabled={workbench.bands.size == 1}
       on.click={
@@ -67,15 +64,49 @@ pub view BandEditor(band: KnitBand) {
   </div>
 }
 
-view YarnSelect(label: Str, chosen: Letter, on.choose: Letter) {
+table Role   | label: Str {
+  motif      | "Motif yarn"
+  background | "Background yarn"
+}
+
+// A band's yarns as she began to step through a list by the keys, and as they are now.
+data Walk { start: Pair, reached: Pair }
+
+// A closed list reports each yarn that the keys pass. So each step is taken from where she began,
+// and passing the band's other yarn doesn't leave the two swapped.
+view YarnSelect(role: Role, yarns: Pair, on.choose: Pair) {
+  var walk: Walk? = none
+  var is_stepping = false
+
+  fn choose(letter: Letter) {
+    start = if @is_stepping { @walk?.start else yarns } else { yarns }
+    reached = if role == :motif { start.with_motif(letter) } else { start.with_background(letter) }
+    @walk = if @is_stepping { Walk { start, reached } } else { none }
+    on.choose(reached)
+  }
+
   basket = workbench.current.basket
 
   <label>
-    {label}
-    <select aria-label={label} value={chosen} on.change={on.choose(value)}>
+    {role.label}
+    <select
+      aria-label={role.label}
+      value={if role == :motif { yarns.motif } else { yarns.background }}
+      on.change={choose(value)}
+      on.keydown={
+        @is_stepping = not opens_list(event)
+        // Undo or another tab may have changed the band since her last step.
+        if @walk?.reached != yarns { @walk = none }
+      }
+      on.keyup={@is_stepping = false}
+      on.pointerdown={@is_stepping = false}
+      on.blur={@walk = none}
+    >
       for letter in letters_in(basket) {
         <option value={letter.name}>"{letter.capital()} · {basket[letter].name}"</option>
       }
     </select>
   </label>
 }
+
+fn opens_list(key: KeyEvent) -> Bool { key.alt or key.key is " " | "Enter" | "F4" }

@@ -1,3 +1,4 @@
+import random
 import test_tabs { BrowserTab, css, open_tab }
 import ../reading {
   enter, give_amount, open_one_band, open_turned, picture_of, saved_design, turn_band, turned_bands,
@@ -115,6 +116,7 @@ test "arrowing past a band's other yarn leaves that yarn alone" {
   (number, list, presses, before, after) = each(
     (1, "Motif yarn", 3, "AB", "DB"),
     (3, "Motif yarn", 2, "CD", "ED"),
+    (5, "Background yarn", 2, "CA", "AC"),
     (5, "Background yarn", 3, "CA", "CD"),
   )
   tab = open_tab("/")
@@ -142,7 +144,6 @@ table YarnList | label: Str {
 type Arrow = up | down | home | end
 type YarnNumber = Int where 0 <= it < 6
 type Move = arrow(Arrow) | pick(YarnNumber) | other_list | leave | undo
-type Moves = List<Move> where it.size <= 16
 
 // The yarn in this list, and the band's other one, as places in the basket.
 fn places(tab: BrowserTab, list: YarnList) -> (Int, Int) {
@@ -181,11 +182,18 @@ fn check_moves(take list: YarnList, moves: [Move]) {
   }
 }
 
-test "arrows give what picking their last yarn would, whatever she did before" (
-  list: YarnList,
-  moves: Moves,
-) {
+// A step on the page is slow, so this draws one long run for each list, and not hundreds.
+test "arrows give what picking their last yarn would, whatever she did before" {
   set_time_limit(120s)
+  list = each(YarnList.all)
+  var rng = random.new(1 + u64(Int(list)))
+  others = [Move.other_list, :leave, :undo, :undo]
+  moves = List.filled_by(200, _ => match rng.below(4) {
+    0 => others[rng.below(others.size)]
+    1 => :pick(rng.below(6))
+    else => :arrow(Arrow.all[rng.below(4)])
+  })
+
   check_moves(list, moves)
 }
 
