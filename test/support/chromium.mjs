@@ -111,7 +111,7 @@ export async function openTab() {
   });
 
   return {
-    run, click, press, command, type,
+    call, run, click, press, command, type,
     findFields: (...types) => run(findFields, ...types),
     text: selector => run(it => document.querySelector(it).textContent, selector),
     value: selector => run(it => document.querySelector(it).value, selector),
