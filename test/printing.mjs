@@ -58,3 +58,16 @@ test("Midnight and Blackcurrant are printed whole, with all six columns", async 
     [...document.querySelectorAll(".materials tr:nth-child(2) td")].map(cell => cell.textContent));
   assert.deepEqual(row, ["B Midnight", "9,136", "228", "250", "100", "2"]);
 });
+
+// W is as wide as a letter gets, and a name may have 40.
+const names = ["W".repeat(12), `${"M".repeat(12)} ${"W".repeat(12)} Blackcurrant`, "W".repeat(40)];
+for (const name of names) {
+  for (const amount of ["", "9999"]) {
+    test(`${name} leaves the table whole, with an amount of "${amount}"`, async () => {
+      const tab = await openNamed(name, amount);
+      await tab.type("[type=number]", "240");
+      await tab.click("h1");
+      await checkPapers(tab);
+    });
+  }
+}
