@@ -29,6 +29,8 @@ knitted one of its scarves yet.
 - **A link that's opened just after a crash may give way to your recovered design,** with no
   question. If so, open the link again.
 - **The browser's own Print takes a count that's typed but not entered,** as **Print pattern** does.
+- **The printed table of yarn keeps a word of up to 12 letters whole,** with every column on the paper.
+  The picture beside it shrinks if it has to.
 - **Undo in a number's field never changes anything but that field.** There, Undo and Redo, by keys
   or menu, act on your typing in it, or do nothing once you've typed in another. Anywhere else, the
   browser's own Undo and Redo commands, as in its Edit menu, do nothing.

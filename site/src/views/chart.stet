@@ -53,7 +53,7 @@ pub view Key(letter: Letter, color: Color) {
     <svg viewBox="0 0 12 12" aria-hidden="true">
       <rect x="0.5" y="0.5" width="11" height="11" fill={color}/>
     </svg>
-    "{letter.capital()} {workbench.current.basket[letter].name}"
+    <span>"{letter.capital()} {workbench.current.basket[letter].name}"</span>
   </span>
 }
 

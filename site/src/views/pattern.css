@@ -10,7 +10,8 @@ h2 { font-size: 1.9rem; overflow-wrap: anywhere }
 .steps { display: grid; gap: 0.3rem; padding-inline-start: 1.25rem }
 
 @media print {
-  .cover { display: grid; grid-template-columns: minmax(0, 1fr) 36%; gap: 2rem }
+  /* The picture gives way if the table of yarn needs the room. */
+  .cover { display: grid; grid-template-columns: minmax(min-content, 1fr) minmax(0, 36%); gap: 2rem }
   .cover :global(.hanging) { max-height: 12cm }
   .new-sheet { margin-top: 0; break-before: page }
 }
