@@ -81,6 +81,17 @@ test "the question promises no more than she gets, whichever tab she goes on in"
   }
 }
 
+test "the browser's Print gives her own pattern while the question is open, and leaves it open" {
+  set_time_limit(120s)
+  (_, tab) = open_question()
+  tab.set_printing(true)
+  expect not tab.is_visible(css("dialog")) and tab.texts(css(".cover h2")) == ["Wasdale"]
+  expect tab.texts(css(".chart")).size == 17
+  tab.set_printing(false)
+  tab.click("Open it")
+  expect tab.value("Seed") == "Eskdale"
+}
+
 test "a link that was cut short says so" {
   tab = open_tab("/")
   tab.visit(link_from(tab).first_bytes(200))
