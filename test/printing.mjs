@@ -1,6 +1,7 @@
 #!/usr/bin/env node
-// The yarn table on paper. Stet's test tabs can't see where a line breaks.
+// The pattern on paper. Stet's test tabs can't make a PDF, or see where a line breaks.
 import assert from "node:assert/strict";
+import { createHash } from "node:crypto";
 import { test } from "node:test";
 import { openTab } from "./support/chromium.mjs";
 
@@ -70,4 +71,37 @@ for (const name of names) {
       await checkPapers(tab);
     });
   }
+}
+
+// Each leaves something open over the page, which its selector then finds.
+const overlays = {
+  "dialog:modal": async tab => {
+    await tab.run(() => navigator.clipboard.writeText = async text => window.link = text);
+    await tab.click(".masthead .ghost:not(.icon)");
+    await tab.type("[aria-label=Seed]", "Wasdale");
+    await tab.run(() => location.href = link);
+  },
+  ".band :popover-open": tab => tab.click("[aria-label='Edit band 3']"),
+  ".toasts button": tab => tab.click(".masthead .ghost:not(.icon)"),
+  "#notices button": async tab => {
+    await tab.type("[type=number]", "300");
+    await tab.click("h1");
+  },
+};
+
+// All that's drawn on the sheets, without the PDF's dates.
+async function printSheets(tab) {
+  const { data } = await tab.call("Page.printToPDF", { generateTaggedPDF: false });
+  const streams = Buffer.from(data, "base64").toString("latin1").match(/stream\n.*?endstream/gs);
+  return createHash("sha256").update(streams.join()).digest("hex");
+}
+
+for (const [selector, open] of Object.entries(overlays)) {
+  test(`${selector} changes nothing on paper`, async () => {
+    const [tab, plain] = [await openTab(), await openTab()];
+    await open(tab);
+    await tab.waitFor(selector);
+    await plain.type("[aria-label=Seed]", await tab.value("[aria-label=Seed]"));
+    assert.equal(await printSheets(tab), await printSheets(plain));
+  });
 }

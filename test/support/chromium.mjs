@@ -79,6 +79,13 @@ export async function openTab() {
     return result.value;
   }
 
+  const waitFor = selector => run(async selector => {
+    for (let frames = 0; !document.querySelector(selector); frames++) {
+      if (frames > 3000) throw new Error(`${selector} never came`);
+      await new Promise(requestAnimationFrame);
+    }
+  }, selector);
+
   async function click(selector) {
     const [x, y] = await run(selector => {
       const box = document.querySelector(selector).getBoundingClientRect();
@@ -106,12 +113,10 @@ export async function openTab() {
   await call("Emulation.setDeviceMetricsOverride", screen);
   await call("Emulation.setFocusEmulationEnabled", { enabled: true });
   await call("Page.navigate", { url: `http://127.0.0.1:${server.address().port}/` });
-  await run(async () => {
-    while (!document.querySelector(".band")) await new Promise(requestAnimationFrame);
-  });
+  await waitFor(".band");
 
   return {
-    call, run, click, press, command, type,
+    call, run, waitFor, click, press, command, type,
     findFields: (...types) => run(findFields, ...types),
     text: selector => run(it => document.querySelector(it).textContent, selector),
     value: selector => run(it => document.querySelector(it).value, selector),
