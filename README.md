@@ -29,6 +29,7 @@ knitted one of its scarves yet.
 - **A link that's opened just after a crash may give way to your recovered design,** with no
   question. If so, open the link again.
 - **The browser's own Print takes a count that's typed but not entered,** as **Print pattern** does.
+  While a link's question is open, it gives your own pattern, and leaves the question open.
 - **The printed table of yarn keeps a word of up to 12 letters whole,** with every column on the paper.
   The picture beside it shrinks if it has to.
 - **Undo in a number's field never changes anything but that field.** There, Undo and Redo, by keys

@@ -57,6 +57,6 @@ main { padding: 0.5rem 1.25rem 1.5rem; border: 1px solid var(--border); border-r
   @page { margin: 14mm }
   body { background: none }
   .page { display: block; padding: 0 }
-  .masthead, aside, [role=tablist], .screen-only { display: none !important }
+  .masthead, aside, dialog, [role=tablist], .screen-only { display: none !important }
   main, [role=tabpanel] { padding: 0; border: 0; background: none }
 }
