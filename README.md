@@ -6,9 +6,9 @@ sheep and fir trees, fitted around the tube and mended stitch by stitch until no
 It's written in Stet, whose pages are experimental, and has only been tried in Chromium. Nobody has
 knitted one of its scarves yet.
 
-    stet run --watch    # serves the page, with Node 22.15 or later
-    stet test           # runs the tests, some of them in Chromium
-    stet prove          # proves the claims
+    stet run --watch       # serves the page, with Node 22.15 or later
+    stet test --scripts    # runs the tests, some of them in Chromium
+    stet prove             # proves the claims
 
 ## The owner's rules
 
@@ -153,10 +153,13 @@ Ctrl+Z is the page's Undo, even in the seed. In a number's field it only takes b
   call. A length is only refused if no scarf with your locked bands could have it, which relies on a
   test that no band has over 19 rounds. That it always finds an answer, and that the valley still looks
   grown, is only tested.
+- **No control fits the length, makes your yarn last or prints** without first finding that the press
+  didn't come straight from a refused number (app.stet). Noticing such a press is only tested, and so
+  is that the others go ahead.
 
-The proofs cover the design, the stitches and the chart's layout. They don't cover which edit a button
-or a key makes, or promise that a step finishes without an error. Undo, a link and another tab replace
-the whole design, so the rules about edits don't apply to them.
+The proofs cover the design, the stitches and the chart's layout. Apart from that last one, they don't
+cover what a button or a key does. They don't promise that a step finishes without an error. Undo, a
+link and another tab replace the whole design, so the rules about edits don't apply to them.
 
 The accents aren't always as few as possible. A few in the background could be left out, and a turned
 band keeps its mirrored accents even where it no longer needs them, which is occasionally in the motif.
@@ -184,6 +187,11 @@ band keeps its mirrored accents even where it no longer needs them, which is occ
 - That following the charts leaves just each one's two yarns attached.
 - That a control makes its own edit and no other, and that a link carries all of a design. That an
   amount outlasts a yarn's new name or color, and that older saves and links open.
+- That the browser's Undo and Redo change nothing but the number that you're in, after typing in each
+  field. The tests send the Edit menu's commands through DevTools, and don't use a real menu.
+- That the keys in a band's lists of yarn give what a direct pick would, on long random runs.
+- That the printed table keeps its words and columns at the widths of A4 and Letter, and that a
+  question, a form or a notice that's open changes nothing in the PDF.
 - Where new bands go and which are thinned out, on valleys grown from many seeds.
 - Undo, saving, the notice of an unreadable design, printing, the view of the floats, and fitting a
   phone. Two things have only been tried by hand: that a design outlasts a crash of the browser, and
@@ -206,6 +214,12 @@ band keeps its mirrored accents even where it no longer needs them, which is occ
   that can't be read, and the notice stays up.
 - Estimates assume that a stitch takes four times its width in yarn. They count floats, tails, the
   fringe, and a round for each cast-on and the graft.
+- Only the three buttons that act on your figures let a press go by after a refused number. Others,
+  such as **New valley** and **Copy link**, still do their jobs. You've gone straight to a button if
+  you've pressed and typed nothing on the way, however many Tabs it took. A blank count is refused too.
+- Each yarn that the keys pass in a band's list is one step of Undo. If you leave the list on a swap,
+  the swap stays.
+- Digits can't be dragged out of a number's field, since the browser would undo both fields together.
 - Your swatch, length and amounts are folded away until you open them or they have figures. The
   pattern's table only shows what you have once a yarn in it has an amount. On a phone, that takes the
   place of the stitches.
@@ -226,7 +240,8 @@ a repeat, draw the motif, suggest accents, and mend. turning.stet mirrors the re
 band, and mends its new join. placement.stet only proposes where accents look good, and mending.stet
 keeps the rules whatever it proposes. In the same way, climb.stet and thinning.stet only propose
 which bands come and go, and length.stet keeps the rules. thrift.stet makes the yarn last,
-charting.stet lays out a chart, workbench.stet holds the design, and views/ draws it.
+charting.stet lays out a chart, workbench.stet holds the design, and views/ draws it. The
+scripts in test/ drive Chromium for what Stet's test tabs can't do: the browser's Undo, and printing.
 
 The page uses Stet's look, icons, tabs, popover, dialog, toasts, tooltips, shortcuts, undo, sortable
 list and data table. It leaves out extra/zoomable, since wide charts are cut into pieces that fit on
