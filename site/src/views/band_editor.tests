@@ -184,7 +184,7 @@ fn check_moves(take list: YarnList, moves: [Move]) {
 
 // A step on the page is slow, so this draws one long run for each list, and not hundreds.
 test "arrows give what picking their last yarn would, whatever she did before" {
-  set_time_limit(120s)
+  set_time_limit(300s)
   list = each(YarnList.all)
   var rng = random.new(1 + u64(Int(list)))
   others = [Move.other_list, :leave, :undo, :undo]

@@ -9,8 +9,7 @@ var is_just_refused = false
 var is_press_after_refusal = false
 
 // A half-typed number isn't in the design yet, so this field keeps the browser's own undo. Its
-// digits can't be dragged out, since that would make one step of undo with the field that they went
-// to.
+// digits can't be dragged to another field, since the browser would then undo the two together.
 pub view NumberField(...input) {
   <input
     type="number"
@@ -46,6 +45,8 @@ pub fn watch_presses() {
     _ => @is_press_after_refusal = replace(edit @is_just_refused, false),
     capture: true,
   )
+
+  // Stet sends an input event of its own for a field that `note_refusal` has cleared.
   window.on_input(input => if input.is_trusted { @is_just_refused = false }, capture: true)
 }
 
