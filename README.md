@@ -57,7 +57,7 @@ knitted one of its scarves yet.
   valley. It refuses, and changes no band, only when locked bands make the length impossible.
 - **Neither button removes a locked band, or changes its motif, style or yarns,** though it may get a
   new number. Each is one step of Undo. No other edit refits the length or makes the yarn last.
-- **A press that has your number refused changes no band.** If you go straight from any refused
+- **Three buttons let a press go by after a refused number.** If you go straight from any refused
   number to **Fit to length**, **Make my yarn last** or **Print pattern**, by pointer or by Tab, that
   press does nothing, and the refusal still shows. A second press uses the figures then shown, and a
   good number needs only one.
@@ -219,6 +219,10 @@ band keeps its mirrored accents even where it no longer needs them, which is occ
   you've pressed and typed nothing on the way, however many Tabs it took. A blank count is refused too.
 - Each yarn that the keys pass in a band's list is one step of Undo. If you leave the list on a swap,
   the swap stays.
+- Arrowing through the Motif list resets the style and the turn, even if you end where you began.
+- If Undo locks a band while its form is open, most of the form looks enabled but does nothing.
+- If your save is damaged and an earlier version's is showing, a first edit that gives exactly the
+  first valley is lost on a reload.
 - Digits can't be dragged out of a number's field, since the browser would undo both fields together.
 - Your swatch, length and amounts are folded away until you open them or they have figures. The
   pattern's table only shows what you have once a yarn in it has an amount. On a phone, that takes the
