@@ -1,6 +1,6 @@
 import test_tabs { css, open_tab }
 import ./design { Design }
-import ./reading { enter, picture_of, pictures, saved_design }
+import ./helpers/browsing { enter, picture_of, pictures, saved_design }
 
 with test_tabs
 

@@ -1,4 +1,4 @@
-import ./pictures { lines_of }
+import ./helpers/row_text { lines_of }
 
 test "a contour stretches, and keeps its height" {
   expect lines_of(Contour.zigzag.draw(4)) == ["#...", ".#.#", "..#."]

@@ -1,7 +1,7 @@
 import ./design { Design }
 import ./fit { StitchCount }
 import ./gauge { Weight }
-import ./pictures { band_of }
+import ./helpers/row_text { band_of }
 import ./scarf { knit_bands }
 import ./yarns { Colorway }
 

@@ -1,4 +1,4 @@
-import ./pictures { lines_of, rows_of }
+import ./helpers/row_text { lines_of, rows_of }
 
 test "a fabric is its mended repeat, all the way round" {
   fabric = Fabric(rows_of(["#......."]), 8, 32, 5)

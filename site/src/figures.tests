@@ -1,5 +1,5 @@
 import ./art
-import ./pictures { lines_of }
+import ./helpers/row_text { lines_of }
 
 test "a figure is centered, and its rows run from the bottom up" {
   expect lines_of(draw(["#.#\n.#."], 7)) == ["...#...", "..#.#.."]

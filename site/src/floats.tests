@@ -1,4 +1,4 @@
-import ./pictures { rows_of }
+import ./helpers/row_text { rows_of }
 
 test "a float runs on over the join" {
   expect trace_floats(rows_of(["#..", ".##"]), 3) == [

@@ -1,6 +1,6 @@
 import fnv
 import ./floats
-import ./pictures { lines_of, longest_float }
+import ./helpers/row_text { lines_of, longest_float }
 
 test "every motif knits on any tube" (
   motif: Motif,

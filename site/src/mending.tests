@@ -1,4 +1,4 @@
-import ./pictures { lines_of, longest_float, rows_of }
+import ./helpers/row_text { lines_of, longest_float, rows_of }
 import ./stitches { Stitch }
 
 fn mended(lines: [Str], limit: FloatLimit, wishes: [Place] = []) -> List<Text> {

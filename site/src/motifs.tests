@@ -1,4 +1,4 @@
-import ./pictures { lines_of }
+import ./helpers/row_text { lines_of }
 import ./stitches { is_stranded }
 
 test "a repeat lays its copies side by side, between plain rounds" {

@@ -1,4 +1,4 @@
-import ./pictures { rows_of }
+import ./helpers/row_text { rows_of }
 
 test "the first stitch of the first round is drawn at the bottom right" {
   fabric = Fabric(rows_of(["#...", ".##."]), 4, 32, 7)

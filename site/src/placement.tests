@@ -1,4 +1,4 @@
-import ./pictures { lines_of, rows_of }
+import ./helpers/row_text { lines_of, rows_of }
 
 fn placed(lines: [Str], limit: FloatLimit) -> List<Text> {
   drawn = rows_of(lines)

@@ -3,8 +3,8 @@
 import json
 import ./fit { StitchCount }
 import ./gauge { LengthCm, OwnGauge }
-import ./pictures { lines_of, longest_float }
-import ./reading { unusual_design }
+import ./helpers/designs { unusual_design }
+import ./helpers/row_text { lines_of, longest_float }
 import ./snags { FloatLimit }
 import ./yarns { Amount, Colorway, Yarn, hex }
 

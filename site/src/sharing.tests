@@ -1,8 +1,9 @@
 import fnv
 import test_tabs { BrowserTab, TabStorageArea, css, open_tab }
-import ./reading {
-  column, enter, open_design, open_turned, pictures, saved_design, turned_bands, unusual_design,
+import ./helpers/browsing {
+  column, enter, open_design, open_turned, pictures, saved_design, turned_bands,
 }
+import ./helpers/designs { unusual_design }
 
 with test_tabs
 

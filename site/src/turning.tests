@@ -1,7 +1,7 @@
 import ./fit
+import ./helpers/row_text { lines_of, longest_float, rows_of }
 import ./knitting { knit }
 import ./motifs { Motif }
-import ./pictures { lines_of, longest_float, rows_of }
 
 fn turned(lines: [Str], limit: FloatLimit) -> List<Text> { lines_of(turn(rows_of(lines), limit)) }
 

@@ -2,7 +2,8 @@ import codec
 import json
 import test_tabs { BrowserTab, css, open_tab, wait }
 import ./gauge { Density, OwnGauge }
-import ./reading { enter, open_design, pictures, saved_design, unusual_design }
+import ./helpers/browsing { enter, open_design, pictures, saved_design }
+import ./helpers/designs { unusual_design }
 import ./yarns { Colorway, Yarn }
 
 with test_tabs

@@ -1,4 +1,4 @@
-import ./pictures { band_of }
+import ./helpers/row_text { band_of }
 import ./yarns { Pair }
 
 test "a round is written in knitting order, with its accents" {

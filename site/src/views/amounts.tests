@@ -1,7 +1,6 @@
 import test_tabs { BrowserTab, css, open_tab }
-import ../reading {
-  saved_design, pictures, column, enter, give_amount, open_design, unusual_design,
-}
+import ../helpers/browsing { column, enter, give_amount, open_design, pictures, saved_design }
+import ../helpers/designs { unusual_design }
 
 with test_tabs
 

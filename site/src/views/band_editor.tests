@@ -1,6 +1,6 @@
 import random
 import test_tabs { BrowserTab, css, open_tab }
-import ../reading {
+import ../helpers/browsing {
   enter, give_amount, open_one_band, open_turned, picture_of, saved_design, turn_band, turned_bands,
 }
 

@@ -1,6 +1,7 @@
 import test_tabs { css, open_tab }
+import ../helpers/browsing { open_design, open_one_band, picture_of, pictures, saved_design }
+import ../helpers/designs { unusual_design }
 import ../motifs { Motif }
-import ../reading { open_design, open_one_band, picture_of, pictures, saved_design, unusual_design }
 import ../valley { Look }
 import ../yarns { Pair }
 

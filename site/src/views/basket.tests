@@ -1,6 +1,6 @@
 import test_tabs { BrowserTab, css, open_tab }
 import ../design { Design }
-import ../reading { picture_of, pictures, saved_design }
+import ../helpers/browsing { picture_of, pictures, saved_design }
 import ../yarns { Pair }
 
 with test_tabs

@@ -1,12 +1,12 @@
 // These read the charts off the page, square by square, as a knitter would.
 import palette
 import test_tabs { BrowserTab, css, open_tab }
-import ../knitting
-import ../pictures { lines_of, longest_float, rows_of }
-import ../reading {
+import ../helpers/browsing {
   column, enter, open_design, open_one_band, open_turned, picture_of, turn_band, turned_bands,
-  unusual_design,
 }
+import ../helpers/designs { unusual_design }
+import ../helpers/row_text { lines_of, longest_float, rows_of }
+import ../knitting
 import ../yarns { hex }
 
 with test_tabs

@@ -1,5 +1,5 @@
 import test_tabs { BrowserTab, css, open_tab }
-import ../reading { enter, turn_band, turned_bands }
+import ../helpers/browsing { enter, turn_band, turned_bands }
 
 with test_tabs
 

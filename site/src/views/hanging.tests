@@ -1,5 +1,6 @@
 import test_tabs { BrowserTab, css, open_tab }
-import ../reading { open_design, unusual_design }
+import ../helpers/browsing { open_design }
+import ../helpers/designs { unusual_design }
 import ../scarf { knit_bands }
 
 with test_tabs

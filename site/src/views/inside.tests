@@ -1,5 +1,5 @@
 import test_tabs { BrowserTab, css, open_tab }
-import ../reading { open_one_band }
+import ../helpers/browsing { open_one_band }
 
 with test_tabs
 

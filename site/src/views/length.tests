@@ -1,6 +1,6 @@
 import test_tabs { BrowserTab, css, open_tab }
 import ../design { Band, Design }
-import ../reading { enter, saved_design }
+import ../helpers/browsing { enter, saved_design }
 
 with test_tabs
 

@@ -1,7 +1,7 @@
 import test_tabs { BrowserTab, css, open_tab }
 import ../design { Design }
 import ../gauge { Density, OwnGauge }
-import ../reading { enter, open_design, open_one_band }
+import ../helpers/browsing { enter, open_design, open_one_band }
 import ../valley { Look }
 import ../yarns { Colorway, Letter, Pair }
 

@@ -1,5 +1,6 @@
 import test_tabs { BrowserTab, css, open_tab }
-import ../reading { column, enter, open_design, saved_design, unusual_design }
+import ../helpers/browsing { column, enter, open_design, saved_design }
+import ../helpers/designs { unusual_design }
 
 with test_tabs
 

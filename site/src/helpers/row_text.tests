@@ -1,10 +1,10 @@
 // Helpers that let tests write rows as text, and measure floats the slow and obvious way.
-import ./fabric { Fabric }
-import ./fit { StitchCount }
-import ./scarf { KnitBand }
-import ./stitches { Row, Stitch }
-import ./valley { Look }
-import ./yarns { Pair, hex }
+import ../fabric { Fabric }
+import ../fit { StitchCount }
+import ../scarf { KnitBand }
+import ../stitches { Row, Stitch }
+import ../valley { Look }
+import ../yarns { Pair, hex }
 
 // "." is background and "#" is motif. An accent is "*" in the background, and "o" in the motif.
 pub fn rows_of(lines: [Str]) -> List<Row> {
