@@ -1,3 +1,5 @@
+import ./helpers/designs { lowest_bands }
+
 test "a new seed changes the bands that aren't locked" {
   first = Design("Eskdale")
   second = Design("Wasdale")
@@ -35,9 +37,7 @@ test "the last band stays, and bands stop being added at the most" {
 }
 
 test "a valley that's built up again from its first border isn't all borders" {
-  var design = Design("Eskdale")
-  for id in 1..17 { design.remove_band(id) }
-
+  var design = lowest_bands("Eskdale", 1)
   for luck in 0..3 { design.add_band(luck) }
 
   expect design.bands.map(band => band.look.motif.zone == :border) == [true, false, false, true]

@@ -1,6 +1,6 @@
-import ./design { Design }
 import ./fit { StitchCount }
 import ./gauge { Weight }
+import ./helpers/designs { lowest_bands }
 import ./helpers/row_text { band_of }
 import ./scarf { knit_bands }
 import ./yarns { Colorway }
@@ -101,9 +101,7 @@ test "the meters cover every step of the pattern, with a tenth to spare" (
   stitch_count: StitchCount,
   gauge: Gauge,
 ) {
-  var design = Design(seed)
-  for id in band_count..17 { design.remove_band(id) }
-
+  var design = lowest_bands(seed, band_count)
   design.move_band(0, band_count / 2)
   design.set_stitch_count(stitch_count)
   bands = knit_bands(design)

@@ -1,5 +1,6 @@
 import fnv
 import ./floats
+import ./helpers/repeats { every_repeat }
 import ./helpers/row_text { lines_of, longest_float }
 
 test "every motif knits on any tube" (
@@ -15,20 +16,11 @@ test "every motif knits on any tube" (
   expect floats.longest(floats.trace_floats(fabric.rows, stitch_count)) == longest
 }
 
-// The proofs only cover calls that return, so this tries every repeat that she can get.
 test "every shape knits for every stitch count and every limit" {
   set_time_limit(180s)
   motif = each(Motif.all)
-  for shape in motif.shapes() {
-    var tried = List<fit.Fit>()
-    for stitch_count in 32..=240 {
-      repeat = fit.best(stitch_count, shape.room())
-      if tried.has(repeat) { continue }
-      tried.push(repeat)
-      for limit in 4..=12 {
-        expect 1 <= longest_float(knit(motif, shape, stitch_count, limit).rows, 2) <= limit
-      }
-    }
+  for (shape, stitch_count, limit) in every_repeat(motif) {
+    expect 1 <= longest_float(knit(motif, shape, stitch_count, limit).rows, 2) <= limit
   }
 }
 

@@ -1,6 +1,7 @@
 import random
 import ./design { Band, Design }
 import ./gauge { Density, LengthCm, OwnGauge }
+import ./helpers/designs { lowest_bands, only_bands }
 import ./knitting
 import ./motifs { Motif }
 import ./scarf { count_rounds, knit_bands }
@@ -113,9 +114,7 @@ test "a shorter valley is thinned all the way up, and keeps its foot, its top an
 
 // The locked bands have 65 rounds, and 60 cm needs 75 to 81. The deer's 18 are too many to keep.
 test "a band is swapped for a smaller one when no removal alone would do" {
-  var first = Design("Eskdale")
-  for id in [0, 1, 2, 3, 4, 5, 6, 9, 12, 13, 14, 15] { first.remove_band(id) }
-
+  var first = only_bands("Eskdale", [7, 8, 10, 11, 16])
   first.restyle(7, Look { ..first.bands[0].look, motif: :deer })
   for id in [8, 10, 11, 16] { first.toggle_lock(id) }
 
@@ -160,9 +159,7 @@ test "any scarf is fitted to any length, unless its locked bands make that impos
   luck: u16,
 ) {
   set_time_limit(120s)
-  var first = Design("Eskdale"), rng = random.new(luck)
-  for id in band_count..17 { first.remove_band(id) }
-
+  var first = lowest_bands("Eskdale", band_count), rng = random.new(luck)
   for _ in 17..band_count { first.add_band(rng.below(1 << 30)) }
 
   (locking, shrinking) = (rng.float() * rng.float(), rng.float())

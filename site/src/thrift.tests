@@ -2,6 +2,7 @@ import random
 import ./design { Design }
 import ./estimate { estimate_yarns }
 import ./gauge { OwnGauge }
+import ./helpers/designs { lowest_bands }
 import ./scarf { knit_bands }
 import ./valley { Look }
 import ./yarns { Colorway, Letter, Pair, Yarn, letters_in }
@@ -53,9 +54,7 @@ test "her yarn is made to last as far as any one band can help, and no further" 
   luck: u16,
 ) {
   set_time_limit(120s)
-  var design = Design("{seed}"), rng = random.new(luck)
-  for id in band_count..17 { design.remove_band(id) }
-
+  var design = lowest_bands("{seed}", band_count), rng = random.new(luck)
   design.set_stitch_count(48)
   design.set_own_gauge(own_gauge)
   design.use_basket(colorway.basket())

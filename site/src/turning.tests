@@ -1,4 +1,4 @@
-import ./fit
+import ./helpers/repeats { every_repeat }
 import ./helpers/row_text { lines_of, longest_float, rows_of }
 import ./knitting { knit }
 import ./motifs { Motif }
@@ -26,21 +26,12 @@ test "a motif that's itself too wide across the new join gets the accent" {
   expect turned(["###..", "..###"], 5) == ["..#o#", "###.."]
 }
 
-// The proofs only cover calls that return, so this tries every repeat that she can get.
 test "every shape turns, and only leaves the mirror at a join that would snag" {
   set_time_limit(180s)
   motif = each(Motif.all)
-  for shape in motif.shapes() {
-    var tried = List<fit.Fit>()
-    for stitch_count in 32..=240 {
-      repeat = fit.best(stitch_count, shape.room())
-      if tried.has(repeat) { continue }
-      tried.push(repeat)
-      for limit in 4..=12 {
-        fabric = knit(motif, shape, stitch_count, limit)
-        expect_turned(fabric.turned().rows, fabric.rows, limit)
-      }
-    }
+  for (shape, stitch_count, limit) in every_repeat(motif) {
+    fabric = knit(motif, shape, stitch_count, limit)
+    expect_turned(fabric.turned().rows, fabric.rows, limit)
   }
 }
 

@@ -5,6 +5,7 @@ import ../design { Design }
 import ../motifs { Motif }
 import ../valley { Look }
 import ../yarns { Pair }
+import ./designs { lowest_bands }
 
 // All that's drawn for one band.
 pub fn picture_of(tab: BrowserTab, number: Int) -> List<Text?> {
@@ -26,9 +27,7 @@ pub fn enter(tab: BrowserTab, field: Str, text: Str) {
 
 // Opens a scarf of one band, with the motif in C (Pine) on A (Fleece).
 pub fn open_one_band(motif: Motif) -> BrowserTab {
-  var saved = Design("Eskdale")
-  for id in 1..17 { saved.remove_band(id) }
-
+  var saved = lowest_bands("Eskdale", 1)
   saved.restyle(0, Look { motif, way: 0, yarns: Pair { motif: :c, background: :a } })
   open_design(saved)
 }

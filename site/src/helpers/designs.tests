@@ -4,12 +4,24 @@ import ../gauge { Density, OwnGauge }
 import ../valley { Look }
 import ../yarns { Colorway, Pair, Yarn, hex }
 
+// The valley that this seed grows, cut down to the bands with these ids. Ids count up from 0.
+pub fn only_bands(seed: Str, ids: [Int]) -> Design {
+  var design = Design(seed)
+  for id in 0..17 {
+    if not ids.has(id) { design.remove_band(id) }
+  }
+
+  design
+}
+
+pub fn lowest_bands(seed: Str, count: Size) -> Design {
+  only_bands(seed, List.filled_by(count, id => id))
+}
+
 // Nothing here is as a new design has it, so anything that's reset will show. Its five bands have
 // the ids 13, 14, 15, 12 and 16, and the third is locked.
 pub fn unusual_design() -> Design {
-  var unusual = Design("Wasdale")
-  for id in 0..12 { unusual.remove_band(id) }
-
+  var unusual = only_bands("Wasdale", [12, 13, 14, 15, 16])
   unusual.move_band(12, 3)
   unusual.use_basket(Colorway.nordic.basket())
   unusual.edit_yarn(:b, Yarn { name: "Gran's \"best\" blå", color: hex("#123456"), amount: 12 })
