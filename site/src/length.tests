@@ -15,7 +15,7 @@ fn fitted(first: Design, length_cm: LengthCm, rounds: Density? = none) -> Design
   design
 }
 
-fn rounds_of(design: Design) -> Int { count_rounds(knit_bands(design)) }
+fn knitted_rounds(design: Design) -> Int { count_rounds(knit_bands(design)) }
 
 fn motifs_of(bands: [Band]) -> List<Motif> { bands.map(band => band.look.motif) }
 
@@ -48,7 +48,7 @@ test "a longer valley keeps every band, and still climbs from the water with bor
   rounds: Density,
 ) {
   first = Design("{seed}")
-  if length_cm * rounds.in_20_cm < 40 * rounds_of(first) { return }
+  if length_cm * rounds.in_20_cm < 40 * knitted_rounds(first) { return }
   design = fitted(first, length_cm, rounds)
   motifs = motifs_of(design.bands)
   expect design.bands.filter(band => first.bands.has(band)) == first.bands
@@ -85,14 +85,15 @@ fn paths(locked: Int) -> Design {
 test "at the limit of 60, as few bands as possible give way to taller ones" {
   first = paths(each(0, 58))
   design = fitted(first, 250)
-  expect 322 <= rounds_of(design) <= 328 and design.bands.count(band => first.bands.has(band)) == 58
+  expect 322 <= knitted_rounds(design) <= 328
+    and design.bands.count(band => first.bands.has(band)) == 58
 }
 
 test "locked bands that leave too few places make a length impossible" {
   first = paths(59)
   refused = fitted(first, 244)
   expect refused.obstacle() == :too_many_locked and refused.bands == first.bands
-  expect rounds_of(fitted(first, 243)) >= 313
+  expect knitted_rounds(fitted(first, 243)) >= 313
 }
 
 test "a shorter valley is thinned all the way up, and keeps its foot, its top and some borders" (
@@ -101,7 +102,7 @@ test "a shorter valley is thinned all the way up, and keeps its foot, its top an
 ) {
   first = Design("{seed}")
   design = fitted(first, length_cm)
-  if rounds_of(design) >= rounds_of(first) { return }
+  if knitted_rounds(design) >= knitted_rounds(first) { return }
   expect first.bands.filter(band => design.bands.has(band)) == design.bands
   expect design.bands[0] == first.bands[0] and design.bands.last() == first.bands[16]
 
@@ -119,7 +120,7 @@ test "a band is swapped for a smaller one when no removal alone would do" {
   for id in [8, 10, 11, 16] { first.toggle_lock(id) }
 
   design = fitted(first, 60)
-  expect 75 <= rounds_of(design) <= 81 and not motifs_of(design.bands).has(:deer)
+  expect 75 <= knitted_rounds(design) <= 81 and not motifs_of(design.bands).has(:deer)
 }
 
 // Tries every way to fill the free places with bands as they're really knitted.
@@ -172,7 +173,7 @@ test "any scarf is fitted to any length, unless its locked bands make that impos
   }
 
   design = fitted(first, length_cm, rounds)
-  (before, after) = (knit_bands(first), rounds_of(design))
+  (before, after) = (knit_bands(first), knitted_rounds(design))
   locked = before.filter(band => band.is_locked)
   if not is_possible(count_rounds(locked), 60 - locked.size, length_cm, rounds) {
     expect design.bands == first.bands and design.obstacle() is not none

@@ -1,7 +1,7 @@
 import fnv
 import test_tabs { BrowserTab, TabStorageArea, css, open_tab }
 import ./helpers/browsing {
-  column, enter, open_design, open_turned, pictures, saved_design, turned_bands,
+  column, enter, open_design, open_with_limit, pictures, saved_design, turn_band, turned_bands,
 }
 import ./helpers/designs { unusual_design }
 
@@ -277,7 +277,9 @@ test "an older link or save opens with her figures blank, and the same estimates
 
 test "turned bands outlast a reload, and a link carries them" {
   set_time_limit(120s)
-  tab = open_turned([3, 6])
+  tab = open_with_limit(9)
+  for number in [3, 6] { turn_band(tab, number) }
+
   (link, before) = (link_from(tab), pictures(tab))
   tab.reload()
   for either in [tab, open_tab(link, browser: "friend")] {

@@ -1,17 +1,21 @@
 import ./yarns { Colorway }
 
-fn motifs_of(seed: Str, colorway: Colorway = :dale) -> List<Motif> {
+fn motifs_grown(seed: Str, colorway: Colorway = :dale) -> List<Motif> {
   grow(seed, 17, colorway.basket()).map(look => look.motif)
 }
 
-test "another seed grows another valley" { expect motifs_of("Eskdale") != motifs_of("Wasdale") }
+test "another seed grows another valley" {
+  expect motifs_grown("Eskdale") != motifs_grown("Wasdale")
+}
 
 test "a seed has the same landscape in any colors" (seed: Text, colorway: Colorway) {
-  expect motifs_of(seed, colorway) == motifs_of(" {seed} ") == motifs_of("\u{a0}{seed}\u{3000}")
+  expect motifs_grown(seed, colorway)
+    == motifs_grown(" {seed} ")
+    == motifs_grown("\u{a0}{seed}\u{3000}")
 }
 
 test "every valley starts at the water, and has sheep, firs and hills" (seed: Text) {
-  found = motifs_of(seed)
+  found = motifs_grown(seed)
   expect found[0] == :water and found.has(:sheep) and found.has(:firs) and found.has(:hills)
   if found.find(:stars) is some(at) { expect at == 16 }
 }
@@ -22,7 +26,7 @@ test "a valley can be of any length" {
 }
 
 test "nothing that stands on the ground is above the clouds" (seed: Text) {
-  found = motifs_of(seed)
+  found = motifs_grown(seed)
   sky = found.find(:clouds) else return
   expect not found[sky..].any(motif => motif.is_grounded or motif == :sheep)
 }

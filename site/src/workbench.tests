@@ -230,7 +230,7 @@ const running_entries = [
 test "Undo and Redo stop at every entry that she finished, in any field" {
   set_time_limit(120s)
   tab = open_design(unusual_design())
-  var designs: List<Design?> = [unusual_design()]
+  var designs: List<Design> = [unusual_design()]
   for (field, first, second) in number_entries[..] + running_entries {
     for text in [first, second] {
       tab.type(field, text)

@@ -1,7 +1,7 @@
 // Helpers that open the page, use its controls and read it back.
 import json
 import test_tabs { BrowserTab, css, open_tab }
-import ../design { Design }
+import ../design { Band, Design }
 import ../motifs { Motif }
 import ../valley { Look }
 import ../yarns { Pair }
@@ -32,15 +32,25 @@ pub fn open_one_band(motif: Motif) -> BrowserTab {
   open_design(saved)
 }
 
+// The first valley, with this longest float.
+pub fn open_with_limit(limit: Int) -> BrowserTab {
+  tab = open_tab("/")
+  tab.type("Longest float", "{limit}")
+  tab
+}
+
 pub fn open_design(saved: Design) -> BrowserTab {
   tab = open_tab("/")
   tab.store(:unsent, "design", json.encode(saved))
   tab
 }
 
-pub fn saved_design(tab: BrowserTab) -> Design? {
-  json.try_decode<Design>(try tab.stored(:unsent, "design"))
+pub fn saved_design(tab: BrowserTab) -> Design {
+  text = tab.stored(:unsent, "design") else panic("nothing was saved")
+  json.try_decode<Design>(text) else panic("what was saved can't be read")
 }
+
+pub fn saved_bands(tab: BrowserTab) -> List<Band> { saved_design(tab).bands }
 
 // One column of the pattern's table of yarn, which is found by its heading.
 pub fn column(tab: BrowserTab, heading: Str) -> List<Text> {
@@ -50,15 +60,6 @@ pub fn column(tab: BrowserTab, heading: Str) -> List<Text> {
 
 pub fn give_amount(tab: BrowserTab, capital: Str, meters: Str) {
   enter(tab, "Meters you have of yarn {capital}", meters)
-}
-
-// The first valley, with a longest float of 9 and these bands turned.
-pub fn open_turned(numbers: [Int]) -> BrowserTab {
-  tab = open_tab("/")
-  tab.type("Longest float", "9")
-  for number in numbers { turn_band(tab, number) }
-
-  tab
 }
 
 pub fn turn_band(tab: BrowserTab, number: Int) {

@@ -1,5 +1,7 @@
 import test_tabs { BrowserTab, css, open_tab }
-import ../helpers/browsing { column, enter, give_amount, open_design, pictures, saved_design }
+import ../helpers/browsing {
+  column, enter, give_amount, open_design, pictures, saved_bands, saved_design,
+}
 import ../helpers/designs { unusual_design }
 
 with test_tabs
@@ -107,13 +109,13 @@ test "with 170 m of each, her yarn can be made to last, and one Undo takes that 
 test "with none of F, only a locked band keeps it, and the page says what's still short" {
   tab = open_amounts()
   tab.click("Lock band 9")
-  first = saved_design(tab) else panic("nothing was saved")
+  first = saved_design(tab)
 
   // She presses the button without entering the amount first.
   tab.type("Meters you have of yarn F", "0")
   tab.click("Make my yarn last")
   expect tab.is_visible("Changed 5 bands. F is still 30 m short.")
-  for at, band in (saved_design(tab) else panic("nothing was saved")).bands {
+  for at, band in saved_bands(tab) {
     if [4, 7, 10, 13, 16].has(at + 1) {
       expect not band.look.yarns.has(:f)
     } else {

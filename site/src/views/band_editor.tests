@@ -1,7 +1,8 @@
 import random
 import test_tabs { BrowserTab, css, open_tab }
 import ../helpers/browsing {
-  enter, give_amount, open_one_band, open_turned, picture_of, saved_design, turn_band, turned_bands,
+  enter, give_amount, open_one_band, open_with_limit, picture_of, saved_bands, saved_design,
+  turn_band, turned_bands,
 }
 
 with test_tabs
@@ -17,7 +18,8 @@ fn round_28(tab: BrowserTab) -> Text {
 
 test "the hares stay turned through a new count, yarn, basket, limit and style" {
   set_time_limit(120s)
-  tab = open_turned([3])
+  tab = open_with_limit(9)
+  turn_band(tab, 3)
   enter(tab, "Stitches around", "100")
   expect tab.texts(css("#band-3 small")) == ["10 × 10 sts"]
   expect round_28(tab) == "2 C, 1 D, 1 C, 6 D"
@@ -39,7 +41,9 @@ test "the hares stay turned through a new count, yarn, basket, limit and style" 
 }
 
 test "a new seed leaves just the locked band turned, and its switch is out of reach" {
-  tab = open_turned([3, 6])
+  tab = open_with_limit(9)
+  for number in [3, 6] { turn_band(tab, number) }
+
   hares = picture_of(tab, 3)
   tab.click("Lock band 3")
   tab.type("Seed", "Wasdale")
@@ -48,7 +52,7 @@ test "a new seed leaves just the locked band turned, and its switch is out of re
 }
 
 test "the switch is disabled if Undo locks the band while its form is open" {
-  tab = open_turned([])
+  tab = open_with_limit(9)
   for _ in 0..2 { tab.click("Lock band 3") }
 
   tab.click("Edit band 3")
@@ -57,7 +61,7 @@ test "the switch is disabled if Undo locks the band while its form is open" {
 }
 
 test "each press of the switch is one step of Undo, and the switch follows it" {
-  tab = open_turned([])
+  tab = open_with_limit(9)
   tab.click("Edit band 3")
   for _ in 0..3 { tab.click("Face the other way") }
 
@@ -69,7 +73,9 @@ test "each press of the switch is one step of Undo, and the switch follows it" {
 }
 
 test "another motif clears the switch, in the same step of Undo" {
-  tab = open_turned([3, 6])
+  tab = open_with_limit(9)
+  for number in [3, 6] { turn_band(tab, number) }
+
   tab.click("Another motif for band 3")
   tab.click("Edit band 6")
   tab.type("Motif", "Deer")
@@ -82,28 +88,29 @@ test "another motif clears the switch, in the same step of Undo" {
 
 test "the hares stay turned when she fits the length and makes her yarn last" {
   set_time_limit(120s)
-  tab = open_turned([3])
+  tab = open_with_limit(9)
+  turn_band(tab, 3)
   tab.click("Your length")
   enter(tab, "Length in cm", "180")
   tab.click("Fit to length")
-  fitted = saved_design(tab) else panic("nothing was saved")
+  fitted = saved_design(tab)
   at = fitted.bands.find_where(band => band.id == 2) else panic("the hares have gone")
   expect fitted.bands.size > 17 and turned_bands(tab) == ["{at + 1} Hares"]
 
   tab.click("Yarn you have")
   give_amount(tab, "D", "0")
   tab.click("Make my yarn last")
-  expect saved_design(tab)?.bands[at].look.yarns.has(:d) == false
+  expect not saved_bands(tab)[at].look.yarns.has(:d)
   expect turned_bands(tab) == ["{at + 1} Hares"]
 }
 
 test "the switch finds a band by its id, and a phone still says that it's turned" {
-  tab = open_turned([])
+  tab = open_with_limit(9)
   tab.click("Edit band 1")
   tab.click("Remove this band")
   tab.resize(360, 740)
   turn_band(tab, 2)
-  expect saved_design(tab)?.bands.filter(band => band.is_turned).map(band => band.id) == [2]
+  expect saved_bands(tab).filter(band => band.is_turned).map(band => band.id) == [2]
   expect tab.is_visible(css("#band-2 .turned")) and not tab.overflows_horizontally(css("html"))
 }
 

@@ -1,5 +1,7 @@
 import test_tabs { css, open_tab }
-import ../helpers/browsing { open_design, open_one_band, picture_of, pictures, saved_design }
+import ../helpers/browsing {
+  open_design, open_one_band, picture_of, pictures, saved_bands, saved_design,
+}
 import ../helpers/designs { unusual_design }
 import ../motifs { Motif }
 import ../valley { Look }
@@ -91,7 +93,7 @@ test "every style has a name of its own, which picks it and fits a phone" {
     expect not tab.overflows_horizontally(css("#band-1 :is([role=dialog], .segmented)"))
     for way, style in motif.styles() {
       tab.click(css(".segmented button", text: style.label))
-      expect saved_design(tab)?.bands[0].look.way == u8(way)
+      expect saved_bands(tab)[0].look.way == u8(way)
     }
   }
 }

@@ -1,6 +1,6 @@
 import test_tabs { BrowserTab, css, open_tab }
 import ../design { Design }
-import ../helpers/browsing { picture_of, pictures, saved_design }
+import ../helpers/browsing { picture_of, pictures, saved_bands, saved_design }
 import ../yarns { Pair }
 
 with test_tabs
@@ -72,9 +72,7 @@ test "Recolor takes back a choice of yarn, unless its band is locked" {
   }
 }
 
-fn yarns_of(tab: BrowserTab) -> List<Pair> {
-  (saved_design(tab) else panic("nothing was saved")).bands.map(band => band.look.yarns)
-}
+fn yarns_of(tab: BrowserTab) -> List<Pair> { saved_bands(tab).map(band => band.look.yarns) }
 
 test "a new yarn changes no band until Recolor, which one Undo takes back" {
   tab = open_tab("/")
@@ -99,7 +97,7 @@ test "a new yarn changes no band until Recolor, which one Undo takes back" {
 test "removing F recolors its six bands, and leaves the other eleven" {
   tab = open_tab("/")
   tab.click("Remove yarn F")
-  after = saved_design(tab) else panic("nothing was saved")
+  after = saved_design(tab)
   for at, band in Design("Eskdale").bands {
     if [4, 7, 9, 10, 13, 16].has(at + 1) {
       look = after.bands[at].look

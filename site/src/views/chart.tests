@@ -2,7 +2,7 @@
 import palette
 import test_tabs { BrowserTab, css, open_tab }
 import ../helpers/browsing {
-  column, enter, open_design, open_one_band, open_turned, picture_of, turn_band, turned_bands,
+  column, enter, open_design, open_one_band, open_with_limit, picture_of, turn_band, turned_bands,
 }
 import ../helpers/designs { unusual_design }
 import ../helpers/row_text { lines_of, longest_float, rows_of }
@@ -269,7 +269,7 @@ fn backwards(rounds: [Text]) -> List<Text> {
 
 test "turning the hares reverses each of their rounds, and changes nothing else" {
   set_time_limit(120s)
-  tab = open_turned([])
+  tab = open_with_limit(9)
   (before, sizes) = (all_charts(tab), tab.texts(css(".sizes dd")))
   tab.click("Rounds in words")
   expect tab.texts(css("#chart-3 li"))[28 - 22] == "7 D, 1 C, 1 D, 2 C, 1 D"
@@ -302,7 +302,7 @@ fn rings_on_sheep(tab: BrowserTab) -> List<(Int, Int)> {
 
 test "the sheep's rings turn with them, and turning back is a step of Undo" {
   set_time_limit(120s)
-  tab = open_turned([])
+  tab = open_with_limit(9)
   before = all_charts(tab)
   tab.click("Rounds in words")
   expect tab.texts(css("#chart-6 li"))[58 - 50] == "4 C, 4 A, 3 C, 7 A, 1 C, 4 A, 1 C"
@@ -337,7 +337,7 @@ test "the pictures in wool and the floats show the turned chart" {
 
 test "turned firs keep to her limit, though their exact mirror has a float of 10 at the join" {
   set_time_limit(120s)
-  tab = open_turned([])
+  tab = open_with_limit(9)
   before = all_charts(tab)
   expect longest_float(rows_of(backwards(read_chart(tab, 11)).map(line => line[..])), 8) == 10
   turn_band(tab, 11)

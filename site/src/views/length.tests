@@ -1,6 +1,6 @@
 import test_tabs { BrowserTab, css, open_tab }
-import ../design { Band, Design }
-import ../helpers/browsing { enter, saved_design }
+import ../design { Design }
+import ../helpers/browsing { enter, saved_bands }
 
 with test_tabs
 
@@ -18,12 +18,8 @@ fn fit_to(tab: BrowserTab, length_cm: Int) {
   tab.click("Fit to length")
 }
 
-fn bands_of(tab: BrowserTab) -> List<Band> {
-  (saved_design(tab) else panic("nothing was saved")).bands
-}
-
 // The rounds in a half, as the pattern gives them.
-fn rounds_of(tab: BrowserTab) -> Int {
+fn printed_rounds(tab: BrowserTab) -> Int {
   tab.click("Pattern")
   (_, rest) = tab.texts(css(".steps li"))[1].cut_text("rounds 1 to ")
   tab.click("Bands")
@@ -34,32 +30,32 @@ test "180 cm keeps all her bands, one Undo takes it back, and a new gauge doesn'
   set_time_limit(120s)
   (tab, first) = (open_length(), Design("Eskdale").bands)
   fit_to(tab, 180)
-  longer = bands_of(tab)
+  longer = saved_bands(tab)
   expect tab.has_text(css(".toasts"), "with {longer.size} bands.")
-  expect 231 <= rounds_of(tab) <= 237 and longer.filter(band => first.has(band)) == first
+  expect 231 <= printed_rounds(tab) <= 237 and longer.filter(band => first.has(band)) == first
   names = tab.texts(css(".caption strong"))
   stars = longer.reversed().find(first[16]) else panic("the stars have gone")
   expect names.last() == "Water"
   expect names[..stars].all(name => name is "Stars" | "Clouds" | "Birds" | "Path" | "Fence")
 
   tab.click("Fit to length")
-  expect bands_of(tab) == longer and tab.has_text(css(".toasts"), "The scarf already fits")
+  expect saved_bands(tab) == longer and tab.has_text(css(".toasts"), "The scarf already fits")
   tab.click("Undo")
-  expect bands_of(tab) == first and tab.value("Length in cm") == "180"
+  expect saved_bands(tab) == first and tab.value("Length in cm") == "180"
 
   tab.click("Your swatch")
   enter(tab, "Rounds to 10 cm", "20")
-  expect bands_of(tab) == first and tab.texts(css(".sizes dd"))[0] == "190 cm (75 in)"
+  expect saved_bands(tab) == first and tab.texts(css(".sizes dd"))[0] == "190 cm (75 in)"
   tab.click("Fit to length")
-  expect 177 <= rounds_of(tab) <= 183
+  expect 177 <= printed_rounds(tab) <= 183
 }
 
 test "120 cm keeps the water, the stars and her locked sheep" {
   tab = open_length(locked: [6])
-  first = bands_of(tab)
+  first = saved_bands(tab)
   fit_to(tab, 120)
-  left = bands_of(tab).filter(band => first.has(band))
-  expect 153 <= rounds_of(tab) <= 159 and left.size >= 12
+  left = saved_bands(tab).filter(band => first.has(band))
+  expect 153 <= printed_rounds(tab) <= 159 and left.size >= 12
   expect left.has(first[0]) and left.has(first[16]) and left.has(first[5])
   expect tab.texts(css(".locked strong")) == ["Sheep"]
 }
@@ -67,12 +63,12 @@ test "120 cm keeps the water, the stars and her locked sheep" {
 test "locked bands of 82 rounds are too long for 60 cm, and are all of 61 cm" {
   set_time_limit(120s)
   tab = open_length(locked: [9, 11, 12, 14, 17])
-  first = bands_of(tab)
+  first = saved_bands(tab)
   fit_to(tab, 60)
   expect tab.has_text(css(".toasts"), "Your locked bands alone are too long")
-    and bands_of(tab) == first
+    and saved_bands(tab) == first
   fit_to(tab, 61)
-  expect bands_of(tab) == first.filter(band => band.is_locked) and rounds_of(tab) == 82
+  expect saved_bands(tab) == first.filter(band => band.is_locked) and printed_rounds(tab) == 82
 }
 
 test "with no length, the button asks for one" {
@@ -81,7 +77,9 @@ test "with no length, the button asks for one" {
   expect tab.is_visible("Give a length first.") and tab.is_disabled("Undo")
 }
 
-fn size_of(tab: BrowserTab) -> (Text, Int) { (tab.texts(css(".sizes dd"))[0], bands_of(tab).size) }
+fn length_and_bands(tab: BrowserTab) -> (Text, Int) {
+  (tab.texts(css(".sizes dd"))[0], saved_bands(tab).size)
+}
 
 test "a press that has her number refused fits nothing, and the next uses the length that's shown" {
   set_time_limit(120s)
@@ -101,11 +99,12 @@ test "a press that has her number refused fits nothing, and the next uses the le
     tab.click("Fit to length")
   }
 
-  expect size_of(tab) == ("146 cm (58 in)", 17)
+  expect length_and_bands(tab) == ("146 cm (58 in)", 17)
   expect tab.has_text(css("#notices"), field) and not tab.screen().contains("The scarf is now")
   tab.click("Fit to length")
-  expect size_of(tab) == ("118 cm (46 in)", 13) and tab.screen().contains("The scarf is now")
+  expect length_and_bands(tab) == ("118 cm (46 in)", 13)
+    and tab.screen().contains("The scarf is now")
   tab.click("Undo")
   fit_to(tab, 182)
-  expect size_of(tab) == ("183 cm (72 in)", 21)
+  expect length_and_bands(tab) == ("183 cm (72 in)", 21)
 }

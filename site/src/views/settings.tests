@@ -75,7 +75,7 @@ test "after printing, she can type over the count to get back the one that she h
   expect tab.value("Stitches around") == "43" and saved_design(tab) == unusual_design()
 }
 
-fn size_of(tab: BrowserTab) -> List<Text> {
+fn length_and_width(tab: BrowserTab) -> List<Text> {
   tab.texts(css(".sizes dd"))[..2].map(size => "{size.cut('(').0.trim()}")
 }
 
@@ -88,17 +88,18 @@ test "the size and the yarn follow her swatch, in any weight, and the charts don
   enter(tab, "Stitches to 10 cm", "22.5")
   enter(tab, "Rounds to 10 cm", "28")
   meters = column(tab, "Meters")
-  expect meters == ["194", "241", "155", "140", "81", "81"] and size_of(tab) == ["136 cm", "21 cm"]
+  expect meters == ["194", "241", "155", "140", "81", "81"]
+    and length_and_width(tab) == ["136 cm", "21 cm"]
   expect column(tab, "Balls") == ["2", "3", "2", "2", "1", "1"]
   expect tab.texts(css(".chart")) == charts
   expect tab.texts(css(".facts dd"))[3] == "22.5 sts and 28 rounds to 10 cm (your swatch)"
 
   tab.type("Yarn weight", "Bulky")
-  expect column(tab, "Meters") == meters and size_of(tab) == ["136 cm", "21 cm"]
+  expect column(tab, "Meters") == meters and length_and_width(tab) == ["136 cm", "21 cm"]
   expect column(tab, "Balls") == ["4", "5", "3", "3", "2", "2"]
 
   enter(tab, "Rounds to 10 cm", "")
-  expect size_of(tab) == ["224 cm", "21 cm"]
+  expect length_and_width(tab) == ["224 cm", "21 cm"]
   for refused in ["9.5", "22.3", "51"] {
     enter(tab, "Stitches to 10 cm", refused)
     tab.focus("Copy link")
