@@ -231,8 +231,20 @@ test "her figures outlast a new basket but for the yarns that it replaces, a rel
   }
 }
 
+test "turned bands outlast a reload, and a link carries them" {
+  set_time_limit(120s)
+  tab = open_with_limit(9)
+  for number in [3, 6] { turn_band(tab, number) }
+
+  (link, before) = (link_from(tab), pictures(tab))
+  tab.reload()
+  for either in [tab, open_tab(link, browser: "friend")] {
+    expect turned_bands(either) == ["3 Hares", "6 Sheep"] and pictures(either) == before
+  }
+}
+
 // The first valley, as the page wrote it before it had her swatch, her amounts or her length.
-const older_design = [
+const before_her_figures = [
   `{"stitch_count":96,"limit":7,"weight":"dk","seed":"Eskdale","basket":[`,
   `["a",{"name":"Fleece","color":"#f5eedc"}],["b",{"name":"Midnight","color":"#1f3550"}],`,
   `["c",{"name":"Pine","color":"#2d5c46"}],["d",{"name":"Sky","color":"#a9cbd6"}],`,
@@ -257,41 +269,23 @@ const older_design = [
   `{"id":16,"look":{"motif":"stars","way":0,"yarns":{"motif":"e","background":"b"}},"is_locked":false}]}`,
 ].join("")
 
-test "an older link or save opens with her figures blank, and the same estimates" {
-  set_time_limit(120s)
-  is_link = each(true, false)
-  tab = open_tab(if is_link { "/#{prefix}{codec.base64(older_design)}" } else { "/" })
-  if not is_link {
-    tab.store(:unsent, "design", older_design.replace("Fleece", "Wool"))
-    tab.reload()
-  }
+// The same, as the page wrote it just before bands could be turned.
+const before_turning = before_her_figures.replace(`"seed"`, `"own_gauge":{},"seed"`)
 
-  expect decode(codec.base64(older_design)) == Design("Eskdale")
-  expect tab.value("Name of yarn A") == (if is_link { "Fleece" } else { "Wool" })
-  unfold(tab)
-  tab.click("Pattern")
-  expect own_fields.all(field => tab.value(field) == "")
-  expect column(tab, "Meters") == ["182", "228", "145", "132", "76", "76"]
-  expect tab.texts(css(".sizes dd"))[..2] == ["146 cm (58 in)", "20 cm (8 in)"]
+fn hash_charts(tab: BrowserTab) -> u32 {
+  charts = List.filled_by(
+    17,
+    at => [".squares", ".accents"]
+      .filter_map(part => tab.attribute(css("#chart-{at + 1} {part}"), "d"))
+      .join(" "),
+  )
+  fnv.hash_32(charts.join("\n"))
 }
 
-test "turned bands outlast a reload, and a link carries them" {
+// The figures and the hash come from those versions of the page.
+test "an older link or save opens as it was, with her figures blank and no band turned" {
   set_time_limit(120s)
-  tab = open_with_limit(9)
-  for number in [3, 6] { turn_band(tab, number) }
-
-  (link, before) = (link_from(tab), pictures(tab))
-  tab.reload()
-  for either in [tab, open_tab(link, browser: "friend")] {
-    expect turned_bands(either) == ["3 Hares", "6 Sheep"] and pictures(either) == before
-  }
-}
-
-// Both the text and the hash come from the page as it was just before bands could be turned.
-test "an older link or save opens with no band turned, and with the charts that it had" {
-  set_time_limit(120s)
-  text = older_design.replace(`"seed"`, `"own_gauge":{},"seed"`)
-  is_link = each(true, false)
+  (text, is_link) = (each(before_her_figures, before_turning), each(true, false))
   tab = open_tab(if is_link { "/#{prefix}{codec.base64(text)}" } else { "/" })
   if not is_link {
     tab.store(:unsent, "design", text.replace("Fleece", "Wool"))
@@ -301,12 +295,10 @@ test "an older link or save opens with no band turned, and with the charts that 
   expect decode(codec.base64(text)) == Design("Eskdale")
   expect tab.value("Name of yarn A") == (if is_link { "Fleece" } else { "Wool" })
   expect turned_bands(tab).is_empty()
+  unfold(tab)
   tab.click("Pattern")
-  charts = List.filled_by(
-    17,
-    at => [".squares", ".accents"]
-      .filter_map(part => tab.attribute(css("#chart-{at + 1} {part}"), "d"))
-      .join(" "),
-  )
-  expect fnv.hash_32(charts.join("\n")) == 3666585081
+  expect own_fields.all(field => tab.value(field) == "")
+  expect column(tab, "Meters") == ["182", "228", "145", "132", "76", "76"]
+  expect tab.texts(css(".sizes dd"))[..2] == ["146 cm (58 in)", "20 cm (8 in)"]
+  expect hash_charts(tab) == 3666585081
 }
