@@ -26,14 +26,13 @@ test "every shape knits for every stitch count and every limit" {
 
 // A saved design knows a style by its place, so redrawing one changes scarves that are half
 // knitted.
-test "every style keeps its stitches, apart from those with an anchor and a lamb" {
+test "every style keeps its stitches" {
   var charts = List<Text>()
   for motif in Motif.all {
-    for way, shape in motif.shapes() {
-      if (motif, way) is (:boats, 1) | (:sheep, 2) { continue }
+    for shape in motif.shapes() {
       charts += lines_of(knit(motif, shape, 96, 5).rows) + lines_of(knit(motif, shape, 43, 7).rows)
     }
   }
 
-  expect fnv.hash_32(charts.join("\n")) == 921660941
+  expect fnv.hash_32(charts.join("\n")) == 3965523445
 }
