@@ -1,7 +1,7 @@
 import random
 import ./design { Band, Design }
 import ./gauge { Density, LengthCm, OwnGauge }
-import ./helpers/designs { lowest_bands, only_bands }
+import ./helpers/designs { lowest_bands, only_bands, sixty_paths }
 import ./knitting
 import ./motifs { Motif }
 import ./scarf { count_rounds, knit_bands }
@@ -68,29 +68,16 @@ test "new land goes under the stars, even if she has added some above them" (luc
   )
 }
 
-// Sixty bands of five rounds each, of which the first `locked` are locked.
-fn paths(locked: Int) -> Design {
-  var design = Design("Eskdale")
-  for luck in 17..60 { design.add_band(luck) }
-
-  for id in 0..60 {
-    design.restyle(id, Look { ..design.bands[id].look, motif: :path })
-    if id < locked { design.toggle_lock(id) }
-  }
-
-  design
-}
-
 // 250 cm needs 322 rounds. A band of 19 in place of a path adds 14 to the 300.
 test "at the limit of 60, as few bands as possible give way to taller ones" {
-  first = paths(each(0, 58))
+  first = sixty_paths(each(0, 58))
   design = fitted(first, 250)
   expect 322 <= knitted_rounds(design) <= 328
     and design.bands.count(band => first.bands.has(band)) == 58
 }
 
 test "locked bands that leave too few places make a length impossible" {
-  first = paths(59)
+  first = sixty_paths(59)
   refused = fitted(first, 244)
   expect refused.obstacle() == :too_many_locked and refused.bands == first.bands
   expect knitted_rounds(fitted(first, 243)) >= 313

@@ -1,18 +1,12 @@
 import fnv
 import test_tabs { BrowserTab, TabStorageArea, css, open_tab }
 import ./helpers/browsing {
-  column, enter, open_design, open_with_limit, pictures, saved_design, turn_band, turned_bands,
+  column, enter, link_from, motif_names, open_design, open_with_limit, pictures, saved_design,
+  turn_band, turned_bands,
 }
 import ./helpers/designs { unusual_design }
 
 with test_tabs
-
-fn link_from(tab: BrowserTab, button: Str = "Copy link") -> Text {
-  tab.click(button)
-  link = tab.copied() else panic("nothing was copied")
-  expect link.starts_with("http")
-  "/#{link.cut('#').1 else ""}"
-}
 
 test "a link gives a friend the same scarf, and a reload doesn't open it again" {
   set_time_limit(120s)
@@ -25,6 +19,19 @@ test "a link gives a friend the same scarf, and a reload doesn't open it again" 
   friend.type("Seed", "Mine")
   friend.reload()
   expect friend.value("Seed") == "Mine" and not friend.is_visible("Keep mine")
+}
+
+test "a valley with no seed is nameless, and its own link opens with no question and no step" {
+  set_time_limit(120s)
+  tab = open_tab("/")
+  tab.type("Seed", "")
+  expect motif_names(tab)[..4] == ["Water", "Flowers", "Hares", "Fence"]
+  tab.click("Pattern")
+  expect tab.texts(css(".cover h2")) == ["A nameless valley"]
+  tab.visit(link_from(tab))
+  expect tab.value("Seed") == "" and not tab.is_visible("Keep mine")
+  tab.click("Undo")
+  expect tab.value("Seed") == "Eskdale" and tab.is_disabled("Undo")
 }
 
 test "a link asks before it replaces someone's own work" {

@@ -1,8 +1,7 @@
-import codec
 import json
 import test_tabs { BrowserTab, css, open_tab, wait }
 import ./gauge { Density, OwnGauge }
-import ./helpers/browsing { enter, open_design, pictures, saved_design }
+import ./helpers/browsing { enter, link_to, open_design, pictures, saved_design }
 import ./helpers/designs { unusual_design }
 import ./yarns { Colorway, Yarn }
 
@@ -367,8 +366,7 @@ test "there's a notice just when her newest save can't be read, until she dismis
 
 test "the notice is shown even if she arrives by a link, which takes her design's place" {
   set_time_limit(120s)
-  link = "/#valley-{codec.base64(json.encode(unusual_design()))}"
-  tab = open_saves(:cut_short, address: link)
+  tab = open_saves(:cut_short, address: link_to(unusual_design()))
   expect saved_design(tab) == unusual_design() and tab.is_visible(notice)
   tab.click(each("OK", "Lock band 1", "Undo"))
   expect not tab.is_visible(notice)

@@ -1,4 +1,5 @@
 // Helpers that open the page, use its controls and read it back.
+import codec
 import json
 import test_tabs { BrowserTab, css, open_tab }
 import ../design { Band, Design }
@@ -52,6 +53,24 @@ pub fn saved_design(tab: BrowserTab) -> Design {
 
 pub fn saved_bands(tab: BrowserTab) -> List<Band> { saved_design(tab).bands }
 
+// Each band's motif yarn and background, from the bottom up. "CA" is C on A.
+pub fn saved_yarns(tab: BrowserTab) -> List<Text> {
+  saved_bands(tab)
+    .map(band => "{band.look.yarns.motif.capital()}{band.look.yarns.background.capital()}")
+}
+
+// The motifs that Bands names, from the bottom up.
+pub fn motif_names(tab: BrowserTab) -> List<Text> { tab.texts(css(".caption strong")).reversed() }
+
+// One round as the pattern spells it out. This leaves Bands open.
+pub fn round_in_words(tab: BrowserTab, round: Int) -> Text {
+  tab.click("Pattern")
+  if not tab.is_checked("Rounds in words") { tab.click("Rounds in words") }
+  words = tab.texts(css(".chart li"))[round - 1]
+  tab.click("Bands")
+  words
+}
+
 // One column of the pattern's table of yarn, which is found by its heading.
 pub fn column(tab: BrowserTab, heading: Str) -> List<Text> {
   at = tab.texts(css(".materials th")).find(heading) else panic("there's no such column")
@@ -76,3 +95,13 @@ pub fn turned_bands(tab: BrowserTab) -> List<Text> {
     .filled_by(names.size, at => "{at + 1} {names[at]}")
     .filter_map(name => name.strip_suffix(" turned")?.text())
 }
+
+// Presses a button that copies a link, and returns that as an address to visit.
+pub fn link_from(tab: BrowserTab, button: Str = "Copy link") -> Text {
+  tab.click(button)
+  link = tab.copied() else panic("nothing was copied")
+  expect link.starts_with("http")
+  "/#{link.cut('#').1 else ""}"
+}
+
+pub fn link_to(design: Design) -> Text { "/#valley-{codec.base64(json.encode(design))}" }

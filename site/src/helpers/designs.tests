@@ -40,3 +40,16 @@ pub fn unusual_design() -> Design {
   unusual.set_length(70)
   unusual
 }
+
+// Sixty bands of five rounds each, of which the first `locked` are locked.
+pub fn sixty_paths(locked: Int) -> Design {
+  var design = Design("Eskdale")
+  for luck in 17..60 { design.add_band(luck) }
+
+  for id in 0..60 {
+    design.restyle(id, Look { ..design.bands[id].look, motif: :path })
+    if id < locked { design.toggle_lock(id) }
+  }
+
+  design
+}

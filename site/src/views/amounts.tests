@@ -1,6 +1,7 @@
 import test_tabs { BrowserTab, css, open_tab }
 import ../helpers/browsing {
-  column, enter, give_amount, open_design, pictures, saved_bands, saved_design,
+  column, enter, give_amount, open_design, pictures, round_in_words, saved_bands, saved_design,
+  saved_yarns, turn_band,
 }
 import ../helpers/designs { unusual_design }
 
@@ -146,4 +147,35 @@ test "a press that has her amount refused recolors nothing, and the next uses th
   expect pictures(tab) == before and marks(tab)[1] == "128 m short"
   tab.click("Make my yarn last")
   expect tab.is_visible("Changed 3 bands. No yarn is short.") and marks(tab)[1] == "needs 94 m"
+}
+
+test "with 143 m of each, B stays short, and with 145 m no yarn does" {
+  set_time_limit(120s)
+  (tab, letters) = (open_amounts(), ["A", "B", "C", "D", "E", "F"])
+  for yarn in letters { give_amount(tab, yarn, "143") }
+
+  tab.click("Make my yarn last")
+  expect tab.is_visible("Changed 4 bands. B is still 5 m short.")
+  pairs = saved_yarns(tab)
+  expect [1, 5, 14, 17].map(number => pairs[number - 1]).join(" ") == "DB AC FE FE"
+
+  tab.click("Undo")
+  for yarn in letters { give_amount(tab, yarn, "145") }
+
+  tab.click("Make my yarn last")
+  expect tab.is_visible("Changed 4 bands. No yarn is short.")
+}
+
+test "the accents that a turned band gains can leave her short, and show in its words" {
+  set_time_limit(120s)
+  tab = open_amounts()
+  give_amount(tab, "F", "76")
+  expect marks(tab)[5] == "needs 76 m"
+  turn_band(tab, 9)
+  expect marks(tab)[5] == "1 m short"
+
+  tab.type("Longest float", "9")
+  expect round_in_words(tab, 120) == "1 C, 5 A, 1 C, 5 A"
+  turn_band(tab, 11)
+  expect round_in_words(tab, 120) == "1 A, 1 C, 3 A, 1 C, 5 A, 1 C"
 }

@@ -1,34 +1,26 @@
 import random
 import test_tabs { BrowserTab, css, open_tab }
 import ../helpers/browsing {
-  enter, give_amount, open_one_band, open_with_limit, picture_of, saved_bands, saved_design,
-  turn_band, turned_bands,
+  enter, give_amount, open_one_band, open_with_limit, picture_of, round_in_words, saved_bands,
+  saved_design, turn_band, turned_bands,
 }
 
 with test_tabs
 
-// The hares begin with round 22.
-fn round_28(tab: BrowserTab) -> Text {
-  tab.click("Pattern")
-  if not tab.is_checked("Rounds in words") { tab.click("Rounds in words") }
-  words = tab.texts(css("#chart-3 li"))[28 - 22]
-  tab.click("Bands")
-  words
-}
-
+// Round 28 is in the hares.
 test "the hares stay turned through a new count, yarn, basket, limit and style" {
   set_time_limit(120s)
   tab = open_with_limit(9)
   turn_band(tab, 3)
   enter(tab, "Stitches around", "100")
   expect tab.texts(css("#band-3 small")) == ["10 × 10 sts"]
-  expect round_28(tab) == "2 C, 1 D, 1 C, 6 D"
+  expect round_in_words(tab, 28) == "2 C, 1 D, 1 C, 6 D"
 
   enter(tab, "Stitches around", "96")
   tab.click("Edit band 3")
   tab.type("Background yarn", "A · Fleece")
   tab.press("escape")
-  expect round_28(tab) == "1 A, 2 C, 1 A, 1 C, 7 A"
+  expect round_in_words(tab, 28) == "1 A, 2 C, 1 A, 1 C, 7 A"
   for button in ["Recolor", "Nordic"] {
     tab.click(button)
     expect turned_bands(tab) == ["3 Hares"]
@@ -86,6 +78,25 @@ test "another motif clears the switch, in the same step of Undo" {
   expect turned_bands(tab) == ["3 Hares", "6 Sheep"]
 }
 
+// The motif and the style that the form shows, and whether the band is turned.
+fn motif_shown(tab: BrowserTab) -> (Text, Text, Bool) {
+  pressed = tab.texts(css(".segmented [aria-pressed=true]"))
+  (tab.value("Motif"), pressed.join(""), tab.is_checked("Face the other way"))
+}
+
+test "arrowing through the motifs and back resets the style and the turn, in two steps of Undo" {
+  set_time_limit(120s)
+  tab = open_tab("/")
+  turn_band(tab, 6)
+  tab.click("Edit band 6")
+  for key in ["down", "up"] { tab.press_in("Motif", key) }
+
+  expect motif_shown(tab) == ("sheep", "Ewe from the front", false)
+  for _ in 0..2 { tab.press("ctrl+z") }
+
+  expect motif_shown(tab) == ("sheep", "Ewe and lamb", true)
+}
+
 test "the hares stay turned when she fits the length and makes her yarn last" {
   set_time_limit(120s)
   tab = open_with_limit(9)
@@ -132,6 +143,19 @@ test "arrowing past a band's other yarn leaves that yarn alone" {
   for _ in 0..presses { tab.press_in(list, "down") }
 
   expect yarns_shown(tab) == after
+}
+
+test "each yarn that the arrows pass is a step of Undo" {
+  set_time_limit(120s)
+  tab = open_tab("/")
+  tab.click("Edit band 1")
+  for _ in 0..3 { tab.press_in("Motif yarn", "down") }
+
+  expect yarns_shown(tab) == "DB"
+  for earlier in ["CB", "BA", "AB"] {
+    tab.press("ctrl+z")
+    expect yarns_shown(tab) == earlier
+  }
 }
 
 test "picking a band's other yarn swaps the two, and the next pick goes on from there" {

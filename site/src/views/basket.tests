@@ -1,7 +1,6 @@
 import test_tabs { BrowserTab, css, open_tab }
 import ../design { Design }
-import ../helpers/browsing { picture_of, pictures, saved_bands, saved_design }
-import ../yarns { Pair }
+import ../helpers/browsing { picture_of, pictures, saved_design, saved_yarns }
 
 with test_tabs
 
@@ -72,8 +71,6 @@ test "Recolor takes back a choice of yarn, unless its band is locked" {
   }
 }
 
-fn yarns_of(tab: BrowserTab) -> List<Pair> { saved_bands(tab).map(band => band.look.yarns) }
-
 test "a new yarn changes no band until Recolor, which one Undo takes back" {
   tab = open_tab("/")
   choose_motif_yarn(tab, 3, "B · Midnight")
@@ -87,9 +84,8 @@ test "a new yarn changes no band until Recolor, which one Undo takes back" {
   tab.click("Bands")
   tab.click("Lock band 3")
   tab.click("Recolor")
-  pairs = yarns_of(tab)
-  expect pairs[2] == Pair { motif: :b, background: :d }
-  expect pairs[6] == pairs[15] == Pair { motif: :e, background: :g }
+  pairs = saved_yarns(tab)
+  expect pairs[2] == "BD" and pairs[6] == pairs[15] == "EG"
   tab.click("Undo")
   expect pictures(tab) == before and tab.attribute("Lock band 3", "aria-pressed") == "true"
 }
@@ -107,4 +103,13 @@ test "removing F recolors its six bands, and leaves the other eleven" {
       expect after.bands[at] == band
     }
   }
+}
+
+test "the bands that lose F get these yarns, and Recolor then gives these" {
+  tab = open_tab("/")
+  tab.click("Remove yarn F")
+  pairs = saved_yarns(tab)
+  expect [4, 7, 9, 10, 13, 16].map(number => pairs[number - 1]).join(" ") == "CA EB BA EC EC BD"
+  tab.click("Recolor")
+  expect saved_yarns(tab).join(" ") == "AB AC CA EC CA DC CD CA BE EB BD CA DB BD AC EB EB"
 }

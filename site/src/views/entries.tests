@@ -1,5 +1,6 @@
 import test_tabs { BrowserTab, css, open_tab }
-import ../helpers/browsing { enter, turn_band, turned_bands }
+import ../design { Design }
+import ../helpers/browsing { enter, link_from, link_to, turn_band, turned_bands }
 
 with test_tabs
 
@@ -95,4 +96,16 @@ test "once she has done something else after a refusal, one press is enough" {
 
   tab.click("Fit to length")
   expect tab.count(css(".band")) < 17
+}
+
+test "Copy link and New valley act on the press that has her count refused" {
+  set_time_limit(120s)
+  tab = open_tab("/")
+  tab.type("Stitches around", "300")
+  expect link_from(tab) == link_to(Design("Eskdale"))
+  expect tab.has_text(css("#notices"), "Stitches around") and tab.value("Stitches around") == "96"
+
+  tab.type("Stitches around", "300")
+  tab.click("New valley")
+  expect tab.value("Seed") != "Eskdale" and tab.value("Stitches around") == "96"
 }

@@ -1,6 +1,8 @@
 import test_tabs { BrowserTab, css, open_tab }
 import ../design { Design }
-import ../helpers/browsing { enter, saved_bands }
+import ../helpers/browsing { enter, link_to, motif_names, saved_bands, saved_yarns }
+import ../helpers/designs { sixty_paths }
+import ../valley { Look }
 
 with test_tabs
 
@@ -107,4 +109,38 @@ test "a press that has her number refused fits nothing, and the next uses the le
   tab.click("Undo")
   fit_to(tab, 182)
   expect length_and_bands(tab) == ("183 cm (72 in)", 21)
+}
+
+test "the first valley gains these four bands at 180 cm, and loses these five at 100 cm" {
+  set_time_limit(120s)
+  (tab, first) = (open_length(), Design("Eskdale").bands)
+  fit_to(tab, 180)
+  expect length_and_bands(tab) == ("181 cm (71 in)", 21)
+  (longer, names, pairs) = (saved_bands(tab), motif_names(tab), saved_yarns(tab))
+  added = List.filled_by(21, at => at).filter(at => not first.has(longer[at]))
+  expect added.map(at => "{at + 1} {names[at]} {pairs[at]}")
+    == ["2 Trout AC", "8 Deer CA", "14 Fence DC", "20 Birds BD"]
+
+  tab.click("Undo")
+  fit_to(tab, 100)
+  expect length_and_bands(tab) == ("102 cm (40 in)", 12)
+  expect saved_bands(tab) == first.filter(band => not [3, 5, 11, 15, 16].has(band.id + 1))
+}
+
+test "sixty locked zigzags leave no place for another band, so they can't reach 250 cm" {
+  set_time_limit(120s)
+  var design = sixty_paths(0)
+  for band in copy design.bands {
+    design.restyle(band.id, Look { ..band.look, way: 0 })
+    design.toggle_lock(band.id)
+  }
+
+  tab = open_tab(link_to(design))
+  expect length_and_bands(tab) == ("231 cm (91 in)", 60) and tab.is_disabled("Add a band")
+  tab.click("Your length")
+  fit_to(tab, 250)
+  expect tab.is_visible(
+    "Your locked bands leave too few of the 60 places to reach that length, so no band has changed."
+  )
+  expect saved_bands(tab) == design.bands
 }
