@@ -73,16 +73,16 @@ for (const name of names) {
   }
 }
 
-// Each leaves something open over the page, which its selector then finds.
+// Each leaves something open over the page, which its selector then finds. A toast has a `data-kind`.
 const overlays = {
   "dialog:modal": async tab => {
     await tab.run(() => navigator.clipboard.writeText = async text => window.link = text);
-    await tab.click(".masthead .ghost:not(.icon)");
+    await tab.click(await tab.named("Copy link"));
     await tab.type("[aria-label=Seed]", "Wasdale");
     await tab.run(() => location.href = link);
   },
-  ".band :popover-open": tab => tab.click("[aria-label='Edit band 3']"),
-  ".toasts button": tab => tab.click(".masthead .ghost:not(.icon)"),
+  ".band :popover-open": async tab => tab.click(await tab.named("Edit band 3")),
+  "[data-kind] button": async tab => tab.click(await tab.named("Copy link")),
   "#notices button": async tab => {
     await tab.type("[type=number]", "300");
     await tab.click("h1");

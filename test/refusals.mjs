@@ -4,7 +4,6 @@ import assert from "node:assert/strict";
 import { test } from "node:test";
 import { openTab } from "./support/chromium.mjs";
 
-const printButton = ".masthead .outlined";
 const enter = { key: "Enter", windowsVirtualKeyCode: 13, text: "\r" };
 const tabKey = { key: "Tab", windowsVirtualKeyCode: 9 };
 const shiftTab = { ...tabKey, modifiers: 8 };
@@ -21,7 +20,8 @@ async function watchPrinter(tab) {
 test("a press that has her count refused prints nothing, and the next prints 96 stitches", async () => {
   const tab = await openTab();
   const printed = await watchPrinter(tab);
-  await tab.type("[type=number]", "300");
+  const printButton = await tab.named("Print pattern");
+  await tab.type(await tab.named("Stitches around"), "300");
   await tab.click(printButton);
   assert.deepEqual(await printed(), []);
   assert.match(await tab.text("#notices"), /Stitches around/);
@@ -29,7 +29,7 @@ test("a press that has her count refused prints nothing, and the next prints 96 
   assert.deepEqual(await printed(), ["cast on 96 stitches"]);
 });
 
-const buttons = [printButton, ".asking button", ".amounts + button"];
+const buttonNames = ["Print pattern", "Fit to length", "Make my yarn last"];
 const refusedNumbers = ["99999", "-1", "60.25", "e"];
 
 // Each goes from the field that she's in to a button, and presses it.
@@ -57,11 +57,13 @@ for (const [name, goAndPress] of Object.entries(ways)) {
     const printed = await watchPrinter(tab);
     const fields = await tab.findFields("number");
     assert.equal(fields.length, 11);
-    await tab.type(".asking input", "120");
+    const buttons = await Promise.all(buttonNames.map(tab.named));
+    const [printButton, undoButton] = [buttons[0], await tab.named("Undo")];
+    await tab.type(await tab.named("Length in cm"), "120");
     await tab.type("#amount-b input", "100");
     await tab.press(enter);
     const outcome = async () => [await tab.text(".charts"), (await printed()).length];
-    const takeBack = button => button === printButton || tab.click("[aria-label=Undo]");
+    const takeBack = button => button === printButton || tab.click(undoButton);
 
     for (const [at, button] of buttons.entries()) {
       for (const [row, field] of fields.entries()) {

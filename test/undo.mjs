@@ -10,8 +10,8 @@ const escape = { key: "Escape", windowsVirtualKeyCode: 27 };
 test("the browser's Undo and Redo leave her seed and her turned band", async () => {
   const tab = await openTab();
   await tab.type(seed, "Wasdale");
-  await tab.click("[aria-label='Edit band 3']");
-  await tab.click("#band-3 [role=switch]");
+  await tab.click(await tab.named("Edit band 3"));
+  await tab.click(await tab.named("Face the other way"));
   await tab.press(escape);
   for (const command of ["undo", "redo"]) {
     await tab.command(command);

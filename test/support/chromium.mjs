@@ -62,7 +62,17 @@ function findFields(...types) {
     .map((field, at) => `[data-field="${field.dataset.field = at}"]`);
 }
 
-// Opens the first valley, with nothing saved. Its steps find an element by a CSS selector.
+// Gives a selector for the one button or field that she knows by this name.
+function findControl(name) {
+  const nameOf = control => control.ariaLabel ?? (control.labels[0] ?? control).textContent.trim();
+  const found = [...document.querySelectorAll("button, input")].filter(it => nameOf(it) === name);
+  if (found.length !== 1) throw new Error(`${found.length} controls are named "${name}"`);
+  found[0].dataset.name = name;
+  return `[data-name="${name}"]`;
+}
+
+// Opens the first valley, with nothing saved. Its steps find an element by a CSS selector, which
+// `named` gives for a control.
 export async function openTab() {
   const { browserContextId } = await send("Target.createBrowserContext");
   const { targetId } = await send("Target.createTarget", { url: "about:blank", browserContextId });
@@ -117,6 +127,7 @@ export async function openTab() {
 
   return {
     call, run, waitFor, click, press, command, type,
+    named: name => run(findControl, name),
     findFields: (...types) => run(findFields, ...types),
     text: selector => run(it => document.querySelector(it).textContent, selector),
     value: selector => run(it => document.querySelector(it).value, selector),
