@@ -1,4 +1,3 @@
-import widgets/shortcuts
 import widgets/tabs
 import widgets/toasts
 import widgets/tooltips
@@ -6,13 +5,14 @@ import ./design { Design }
 import ./sharing
 import ./views/band_list { BandList }
 import ./views/basket { BasketSettings }
-import ./views/entries
 import ./views/hanging { Preview }
 import ./views/inside { Inside }
 import ./views/masthead { Masthead }
 import ./views/pattern { Pattern }
+import ./views/refusals
 import ./views/settings { SeedSettings, TubeSettings }
 import ./views/textures { Textures }
+import ./views/undo_keys
 import ./workbench
 
 table Tab | label: Str {
@@ -21,37 +21,20 @@ table Tab | label: Str {
   pattern | "Pattern"
 }
 
-type Step = undo | redo
-
-const commands = [
-  shortcuts.Command { id: Step.undo, label: "Undo", keys: "mod+z" },
-  shortcuts.Command { id: Step.redo, label: "Redo", keys: "mod+shift+z" },
-]
-
 // Nothing acts on her figures when she has just had one refused, whichever control asks for it.
-claim before Design.fit_to_length(_) { entries.follows_refusal returned false }
-claim before Design.make_yarn_last(_) { entries.follows_refusal returned false }
-claim before Window.print() { entries.follows_refusal returned false }
+claim before Design.fit_to_length(_) { refusals.follows_refusal returned false }
+claim before Design.make_yarn_last(_) { refusals.follows_refusal returned false }
+claim before Window.print() { refusals.follows_refusal returned false }
 
 var open_view = Tab.bands
 
 view Page() {
-  var listener = shortcuts.Listener()
-
   <div
     class="page"
-    on.mount={entries.watch_presses()}
+    on.mount={refusals.watch_presses()}
     on.change={workbench.finish_entry()}
-    on.beforeinput={entries.confine_browser_undo(event.handle)}
-    on.keydown={
-      // These work in text fields too. The browser's own undo would only bring back a seed's
-      // letters, and not the bands that typing them replaced.
-      step = @listener.press(KeyEvent { ..event, in_text_field: false }, commands) else return
-      match step {
-        :undo => workbench.step_back()
-        :redo => workbench.step_forward()
-      }
-    }
+    on.beforeinput={undo_keys.confine_browser_undo(event.handle)}
+    on.keydown={undo_keys.hear_key(event)}
   >
     <Masthead/>
     <aside class="controls" aria-label="Settings">

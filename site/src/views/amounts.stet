@@ -2,7 +2,9 @@
 import widgets/toasts
 import ../workbench
 import ../yarns { Amount, Letter, Yarn, letters_in }
-import ./entries { Fold, NumberField, follows_refusal }
+import ./fold { Fold }
+import ./number_field { NumberField }
+import ./refusals { follows_refusal }
 
 pub view Amounts() {
   live basket = workbench.current.basket

@@ -3,7 +3,9 @@ import widgets/toasts
 import ../design { Obstacle }
 import ../gauge { show_size }
 import ../workbench
-import ./entries { Fold, NumberField, follows_refusal }
+import ./fold { Fold }
+import ./number_field { NumberField }
+import ./refusals { follows_refusal }
 
 pub view LengthSettings() {
   live length_cm = workbench.current.length_cm

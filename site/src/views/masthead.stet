@@ -2,7 +2,7 @@
 import icons { Icon }
 import ../sharing
 import ../workbench
-import ./entries { follows_refusal }
+import ./printing { print_pattern }
 
 pub view Masthead() {
   <header class="masthead">
@@ -32,7 +32,7 @@ pub view Masthead() {
       <button class="ghost" on.click={sharing.copy_link()}>
         <Icon name={icons.link}/>"Copy link"
       </button>
-      <button class="outlined" on.click={if not follows_refusal() { Window.print() }}>
+      <button class="outlined" on.click={print_pattern()}>
         <Icon name={icons.printer}/>"Print pattern"
       </button>
     </div>

@@ -3,8 +3,9 @@ import icons { Icon }
 import ../fit
 import ../gauge { Density, OwnGauge, Weight }
 import ../workbench
-import ./entries { Fold, NumberField }
+import ./fold { Fold }
 import ./length { LengthSettings }
+import ./number_field { NumberField }
 
 pub view SeedSettings() {
   <section class="stack">
