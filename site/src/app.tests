@@ -58,13 +58,6 @@ test "every repeat on show multiplies up to the stitch count, even in a locked b
   }
 }
 
-test "a stitch count that can't be used leaves the scarf alone" {
-  tab = open_tab("/")
-  before = pictures(tab)
-  enter(tab, "Stitches around", each("31", "241", "", "-96", "96.5"))
-  expect pictures(tab) == before
-}
-
 test "every view fits a phone, even with the widest charts" {
   tab = open_tab("/")
   tab.resize(360, 740)
@@ -73,13 +66,6 @@ test "every view fits a phone, even with the widest charts" {
     tab.click(name)
     expect not tab.overflows_horizontally(css("html"))
   }
-}
-
-test "an awkward stitch count is knitted, and an easier one is offered" {
-  tab = open_tab("/")
-  enter(tab, "Stitches around", "119")
-  tab.click("Use 120")
-  expect tab.value("Stitches around") == "120" and not tab.is_visible("Use 120")
 }
 
 test "random use doesn't break the page" {

@@ -3,6 +3,7 @@ import test_tabs { BrowserTab, css, open_tab, wait }
 import ./gauge { Density, OwnGauge }
 import ./helpers/browsing { enter, link_to, open_design, pictures, saved_design }
 import ./helpers/designs { unusual_design }
+import ./helpers/entries { number_entries, running_entries }
 import ./yarns { Colorway, Yarn }
 
 with test_tabs
@@ -208,24 +209,6 @@ test "Undo brings back a seed that she typed earlier" {
   expect tab.value("Seed") == "Mine"
 }
 
-// Each field, with two things to enter in it. A number only counts once it's finished.
-const number_entries = [
-  ("Stitches around", "48", "60"),
-  ("Stitches to 10 cm", "22.5", ""),
-  ("Rounds to 10 cm", "", "30"),
-  ("Meters in a ball", "100", "200"),
-  ("Length in cm", "", "180"),
-  ("Meters you have of yarn B", "0", ""),
-]
-
-const running_entries = [
-  ("Seed", "Mine", "Yours"),
-  ("Yarn weight", "Sport", "Bulky"),
-  ("Longest float", "9", "11"),
-  ("Name of yarn C", "Sea", "Lake"),
-  ("Color of yarn C", "#112233", "#445566"),
-]
-
 test "Undo and Redo stop at every entry that she finished, in any field" {
   set_time_limit(120s)
   tab = open_design(unusual_design())
@@ -246,57 +229,6 @@ test "Undo and Redo stop at every entry that she finished, in any field" {
   for later in designs[1..] {
     tab.click("Redo")
     expect saved_design(tab) == later
-  }
-}
-
-test "Ctrl+Z after a slip in the seed brings back the bands that she'd chosen" {
-  tab = open_design(unusual_design())
-  tab.press_in("Seed", "x")
-  expect saved_design(tab) != unusual_design()
-  tab.press("ctrl+z")
-  expect tab.value("Seed") == "Wasdale" and saved_design(tab) == unusual_design()
-}
-
-test "the keys undo and redo the whole design, from any field that changes it as she goes" {
-  set_time_limit(120s)
-  (field, text, _) = each(running_entries)
-  tab = open_design(unusual_design())
-  tab.click("Lock band 1")
-  before = (saved_design(tab), tab.value(field))
-  tab.type(field, text)
-  after = (saved_design(tab), tab.value(field))
-  tab.press_in(field, "ctrl+z")
-  expect (saved_design(tab), tab.value(field)) == before and before.0 != after.0
-  tab.press_in(field, "ctrl+shift+z")
-  expect (saved_design(tab), tab.value(field)) == after
-}
-
-test "Ctrl+Z in a half-typed number takes back the typing, and not her last change" {
-  set_time_limit(120s)
-  (field, _, _) = each(number_entries)
-  tab = open_design(unusual_design())
-  tab.click("Lock band 1")
-  (before, shown) = (saved_design(tab), tab.value(field))
-  tab.press_in(field, "9")
-  expect tab.value(field) != shown
-  tab.press("ctrl+z")
-  expect tab.value(field) == shown and saved_design(tab) == before
-}
-
-test "whatever she entered last, the keys in a number's field change nothing but that field" {
-  set_time_limit(120s)
-  (number, _, _) = each(number_entries)
-  others = (number_entries[..] + running_entries).filter(entry => entry.0 != number)
-  tab = open_design(unusual_design())
-  for (field, text, _) in others {
-    tab.type(field, text)
-    tab.focus(number)
-    before = (saved_design(tab), others.map(other => tab.value(other.0)))
-    for keys in ["ctrl+z", "ctrl+shift+z"] {
-      tab.press(keys)
-      expect (saved_design(tab), others.map(other => tab.value(other.0))) == before
-      expect tab.is_focused(number)
-    }
   }
 }
 

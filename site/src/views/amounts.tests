@@ -7,13 +7,13 @@ import ../helpers/designs { unusual_design }
 
 with test_tabs
 
-fn open_amounts() -> BrowserTab {
+pub fn open_amounts() -> BrowserTab {
   tab = open_tab("/")
   tab.click("Yarn you have")
   tab
 }
 
-fn marks(tab: BrowserTab) -> List<Text> { tab.texts(css(".amounts small")) }
+pub fn marks(tab: BrowserTab) -> List<Text> { tab.texts(css(".amounts small")) }
 
 test "the basket marks what's short, and the pattern has her buy just the rest" {
   set_time_limit(120s)
@@ -131,22 +131,6 @@ test "once she folds her amounts away they stay so, and the basket still marks w
   tab.click("Yarn you have")
   tab.type("Yarn weight", "Aran")
   expect not tab.is_visible("Meters you have of yarn B") and tab.is_visible("1 short")
-}
-
-test "a press that has her amount refused recolors nothing, and the next uses the one that's shown" {
-  set_time_limit(120s)
-  (tab, field) = (open_amounts(), "Meters you have of yarn B")
-  before = pictures(tab)
-  tab.type(field, "100.5")
-  tab.click("Make my yarn last")
-  expect tab.has_text(css("#notices"), field) and not tab.screen().contains("No yarn is short")
-
-  enter(tab, field, "100")
-  tab.type(field, "300.5")
-  tab.click("Make my yarn last")
-  expect pictures(tab) == before and marks(tab)[1] == "128 m short"
-  tab.click("Make my yarn last")
-  expect tab.is_visible("Changed 3 bands. No yarn is short.") and marks(tab)[1] == "needs 94 m"
 }
 
 test "with 143 m of each, B stays short, and with 145 m no yarn does" {

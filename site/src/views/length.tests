@@ -6,7 +6,7 @@ import ../valley { Look }
 
 with test_tabs
 
-fn open_length(locked: [Int] = []) -> BrowserTab {
+pub fn open_length(locked: [Int] = []) -> BrowserTab {
   tab = open_tab("/")
   tab.click("Your length")
   for number in locked { tab.click("Lock band {number}") }
@@ -15,7 +15,7 @@ fn open_length(locked: [Int] = []) -> BrowserTab {
 }
 
 // She presses the button without entering the length first.
-fn fit_to(tab: BrowserTab, length_cm: Int) {
+pub fn fit_to(tab: BrowserTab, length_cm: Int) {
   tab.type("Length in cm", "{length_cm}")
   tab.click("Fit to length")
 }
@@ -79,36 +79,8 @@ test "with no length, the button asks for one" {
   expect tab.is_visible("Give a length first.") and tab.is_disabled("Undo")
 }
 
-fn length_and_bands(tab: BrowserTab) -> (Text, Int) {
+pub fn length_and_bands(tab: BrowserTab) -> (Text, Int) {
   (tab.texts(css(".sizes dd"))[0], saved_bands(tab).size)
-}
-
-test "a press that has her number refused fits nothing, and the next uses the length that's shown" {
-  set_time_limit(120s)
-  (field, text, is_by_tab) = each(
-    ("Length in cm", "300", false),
-    ("Length in cm", "182.5", false),
-    ("Length in cm", "300", true),
-    ("Rounds to 10 cm", "32.3", false),
-  )
-  tab = open_length()
-  tab.click("Your swatch")
-  enter(tab, "Length in cm", "120")
-  tab.type(field, text)
-  if is_by_tab {
-    for key in ["tab", "enter"] { tab.press(key) }
-  } else {
-    tab.click("Fit to length")
-  }
-
-  expect length_and_bands(tab) == ("146 cm (58 in)", 17)
-  expect tab.has_text(css("#notices"), field) and not tab.screen().contains("The scarf is now")
-  tab.click("Fit to length")
-  expect length_and_bands(tab) == ("118 cm (46 in)", 13)
-    and tab.screen().contains("The scarf is now")
-  tab.click("Undo")
-  fit_to(tab, 182)
-  expect length_and_bands(tab) == ("183 cm (72 in)", 21)
 }
 
 test "the first valley gains these four bands at 180 cm, and loses these five at 100 cm" {

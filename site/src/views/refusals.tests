@@ -1,65 +1,57 @@
 import test_tabs { BrowserTab, css, open_tab }
 import ../design { Design }
-import ../helpers/browsing { enter, link_from, link_to, turn_band, turned_bands }
+import ../helpers/browsing { enter, link_from, link_to, pictures }
+import ./amounts { marks, open_amounts }
+import ./length { fit_to, length_and_bands, open_length }
 
 with test_tabs
 
-fn is_wasdale_with_turned_boats(tab: BrowserTab) -> Bool {
-  tab.value("Seed") == "Wasdale"
-    and turned_bands(tab) == ["3 Boats"]
-    and tab.texts(css(":is(#band-4, #band-8) strong")) == ["Hills", "Path"]
-}
-
-test "Undo and Redo in the count leave her seed, her bands and the focus" {
+test "a press that has her number refused fits nothing, and the next uses the length that's shown" {
   set_time_limit(120s)
-  tab = open_tab("/")
-  tab.type("Seed", "Wasdale")
-  turn_band(tab, 3)
-  tab.click("Stitches around")
-  tab.press("up")
-  for keys in ["ctrl+z", "ctrl+shift+z"] {
-    for _ in 0..5 {
-      tab.press(keys)
-      expect is_wasdale_with_turned_boats(tab) and tab.is_focused("Stitches around")
-    }
+  (field, text, is_by_tab) = each(
+    ("Length in cm", "300", false),
+    ("Length in cm", "182.5", false),
+    ("Length in cm", "300", true),
+    ("Rounds to 10 cm", "32.3", false),
+  )
+  tab = open_length()
+  tab.click("Your swatch")
+  enter(tab, "Length in cm", "120")
+  tab.type(field, text)
+  if is_by_tab {
+    for key in ["tab", "enter"] { tab.press(key) }
+  } else {
+    tab.click("Fit to length")
   }
 
-  tab.reload()
-  expect is_wasdale_with_turned_boats(tab)
+  expect length_and_bands(tab) == ("146 cm (58 in)", 17)
+  expect tab.has_text(css("#notices"), field) and not tab.screen().contains("The scarf is now")
+  tab.click("Fit to length")
+  expect length_and_bands(tab) == ("118 cm (46 in)", 13)
+    and tab.screen().contains("The scarf is now")
+  tab.click("Undo")
+  fit_to(tab, 182)
+  expect length_and_bands(tab) == ("183 cm (72 in)", 21)
 }
 
-test "Undo in a number's field leaves a yarn's new name, and takes back her typing there" {
+test "a press that has her amount refused recolors nothing, and the next uses the one that's shown" {
   set_time_limit(120s)
-  tab = open_tab("/")
-  tab.type("Name of yarn A", "Cream")
-  tab.click("Yarn you have")
-  tab.click("Meters you have of yarn B")
-  tab.press("ctrl+z")
-  expect tab.value("Name of yarn A") == "Cream"
-  tab.type("Stitches around", "100")
-  tab.press("ctrl+z")
-  expect tab.value("Stitches around") == "96" and tab.value("Name of yarn A") == "Cream"
-  tab.press("ctrl+shift+z")
-  expect tab.value("Stitches around") == "100"
-}
+  (tab, field) = (open_amounts(), "Meters you have of yarn B")
+  before = pictures(tab)
+  tab.type(field, "100.5")
+  tab.click("Make my yarn last")
+  expect tab.has_text(css("#notices"), field) and not tab.screen().contains("No yarn is short")
 
-test "dragging a number toward the seed doesn't let Undo in its field change the seed" {
-  set_time_limit(120s)
-  tab = open_tab("/")
-  tab.press_in("Stitches around", "ctrl+a")
-  tab.point_at("Stitches around", 18.0, 16.0)
-  tab.pointer_down()
-  for x in [120.0, 130.0] { tab.point_at("Seed", x, 16.0) }
-
-  tab.pointer_up()
-  seed = tab.value("Seed")
-  tab.press_in("Stitches around", "ctrl+z")
-  expect tab.value("Seed") == seed
+  enter(tab, field, "100")
+  tab.type(field, "300.5")
+  tab.click("Make my yarn last")
+  expect pictures(tab) == before and marks(tab)[1] == "128 m short"
+  tab.click("Make my yarn last")
+  expect tab.is_visible("Changed 3 bands. No yarn is short.") and marks(tab)[1] == "needs 94 m"
 }
 
 fn open_at_120_cm() -> BrowserTab {
-  tab = open_tab("/")
-  tab.click("Your length")
+  tab = open_length()
   enter(tab, "Length in cm", "120")
   tab
 }

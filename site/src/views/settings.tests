@@ -1,17 +1,14 @@
 import test_tabs { BrowserTab, css, open_tab }
-import ../helpers/browsing { column, enter, open_design, saved_design }
+import ../helpers/browsing { column, enter, open_design }
 import ../helpers/designs { unusual_design }
 
 with test_tabs
 
-test "a click straight after typing a stitch count lands on what she aimed at" {
+test "an awkward stitch count is knitted, and an easier one is offered" {
   tab = open_tab("/")
-  tab.resize(1400, 1000)
-  tab.type("Stitches around", "97")
-  tab.point_at(css(".colorways button", text: "Nordic"), 20.0, 10.0)
-  tab.pointer_down()
-  tab.pointer_up()
-  expect tab.value("Stitches around") == "97" and tab.value("Name of yarn A") == "Snow"
+  enter(tab, "Stitches around", "119")
+  tab.click("Use 120")
+  expect tab.value("Stitches around") == "120" and not tab.is_visible("Use 120")
 }
 
 // The count is taken as she presses on something else, which has to be there when she lets go.
@@ -26,53 +23,6 @@ test "no stitch count moves a button or a field" {
     enter(tab, "Stitches around", "{count}")
     expect tab.bounding_boxes(controls) == before
   }
-}
-
-// `set_printing` wouldn't do. Its styles hide the fields, which ends an entry as real printing
-// doesn't.
-fn print_from_browser(tab: BrowserTab) -> Text {
-  tab.fire_event(css("body"), "beforeprint")
-  tab.texts(css(".pattern"))[0]
-}
-
-test "the browser's own Print takes a count that's typed but not entered" {
-  tab = open_tab("/")
-  tab.click("Pattern")
-  tab.type("Stitches around", "120")
-  expect print_from_browser(tab).contains("cast on 120 stitches")
-}
-
-test "whatever she's typing, the browser prints what it would once she had left the field" {
-  set_time_limit(120s)
-  (field, text) = each(
-    ("Stitches around", "120"),
-    ("Stitches around", "12"),
-    ("Stitches around", ""),
-    ("Stitches to 10 cm", "22.5"),
-    ("Stitches to 10 cm", "2"),
-    ("Rounds to 10 cm", ""),
-    ("Meters in a ball", "100"),
-    ("Meters you have of yarn A", "5"),
-    ("Length in cm", "200"),
-    ("Seed", "Mine"),
-    ("Longest float", "9"),
-    ("Name of yarn A", "Sea"),
-  )
-  tab = open_design(unusual_design())
-  tab.click("Pattern")
-  tab.type(field, text)
-  printed = print_from_browser(tab)
-  tab.focus("Print pattern")
-  expect printed == print_from_browser(tab)
-}
-
-test "after printing, she can type over the count to get back the one that she had" {
-  tab = open_design(unusual_design())
-  tab.type("Stitches around", "48")
-  tab.fire_event(css("body"), "beforeprint")
-  for key in ["backspace", "3", "tab"] { tab.press(key) }
-
-  expect tab.value("Stitches around") == "43" and saved_design(tab) == unusual_design()
 }
 
 fn length_and_width(tab: BrowserTab) -> List<Text> {
@@ -123,33 +73,4 @@ test "the swatch is folded away until it's wanted, and its blanks show the weigh
   for meters in ["100", ""] { enter(tab, "Meters in a ball", meters) }
 
   expect tab.is_visible("Meters in a ball")
-}
-
-// Each number that she may leave blank, with its least and most, and some that are refused.
-const optional_numbers: List<(Text, List<Text>, List<Text>)> = [
-  ("Stitches to 10 cm", ["10", "50"], ["9.5", "50.5", "22.3"]),
-  ("Rounds to 10 cm", ["10", "50"], ["9.5", "50.5", "22.3"]),
-  ("Meters in a ball", ["10", "2000"], ["9", "2001", "100.5"]),
-  ("Length in cm", ["60", "250"], ["59", "251", "100.5"]),
-  ("Meters you have of yarn B", ["0", "9999"], ["-1", "10000", "7.5"]),
-]
-
-test "a number of her own takes its whole range and a blank, and nothing else" {
-  set_time_limit(120s)
-  (field, taken, refused) = each(optional_numbers)
-  tab = open_design(unusual_design())
-  for text in refused {
-    enter(tab, field, text)
-    tab.focus("Copy link")
-    expect saved_design(tab) == unusual_design() and tab.value(field) != text
-  }
-
-  for text in taken + [""] {
-    enter(tab, field, text)
-    tab.reload()
-
-    // A fold that has no figures left is closed again.
-    if field == "Length in cm" and text == "" { tab.click("Your length") }
-    expect tab.value(field) == text
-  }
 }
