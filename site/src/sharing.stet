@@ -6,6 +6,8 @@ import router
 import widgets/dialog
 import widgets/toasts
 import ./design { Design }
+import ./notice
+import ./saves
 import ./workbench
 
 const prefix = "valley-"
@@ -30,8 +32,8 @@ task open_link {
 
   fragment = router.fragment()
   if decode(fragment.strip_prefix(prefix) else return) is some(shared) {
-    @offered = if workbench.is_saved and shared != workbench.current { shared } else { none }
-    if @offered is none { workbench.open_unasked(shared) }
+    @offered = if saves.own_design is some(own) and shared != own { shared } else { none }
+    if @offered is none { open_unasked(shared) }
   } else {
     toasts.show("That link is damaged, so its valley couldn't be opened.", kind: :error)
   }
@@ -41,6 +43,13 @@ task open_link {
 }
 
 fn decode(code: Str) -> Design? { Design.from_json(try codec.from_base64(code)?.utf8_lossy()) }
+
+// She may have only just arrived, so this leaves any notice for her to read.
+fn open_unasked(shared: Design) {
+  had_notice = notice.is_shown
+  workbench.change(it => it = copy shared)
+  if had_notice { notice.keep_up() }
+}
 
 fn accept_offer() {
   shared = @offered.take() else return

@@ -1,23 +1,11 @@
-import json
-import test_tabs { BrowserTab, css, open_tab, wait }
+import test_tabs { BrowserTab, open_tab }
 import ./gauge { Density, OwnGauge }
-import ./helpers/browsing { enter, link_to, open_design, pictures, saved_design }
+import ./helpers/browsing { enter, open_design, pictures, saved_design }
 import ./helpers/designs { unusual_design }
 import ./helpers/entries { number_entries, running_entries }
 import ./yarns { Colorway, Yarn }
 
 with test_tabs
-
-test "the design is still there after a reload" {
-  tab = open_tab("/")
-  tab.click("Nordic")
-  tab.click("Lock band 3")
-  tab.click("New valley")
-  enter(tab, "Stitches around", "110")
-  before = pictures(tab)
-  tab.reload()
-  expect pictures(tab) == before and tab.attribute("Lock band 3", "aria-pressed") == "true"
-}
 
 test "a burst of typing is undone in one step, and each click in its own" {
   tab = open_tab("/")
@@ -44,25 +32,6 @@ test "two tabs share one design, and neither can undo the other's work" {
   other.click("New valley")
   expect pictures(one) == pictures(other) and one.is_disabled("Undo")
   expect other.attribute("Lock band 2", "aria-pressed") == "true"
-}
-
-test "a saved design that breaks a rule is set aside" {
-  (good, bad) =
-    each((`"limit":7`, `"limit":1`), (`"id":3`, `"id":2`), (`"background":"b"`, `"background":"h"`))
-  tab = open_tab("/")
-  first = pictures(tab)
-  tab.click("Folk")
-  tab.store(:unsent, "design", tab.stored(:unsent, "design")?.replace(good, bad))
-  tab.reload()
-  expect pictures(tab) == first
-}
-
-test "the page still works when nothing can be saved" {
-  tab = open_tab("/")
-  tab.set_storage_full(true)
-  tab.click("Lock band 17")
-  tab.click("Lock band 16")
-  expect tab.count(css(".band.locked")) == 2
 }
 
 type Control =
@@ -185,13 +154,6 @@ test "a control saves its own edit and no other, which Undo and Redo take back a
   expect saved_design(tab) == wanted
 }
 
-test "the fields show the settings that were saved" {
-  tab = open_design(unusual_design())
-  tab.reload()
-  expect tab.value("Stitches around") == "43" and tab.value("Yarn weight") == "aran"
-  expect tab.value("Longest float") == "5" and tab.texts(css("output")) == ["5 stitches"]
-}
-
 test "undoing a yarn's new color leaves its new name" {
   tab = open_design(unusual_design())
   tab.type("Name of yarn C", "Sea")
@@ -230,99 +192,4 @@ test "Undo and Redo stop at every entry that she finished, in any field" {
     tab.click("Redo")
     expect saved_design(tab) == later
   }
-}
-
-// A test can't kill the browser, so this looks for the design in the area that outlasts that.
-test "the design is kept where a crash can't take it" {
-  tab = open_tab("/")
-  tab.type("Seed", "Mine")
-  expect tab.stored(:unsent, "design") == json.encode(Design("Mine"))
-}
-
-const notice = "Your saved design couldn't be read, so another valley is shown in its place."
-
-test "a saved design that was cut short gets a notice, until she changes something" {
-  set_time_limit(120s)
-  tab = open_tab("/")
-  first = pictures(tab)
-  expect not tab.is_visible(notice)
-  tab.click("Lock band 2")
-  tab.store(:unsent, "design", tab.stored(:unsent, "design")?.first_bytes(200), is_heard: false)
-  tab.reload()
-  expect pictures(tab) == first and tab.count(css(".locked")) == 0 and tab.is_visible(notice)
-  wait(1m)
-  expect tab.is_visible(notice)
-  tab.click("Lock band 3")
-  expect not tab.is_visible(notice)
-  tab.reload()
-  expect not tab.is_visible(notice)
-}
-
-table Save       | text: Text? {
-  missing        | none
-  sound          | json.encode(unusual_design())
-  cut_short      | json.encode(unusual_design()).first_bytes(200)
-  against_a_rule | json.encode(unusual_design()).replace(`"limit":5`, `"limit":1`)
-}
-
-fn open_saves(latest: Save, earlier: Save = :missing, address: Str = "/") -> BrowserTab {
-  tab = open_tab("/")
-  tab.store(:unsent, "design", latest.text)
-  tab.store(:local, "design", earlier.text)
-  tab.close()
-  open_tab(address)
-}
-
-test "there's a notice just when her newest save can't be read, until she dismisses it" {
-  set_time_limit(120s)
-  (latest, older) = (each(Save.all), each(Save.missing, Save.sound, Save.cut_short))
-  tab = open_saves(latest, older)
-  newest = if latest == :missing { older } else { latest }
-  expect tab.is_visible(notice) == (newest is :cut_short | :against_a_rule)
-  if not tab.is_visible(notice) { return }
-
-  seed = tab.value("Seed")
-  tab.click("Dismiss")
-  expect not tab.is_visible(notice) and tab.is_disabled("Undo")
-  tab.reload()
-  expect not tab.is_visible(notice) and tab.value("Seed") == seed
-  expect tab.stored(:unsent, "design") == latest.text
-
-  // A later loss gets a notice of its own, once the tab no longer holds her design.
-  tab.click("Lock band 1")
-  tab.store(:unsent, "design", "")
-  expect not tab.is_visible(notice) and tab.attribute("Lock band 1", "aria-pressed") == "true"
-  tab.reload()
-  expect tab.is_visible(notice)
-}
-
-test "the notice is shown even if she arrives by a link, which takes her design's place" {
-  set_time_limit(120s)
-  tab = open_saves(:cut_short, address: link_to(unusual_design()))
-  expect saved_design(tab) == unusual_design() and tab.is_visible(notice)
-  tab.click(each("OK", "Lock band 1", "Undo"))
-  expect not tab.is_visible(notice)
-  tab.store(:unsent, "design", Save.cut_short.text)
-  tab.reload()
-  expect tab.is_visible(notice)
-}
-
-test "the notice goes from every tab, and even when nothing can be saved" {
-  set_time_limit(120s)
-  (one, other) = (open_saves(:cut_short), open_tab("/"))
-  expect one.is_visible(notice) and other.is_visible(notice)
-  is_full = each(false, true)
-  one.set_storage_full(is_full)
-  one.click(each("OK", "Lock band 17"))
-  expect not one.is_visible(notice) and other.is_visible(notice) == is_full
-}
-
-test "the notice isn't printed, and outlasts whatever doesn't change the design" {
-  tab = open_saves(:cut_short)
-  for button in ["Pattern", "Black and white", "Dale", "Recolor", "Copy link"] { tab.click(button) }
-
-  tab.set_printing(true)
-  expect not tab.is_visible(notice) and tab.is_visible(css("#chart-1"))
-  tab.set_printing(false)
-  expect tab.is_visible(notice)
 }

@@ -1,5 +1,6 @@
 // How much she has of each yarn, and whether that's enough.
 import widgets/toasts
+import ../current_scarf
 import ../workbench
 import ../yarns { Amount, Letter, Yarn, letters_in }
 import ./fold { Fold }
@@ -8,7 +9,7 @@ import ./refusals { follows_refusal }
 
 pub view Amounts() {
   live basket = workbench.current.basket
-  live short = workbench.estimates.count(line => line.short() > 0)
+  live short = current_scarf.estimates.count(line => line.short() > 0)
 
   <Fold
     title="Yarn you have"
@@ -27,7 +28,7 @@ pub view Amounts() {
 }
 
 view AmountRow(letter: Letter, yarn: Yarn) {
-  live line = workbench.estimates.first_where(it => it.letter == letter)
+  live line = current_scarf.estimates.first_where(it => it.letter == letter)
   live short = @line?.short() else 0
 
   fn give(amount: Amount?) {
@@ -64,7 +65,7 @@ fn make_yarn_last() {
     "Changed {changed.with_noun("band", "bands")}."
   }
 
-  still_short = workbench.estimates
+  still_short = current_scarf.estimates
     .filter(line => line.short() > 0)
     .map(line => "{line.letter.capital()} is still {line.short().with_commas()} m short.")
   if still_short.is_empty() {

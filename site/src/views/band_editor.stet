@@ -1,6 +1,7 @@
 // A small form for choosing one band's motif and yarns by hand, and the way that it faces.
 import icons { Icon }
 import widgets/menus
+import ../current_scarf
 import ../motifs { Motif }
 import ../scarf { KnitBand }
 import ../valley { Look }
@@ -53,7 +54,7 @@ pub view BandEditor(band: KnitBand) {
       />
     }
     <button
-      disabled={workbench.bands.size == 1}
+      disabled={current_scarf.bands.size == 1}
       on.click={
         menus.close_popover()
         workbench.change(it => it.remove_band(band.id))

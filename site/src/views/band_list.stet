@@ -2,6 +2,7 @@
 import icons { Icon }
 import extra/sortable { Sortable }
 import widgets/menus
+import ../current_scarf
 import ../design { most_bands }
 import ../scarf { KnitBand }
 import ../workbench
@@ -9,7 +10,7 @@ import ./band_editor { BandEditor }
 import ./swatch { Swatch }
 
 pub view BandList() {
-  live count = workbench.bands.size
+  live count = current_scarf.bands.size
 
   <div class="intro">
     <p class="muted">"A locked band stays as it is when you grow a new valley."</p>
@@ -24,7 +25,7 @@ pub view BandList() {
   <Sortable
     class="bands"
     label="Bands"
-    items={workbench.bands.reversed()}
+    items={current_scarf.bands.reversed()}
     id={band => band.id}
     name={band => "band {band.number}, {band.look.motif.label}"}
     on.move={workbench.change(it => it.move_band(value.id, it.bands.size - 1 - value.to.index))}

@@ -1,4 +1,5 @@
 // The finished scarf, hung over a rail.
+import ../current_scarf
 import ../estimate { tassels }
 import ../gauge { show_size }
 import ../paths { Span }
@@ -8,15 +9,15 @@ const fringe_length = 20
 
 pub view Preview() {
   var degrees = 0
-  live meters = workbench.estimates.sum(it => it.meters)
+  live meters = current_scarf.estimates.sum(it => it.meters)
 
   <Hanging degrees={@degrees}/>
   <label class="turn">
     "Turn the tube" <input type="range" min="0" max="360" value={edit @degrees}/>
   </label>
   <dl class="sizes">
-    <dt>"Length"</dt><dd>{show_size(workbench.length_mm)}</dd>
-    <dt>"Width, flat"</dt><dd>{show_size(workbench.width_mm)}</dd>
+    <dt>"Length"</dt><dd>{show_size(current_scarf.length_mm)}</dd>
+    <dt>"Width, flat"</dt><dd>{show_size(current_scarf.width_mm)}</dd>
     <dt>"Yarn"</dt><dd>"about {@meters.with_commas()} m"</dd>
   </dl>
 }
@@ -26,7 +27,7 @@ pub view Hanging(degrees: Int = 0) {
   around = workbench.current.stitch_count
   width = around / 2
   from = around * degrees / 360
-  height = workbench.rounds + fringe_length
+  height = current_scarf.rounds + fringe_length
   spread = min(0.62 * F64(width), 0.16 * F64(height))
   (left, whole_width) = (-spread - 6.0, F64(width) + 2.0 * spread + 12.0)
 
@@ -43,11 +44,11 @@ pub view Hanging(degrees: Int = 0) {
 }
 
 view End(span: Span, lean: F64) {
-  rounds = workbench.rounds
+  rounds = current_scarf.rounds
 
   <g class="end-of-scarf" transform="matrix(1 0 {lean} 1 0 0)">
     <Fringe width={span.count} top={rounds}/>
-    for band in workbench.bands.reversed() {
+    for band in current_scarf.bands.reversed() {
       height = band.fabric.rows.size
       <g transform="translate(0 {rounds + 1 - band.first_round - height})">
         // Each band reaches a little under the next, so that no hairline shows between them.
@@ -63,7 +64,7 @@ view Fringe(width: Int, top: Int) {
   design = workbench.current
   count = tassels(design.stitch_count)
 
-  <g class="fringe" stroke={design.basket[workbench.bands[0].first_yarn()].color}>
+  <g class="fringe" stroke={design.basket[current_scarf.bands[0].first_yarn()].color}>
     for tassel in 0..count {
       x = (F64(tassel) + 0.5) * F64(width) / F64(count)
       for strand in 0..3 {

@@ -1,4 +1,5 @@
 // The floats behind each band, as if the fabric were glass.
+import ../current_scarf
 import ../floats { trace_floats }
 import ../paths
 import ../scarf { KnitBand }
@@ -16,20 +17,20 @@ pub view Inside() {
       if @has_accents { <MendedReport/> } else { <UnmendedReport/> }
     </p>
   </div>
-  for band in workbench.bands.reversed() { <Strands band={band} has_accents={@has_accents}/> }
+  for band in current_scarf.bands.reversed() { <Strands band={band} has_accents={@has_accents}/> }
 }
 
 view MendedReport() {
   live in_motifs =
-    workbench.bands.sum(band => band.fabric.count(it => it.is_accent and it.is_motif))
-  live in_all = workbench.bands.sum(band => band.fabric.count(it => it.is_accent))
+    current_scarf.bands.sum(band => band.fabric.count(it => it.is_accent and it.is_motif))
+  live in_all = current_scarf.bands.sum(band => band.fabric.count(it => it.is_accent))
 
   "The rings are accents. Each half of the scarf has {(@in_all - @in_motifs).with_commas()} in the background, and {@in_motifs.with_commas()} where a motif itself is too wide. "
   "The dashed line is the join. Switch the accents off to see what they prevent."
 }
 
 view UnmendedReport() {
-  live snagging = workbench.bands.sum(band => {
+  live snagging = current_scarf.bands.sum(band => {
     trace_floats(band.fabric.as_drawn(), band.fabric.stitch_count)
       .count(float => float.length > band.fabric.limit)
   })

@@ -1,5 +1,6 @@
 // The length that she wants, and the button that fits the scarf to it.
 import widgets/toasts
+import ../current_scarf
 import ../design { Obstacle }
 import ../gauge { show_size }
 import ../workbench
@@ -39,12 +40,12 @@ fn fit_to_length() {
 
   before = workbench.current
   workbench.change(it => it.fit_to_length())
-  size = show_size(workbench.length_mm)
+  size = show_size(current_scarf.length_mm)
   if workbench.current == before {
     toasts.show("The scarf already fits, at {size}.")
   } else {
     toasts.show(
-      "The scarf is now {size}, with {workbench.bands.size.with_noun("band", "bands")}.",
+      "The scarf is now {size}, with {current_scarf.bands.size.with_noun("band", "bands")}.",
       kind: :success,
     )
   }

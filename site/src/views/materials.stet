@@ -1,6 +1,7 @@
 // How much of each yarn to buy.
 import fields
 import extra/data_table
+import ../current_scarf
 import ../estimate { spare_percent }
 import ../workbench
 import ../yarns { Letter }
@@ -12,7 +13,7 @@ Line is fields.Fields
 pub view Materials() {
   live design = workbench.current
   live own = @design.own_gauge
-  live lines = workbench.estimates.map(it => {
+  live lines = current_scarf.estimates.map(it => {
     Line {
       yarn: it.letter,
       stitches: it.stitches,

@@ -1,4 +1,5 @@
 // The pattern, as it's printed.
+import ../current_scarf
 import ../estimate { tassels }
 import ../gauge { show_size }
 import ../scarf { yarns_to_cut }
@@ -28,10 +29,10 @@ pub view Pattern() {
       "Read every round from right to left, and from the bottom up. A ring marks an accent: knit it in the color of its square, like any other stitch."
     </p>
     <div class="charts">
-      for at, band in workbench.bands {
+      for at, band in current_scarf.bands {
         <Chart
           band={band}
-          to_cut={yarns_to_cut(workbench.bands, at)}
+          to_cut={yarns_to_cut(current_scarf.bands, at)}
           is_monochrome={@is_monochrome}
           is_written={@is_written}
         />
@@ -44,7 +45,7 @@ view Cover() {
   <div class="cover">
     <div>
       <hgroup>
-        <h2>{workbench.title}</h2>
+        <h2>{current_scarf.title}</h2>
         <p>"A valley to knit: a tubular scarf in stranded colorwork"</p>
       </hgroup>
       <Facts/>
@@ -61,8 +62,8 @@ view Facts() {
   source = gauge_source(design.own_gauge.stitches is not none, design.own_gauge.rounds is not none)
 
   <dl class="facts">
-    <dt>"Width, flat"</dt><dd>{show_size(workbench.width_mm)}</dd>
-    <dt>"Length"</dt><dd>{show_size(workbench.length_mm)}</dd>
+    <dt>"Width, flat"</dt><dd>{show_size(current_scarf.width_mm)}</dd>
+    <dt>"Length"</dt><dd>{show_size(current_scarf.length_mm)}</dd>
     <dt>"Weight"</dt><dd>"{weight.label}, on about {weight.needle} needles"</dd>
     <dt>"Gauge"</dt>
     <dd>"{gauge.stitches} sts and {gauge.rounds} rounds to 10 cm{source}"</dd>
@@ -78,15 +79,15 @@ table gauge_source(has_stitches: Bool, has_rounds: Bool) -> Str {
 
 view Steps() {
   design = workbench.current
-  first = workbench.bands[0].first_yarn().capital()
-  last = workbench.bands[workbench.bands.size - 1].last_yarn().capital()
+  first = current_scarf.bands[0].first_yarn().capital()
+  last = current_scarf.bands[current_scarf.bands.size - 1].last_yarn().capital()
 
   <ol class="steps">
     <li>
       "With {first}, cast on {design.stitch_count} stitches. Place a marker, and join without twisting."
     </li>
     <li>
-      "Knit the charts in order, as rounds 1 to {workbench.rounds}. Carry the resting yarn loosely behind. It never passes more than {design.limit} stitches."
+      "Knit the charts in order, as rounds 1 to {current_scarf.rounds}. Carry the resting yarn loosely behind. It never passes more than {design.limit} stitches."
     </li>
     <li>
       "Don't carry a yarn behind a round in one color. Leave it at the marker, and twist it in there on every round until you take it up. Leave a 15 cm tail when you join a yarn, and when a chart says to cut one."

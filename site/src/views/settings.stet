@@ -2,6 +2,7 @@
 import icons { Icon }
 import ../fit
 import ../gauge { Density, OwnGauge, Weight }
+import ../names
 import ../workbench
 import ./fold { Fold }
 import ./length { LengthSettings }
@@ -20,10 +21,15 @@ pub view SeedSettings() {
       />
       <small>"Any word grows a valley. Try a name."</small>
     </label>
-    <button class="primary" on.click={workbench.new_valley()}>
+    <button class="primary" on.click={new_valley()}>
       <Icon name={icons.dices}/>"New valley"
     </button>
   </section>
+}
+
+fn new_valley() {
+  seeds = names.other_than(workbench.current.seed)
+  workbench.change(it => it.reseed(seeds[Random.below(seeds.size)]))
 }
 
 pub view TubeSettings() {
