@@ -5,8 +5,8 @@ import ./design { Design }
 import ./sharing
 import ./views/band_list { BandList }
 import ./views/basket { BasketSettings }
+import ./views/floats_tab { FloatsTab }
 import ./views/hanging { Preview }
-import ./views/inside { Inside }
 import ./views/masthead { Masthead }
 import ./views/pattern { Pattern }
 import ./views/refusals
@@ -62,7 +62,7 @@ view Worktable() {
     </tabs.Tabs>
     <tabs.Panel id="views">
       if @open_view == :bands { <div class="screen-only"><BandList/></div> }
-      if @open_view == :floats { <div class="screen-only"><Inside/></div> }
+      if @open_view == :floats { <div class="screen-only"><FloatsTab/></div> }
 
       // The pattern is always there, so that it's what the browser prints from any tab.
       <div class.paper-only={@open_view != :pattern}><Pattern/></div>

@@ -7,7 +7,7 @@ import ../design { most_bands }
 import ../scarf { KnitBand }
 import ../workbench
 import ./band_editor { BandEditor }
-import ./swatch { Swatch }
+import ./band_picture { BandPicture }
 
 pub view BandList() {
   live count = current_scarf.bands.size
@@ -36,7 +36,7 @@ pub view BandList() {
 
 view BandRow(band: KnitBand) {
   <div class="band" id="band-{band.number}" class.locked={band.is_locked}>
-    <Swatch band={band}/>
+    <BandPicture band={band}/>
     <span class="ordinal muted">"{band.number}"</span>
     <div class="caption">
       <div>

@@ -330,7 +330,7 @@ test "the pictures in wool and the floats show the turned chart" {
   expect in_wool != unturned
   expect corners(tab, ".preview .end-of-scarf:last-child > g:nth-child(2) path") == in_wool
   tab.click("Floats")
-  expect corners(tab, "#inside-1 path[fill='#2d5c46ff']") == in_wool
+  expect corners(tab, "#floats-1 path[fill='#2d5c46ff']") == in_wool
   tab.click("Pattern")
   expect corners(tab, "#chart-1 .squares") == in_wool
 }

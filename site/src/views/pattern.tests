@@ -45,7 +45,7 @@ test "it's the pattern that's printed, whichever tab is open" {
   expect tab.is_visible("New valley") and not tab.is_visible(css("#chart-1"))
   tab.set_printing(true)
   expect tab.is_visible(css("#chart-1")) and tab.is_visible(css(".materials"))
-  expect not tab.is_visible("New valley") and not tab.is_visible(css("#band-1, #inside-1"))
+  expect not tab.is_visible("New valley") and not tab.is_visible(css("#band-1, #floats-1"))
 }
 
 test "a scarf that begins with hills is cast on in their yarn, and grafted in their sky's" {

@@ -4,9 +4,9 @@ import ../floats { trace_floats }
 import ../paths
 import ../scarf { KnitBand }
 import ../workbench
-import ./swatch { Frame, span_of }
+import ./band_picture { Frame, span_of }
 
-pub view Inside() {
+pub view FloatsTab() {
   var has_accents = true
 
   <div class="intro">
@@ -54,7 +54,7 @@ view Strands(band: KnitBand, has_accents: Bool) {
   live short = @found.filter(float => float.length <= @fabric.limit)
   live long = @found.filter(float => float.length > @fabric.limit)
 
-  <div class="strands" id="inside-{band.number}">
+  <div class="strands" id="floats-{band.number}">
     <Frame band={band} label="The floats behind {band.look.motif.label}">
       <g opacity="0.4">
         <rect width={@span.count} height={@fabric.rows.size} fill={band.background_color}/>

@@ -25,7 +25,7 @@ pub view Frame(band: KnitBand, label: Str, children: view()) {
   </svg>
 }
 
-pub view Swatch(band: KnitBand) {
+pub view BandPicture(band: KnitBand) {
   span = span_of(band)
   outline = paths.chevrons([Bar { x: 0, y: 0, length: span.count }], band.fabric.rows.size)
 

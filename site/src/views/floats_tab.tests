@@ -46,7 +46,7 @@ test "a float is drawn in the yarn that's resting" {
 test "with the accents off, the picture is the motif as it was drawn" {
   tab = open_one_band(:firs)
   tab.click("Floats")
-  picture = css("#inside-1 path[fill='#2d5c46ff']")
+  picture = css("#floats-1 path[fill='#2d5c46ff']")
   tab.type("Longest float", "12")
   drawn = tab.attribute(picture, "d")
   tab.type("Longest float", "5")
