@@ -3,19 +3,19 @@ import random { Rng }
 import ./coloring
 import ./motifs { Motif }
 import ./valley { Look, choose_border, staples }
-import ./yarns { Basket }
+import ./yarns { Basket, Pair }
 
-// One way to draw a motif.
-data Choice { motif: Motif, way: u8 }
-
-fn Choice.rounds(self) -> Int { @motif.rounds(@motif.shapes()[@way]) }
-
-const choices: List<Choice> = Motif.all.flat_map(
-  motif => List.filled_by(motif.shapes().size, way => Choice { motif, way: u8(way) })
+// Every style of every motif. The yarns are stand-ins, since they depend on where a band goes.
+const all_looks: List<Look> = Motif.all.flat_map(
+  motif => List.filled_by(motif.styles().size, style => Look {
+    motif,
+    style: u8(style),
+    yarns: Pair { motif: :a, background: :b },
+  })
 )
 
 // The rounds in the tallest band that there is.
-pub const tallest = choices.map(choice => choice.rounds()).max() else panic("there are motifs")
+pub const tallest = all_looks.map(look => look.rounds()).max() else panic("there are motifs")
 
 // Returns a new band of `least` to `most` rounds, and the position that it should take. A scene has
 // at least `pace` rounds if it can.
@@ -35,22 +35,26 @@ pub fn sprout(
   is_border_due = 3 * motifs.count(is_border) <= motifs.size
 
   // A border comes first if one is due, and then the scenes that the valley has least of.
-  var fitting = choices.filter(choice => least <= choice.rounds() <= most)
+  var fitting = all_looks.filter(look => least <= look.rounds() <= most)
   rng.shuffle(edit fitting)
   chosen = fitting.min_by(
-    choice => (
-      not (is_border_due and choice.motif == border),
-      is_border(choice.motif),
-      if is_border(choice.motif) { choice.motif != border } else { choice.rounds() < pace },
-      motifs.count(motif => motif == choice.motif),
-      looks.count(look => look.motif == choice.motif and look.way == choice.way),
+    candidate => (
+      not (is_border_due and candidate.motif == border),
+      is_border(candidate.motif),
+      if is_border(candidate.motif) {
+        candidate.motif != border
+      } else {
+        candidate.rounds() < pace
+      },
+      motifs.count(motif => motif == candidate.motif),
+      looks.count(look => look.motif == candidate.motif and look.style == candidate.style),
     )
   ) else panic("bands come in enough heights to reach any target")
 
   at = if is_border(chosen.motif) { border_at } else { place_scene(chosen.motif, motifs) }
   pairs = looks.map(look => look.yarns)
   yarns = coloring.pick(chosen.motif, basket, pairs[..at], edit rng, above: pairs.get(at))
-  (at, Look { motif: chosen.motif, way: chosen.way, yarns })
+  (at, Look { ..chosen, yarns })
 }
 
 fn place_border(motifs: [Motif]) -> Int {

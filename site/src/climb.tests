@@ -2,6 +2,6 @@
 test "some band fits whatever is missing" {
   expect tallest == 19
   for least in 1..=tallest {
-    expect choices.any(choice => least <= choice.rounds() <= least + 5)
+    expect all_looks.any(look => least <= look.rounds() <= least + 5)
   }
 }

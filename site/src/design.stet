@@ -155,7 +155,7 @@ spec fn keeps_landscape(after: [Band], before: [Band]) -> Bool {
     after[at].id == band.id
       and after[at].is_locked == band.is_locked
       and after[at].look.motif == band.look.motif
-      and after[at].look.way == band.look.way
+      and after[at].look.style == band.look.style
   }
 }
 

@@ -51,7 +51,7 @@ test "a band stays turned until it's regrown or gets another motif" {
   var design = Design("Eskdale")
   for id in [2, 4, 5, 7, 8] { design.toggle_turn(id) }
 
-  design.restyle(2, Look { ..design.bands[2].look, way: 1 })
+  design.restyle(2, Look { ..design.bands[2].look, style: 1 })
   design.move_band(2, 9)
   design.remove_yarn(:d)
   design.reseed(" Eskdale ")

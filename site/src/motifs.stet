@@ -30,9 +30,10 @@ pub table Motif | label: Str  | zone: Zone | is_grounded: Bool {
 
 pub type Shape = respaced(List<Text>) | stretched(Contour)
 
+// One way to draw a motif.
 pub data Style { label: Text, shape: Shape }
 
-// Each motif can be drawn in a few ways.
+// A design knows a style by its place in this list, so a new one has to go at the end.
 pub fn Motif.styles(self) -> List<Style> {
   match self {
     :trout => [

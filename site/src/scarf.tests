@@ -95,7 +95,7 @@ test "after any edits, turning a band changes no other, and turning it back rest
 test "turned firs keep to her limit across the join, with no needless accent in the motif" {
   (stitch_count, limit) = each((96, 7), (96, 9), (40, 4))
   var design = Design("Eskdale")
-  design.restyle(0, Look { ..design.bands[0].look, motif: :firs, way: 0 })
+  design.restyle(0, Look { ..design.bands[0].look, motif: :firs, style: 0 })
   design.set_stitch_count(stitch_count)
   design.set_limit(limit)
   mirror = knit_bands(design)[0].fabric.rows.map(row => row.reversed())

@@ -279,6 +279,11 @@ const before_her_figures = [
 // The same, as the page wrote it just before bands could be turned.
 const before_turning = before_her_figures.replace(`"seed"`, `"own_gauge":{},"seed"`)
 
+test "a design is written with the names that it has always had" {
+  expect json.encode(Design("Eskdale"))
+    == before_turning.replace(`"is_locked":false`, `"is_locked":false,"is_turned":false`)
+}
+
 fn hash_charts(tab: BrowserTab) -> u32 {
   charts = List.filled_by(
     17,

@@ -7,14 +7,17 @@ import ./coloring
 import ./motifs { Motif, Shape }
 import ./yarns { Basket, Pair }
 
-// What a band looks like. `way` picks one of the motif's shapes.
-pub data Look { motif: Motif, way: u8, yarns: Pair }
-pub Look is Json
+// What a band looks like. `style` is a place in the motif's list of styles.
+pub data Look { motif: Motif, style: u8, yarns: Pair }
+
+// Saves and links have always called the style "way".
+pub Look is Json { style as "way" }
 
 pub fn Look.shape(self) -> Shape {
-  claim if @motif.shapes().get(@way) is some(chosen) { result == chosen }
+  claim if @motif.shapes().get(@style) is some(chosen) { result == chosen }
 
-  @motif.shapes()[@way % @motif.shapes().size]
+  shapes = @motif.shapes()
+  shapes[@style % shapes.size]
 }
 
 pub fn Look.rounds(self) -> Int { @motif.rounds(@shape()) }
@@ -31,7 +34,7 @@ pub fn grow(seed: Str, count: Size, basket: Basket) -> List<Look> {
 
   var rng = dice(seed, 0), paint = dice(seed, 1), looks = List<Look>()
   climb = choose_scenes(count - count.ceil_div(3), edit rng)
-  first_ways = Motif.all.map(_ => rng.below(12))
+  first_styles = Motif.all.map(_ => rng.below(12))
   for at in 0..count {
     motif = if is_border_at(at) {
       choose_border(at, count, edit rng)
@@ -39,10 +42,11 @@ pub fn grow(seed: Str, count: Size, basket: Basket) -> List<Look> {
       climb[at - at.ceil_div(3)]
     }
 
-    // A motif that comes again is drawn in its next way.
-    way = (first_ways[Int(motif)] + looks.count(look => look.motif == motif)) % motif.shapes().size
+    // A motif that comes again is drawn in its next style.
+    style =
+      (first_styles[Int(motif)] + looks.count(look => look.motif == motif)) % motif.shapes().size
     yarns = coloring.pick(motif, basket, looks.map(look => look.yarns), edit paint)
-    looks.push(Look { motif, way: u8(way), yarns })
+    looks.push(Look { motif, style: u8(style), yarns })
   }
 
   looks
@@ -52,7 +56,7 @@ pub fn grow(seed: Str, count: Size, basket: Basket) -> List<Look> {
 pub fn recolor(seed: Str, looks: [Look], basket: Basket) -> List<Look> {
   claim result.size == looks.size and every look in result { look.yarns.is_in(basket) }
   claim every at, look in looks {
-    result[at].motif == look.motif and result[at].way == look.way
+    result[at].motif == look.motif and result[at].style == look.style
   }
 
   var paint = dice(seed, 1), painted = List<Look>()
@@ -68,7 +72,7 @@ pub fn recolor(seed: Str, looks: [Look], basket: Basket) -> List<Look> {
 pub fn replace_missing_yarns(seed: Str, looks: [Look], basket: Basket) -> List<Look> {
   claim result.size == looks.size and every look in result { look.yarns.is_in(basket) }
   claim every at, look in looks {
-    result[at].motif == look.motif and result[at].way == look.way
+    result[at].motif == look.motif and result[at].style == look.style
   }
 
   claim every at, look in looks {
@@ -125,6 +129,6 @@ pub fn another(unwanted: Motif, is_border: Bool, basket: Basket, below: [Pair], 
   var rng = random.new(luck)
   others = (if is_border { borders } else { scenes }).filter(motif => motif != unwanted)
   motif = others[rng.below(others.size)]
-  way = u8(rng.below(motif.shapes().size))
-  Look { motif, way, yarns: coloring.pick(motif, basket, below, edit rng) }
+  style = u8(rng.below(motif.shapes().size))
+  Look { motif, style, yarns: coloring.pick(motif, basket, below, edit rng) }
 }

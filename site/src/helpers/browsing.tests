@@ -29,7 +29,7 @@ pub fn enter(tab: BrowserTab, field: Str, text: Str) {
 // Opens a scarf of one band, with the motif in C (Pine) on A (Fleece).
 pub fn open_one_band(motif: Motif) -> BrowserTab {
   var saved = lowest_bands("Eskdale", 1)
-  saved.restyle(0, Look { motif, way: 0, yarns: Pair { motif: :c, background: :a } })
+  saved.restyle(0, Look { motif, style: 0, yarns: Pair { motif: :c, background: :a } })
   open_design(saved)
 }
 

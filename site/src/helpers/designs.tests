@@ -26,7 +26,7 @@ pub fn unusual_design() -> Design {
   unusual.use_basket(Colorway.nordic.basket())
   unusual.edit_yarn(:b, Yarn { name: "Gran's \"best\" blå", color: hex("#123456"), amount: 12 })
   unusual.edit_yarn(:e, Yarn { ..unusual.basket[:e], amount: 300 })
-  unusual.restyle(15, Look { motif: :sheep, way: 2, yarns: Pair { motif: :a, background: :b } })
+  unusual.restyle(15, Look { motif: :sheep, style: 2, yarns: Pair { motif: :a, background: :b } })
   unusual.toggle_lock(15)
   unusual.set_stitch_count(43)
   unusual.set_limit(5)

@@ -20,7 +20,7 @@ pub fn band_of(lines: [Str], stitch_count: StitchCount, pair: Pair) -> KnitBand 
     id: 0,
     number: 1,
     first_round: 1,
-    look: Look { motif: :path, way: 0, yarns: pair },
+    look: Look { motif: :path, style: 0, yarns: pair },
     is_locked: false,
     is_turned: false,
     motif_color: hex("#000000"),

@@ -19,17 +19,17 @@ pub view BandEditor(band: KnitBand) {
       <select
         aria-label="Motif"
         value={look.motif}
-        on.change={restyle(Look { ..look, motif: value, way: 0 })}
+        on.change={restyle(Look { ..look, motif: value, style: 0 })}
       >
         for motif in Motif.all { <option value={motif.name}>{motif.label}</option> }
       </select>
     </label>
     <div class="segmented" role="group" aria-label="Style">
-      for way, style in look.motif.styles() key way {
+      for at, style in look.motif.styles() key at {
         <button
           class="small"
-          aria-pressed={look.way == way}
-          on.click={restyle(Look { ..look, way: u8(way) })}
+          aria-pressed={look.style == at}
+          on.click={restyle(Look { ..look, style: u8(at) })}
         >
           {style.label}
         </button>

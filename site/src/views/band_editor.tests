@@ -46,9 +46,9 @@ test "every style has a name of its own, which picks it and fits a phone" {
   for motif in Motif.all {
     tab.type("Motif", motif.label)
     expect not tab.overflows_horizontally(css("#band-1 :is([role=dialog], .segmented)"))
-    for way, style in motif.styles() {
+    for at, style in motif.styles() {
       tab.click(css(".segmented button", text: style.label))
-      expect saved_bands(tab)[0].look.way == u8(way)
+      expect saved_bands(tab)[0].look.style == u8(at)
     }
   }
 }
@@ -64,7 +64,7 @@ test "a band's controls find it by its id, and change nothing else in the design
   tab.type("Motif yarn", "E · Lingonberry")
   tab.type("Background yarn", "D · Ice")
   tab.press("escape")
-  wanted.restyle(12, Look { motif: :firs, way: 3, yarns: Pair { motif: :e, background: :d } })
+  wanted.restyle(12, Look { motif: :firs, style: 3, yarns: Pair { motif: :e, background: :d } })
   expect saved_design(tab) == wanted
 
   tab.click("Add a band")

@@ -97,7 +97,7 @@ test "removing F recolors its six bands, and leaves the other eleven" {
   for at, band in Design("Eskdale").bands {
     if [4, 7, 9, 10, 13, 16].has(at + 1) {
       look = after.bands[at].look
-      expect look.motif == band.look.motif and look.way == band.look.way
+      expect look.motif == band.look.motif and look.style == band.look.style
       expect look.yarns.is_in(after.basket) and after.basket.keys() == [:a, :b, :c, :d, :e]
     } else {
       expect after.bands[at] == band

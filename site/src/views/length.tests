@@ -103,7 +103,7 @@ test "sixty locked zigzags leave no place for another band, so they can't reach 
   set_time_limit(120s)
   var design = sixty_paths(0)
   for band in copy design.bands {
-    design.restyle(band.id, Look { ..band.look, way: 0 })
+    design.restyle(band.id, Look { ..band.look, style: 0 })
     design.toggle_lock(band.id)
   }
 

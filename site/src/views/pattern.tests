@@ -95,8 +95,8 @@ test "the steps leave nothing loose inside the tube" {
 
 test "a yarn is cut when the next chart doesn't use it" {
   var design = Design("Eskdale")
-  design.restyle(0, Look { motif: :water, way: 0, yarns: Pair { motif: :a, background: :b } })
-  design.restyle(1, Look { motif: :sheep, way: 0, yarns: Pair { motif: :a, background: :c } })
+  design.restyle(0, Look { motif: :water, style: 0, yarns: Pair { motif: :a, background: :b } })
+  design.restyle(1, Look { motif: :sheep, style: 0, yarns: Pair { motif: :a, background: :c } })
   tab = open_design(design)
   tab.click("Pattern")
   expect tab.texts(css("#chart-1 .cut")) == ["Then cut B."]
