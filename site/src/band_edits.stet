@@ -52,7 +52,7 @@ pub fn Design.reroll(edit self, id: Int, luck: Int) {
 
   at = @position_of(id) else return
   motif = @bands[at].look.motif
-  @restyle(id, valley.another(motif, motif.zone == :border, @basket, @yarns_below(at), luck))
+  @restyle(id, valley.another(motif, motif.is_border(), @basket, @yarns_below(at), luck))
 }
 
 pub fn Design.add_band(edit self, luck: Int) {

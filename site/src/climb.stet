@@ -32,7 +32,7 @@ pub fn sprout(
   motifs = looks.map(look => look.motif)
   border_at = place_border(motifs)
   border = choose_border(border_at, motifs.size + 1, edit rng)
-  is_border_due = 3 * motifs.count(is_border) <= motifs.size
+  is_border_due = 3 * motifs.count(motif => motif.is_border()) <= motifs.size
 
   // A border comes first if one is due, and then the scenes that the valley has least of.
   var fitting = all_looks.filter(look => least <= look.rounds() <= most)
@@ -40,8 +40,8 @@ pub fn sprout(
   chosen = fitting.min_by(
     candidate => (
       not (is_border_due and candidate.motif == border),
-      is_border(candidate.motif),
-      if is_border(candidate.motif) {
+      candidate.motif.is_border(),
+      if candidate.motif.is_border() {
         candidate.motif != border
       } else {
         candidate.rounds() < pace
@@ -51,26 +51,26 @@ pub fn sprout(
     )
   ) else panic("bands come in enough heights to reach any target")
 
-  at = if is_border(chosen.motif) { border_at } else { place_scene(chosen.motif, motifs) }
+  at = if chosen.motif.is_border() { border_at } else { place_scene(chosen.motif, motifs) }
   pairs = looks.map(look => look.yarns)
   yarns = coloring.pick(chosen.motif, basket, pairs[..at], edit rng, above: pairs.get(at))
   (at, Look { ..chosen, yarns })
 }
 
 fn place_border(motifs: [Motif]) -> Int {
-  best_place(motifs, at => unevenness(motifs[..at] + [Motif.path] + motifs[at..]))
+  best_place(motifs, at => rhythm_faults(motifs[..at] + [Motif.path] + motifs[at..]))
 }
 
 fn place_scene(scene: Motif, motifs: [Motif]) -> Int {
   best_place(motifs, at => {
     100 * misplacement(scene, motifs[..at], motifs[at..])
-      + unevenness(motifs[..at] + [scene] + motifs[at..])
+      + rhythm_faults(motifs[..at] + [scene] + motifs[at..])
   })
 }
 
 // Nothing goes under the border that a valley starts with.
 fn best_place(motifs: [Motif], cost: fn(Int) -> Int) -> Int {
-  lowest = if is_border(motifs[0]) { 1 } else { 0 }
+  lowest = if motifs[0].is_border() { 1 } else { 0 }
   var best = lowest, least = cost(lowest)
   for at in lowest + 1..=motifs.size {
     here = cost(at)
@@ -83,8 +83,8 @@ fn best_place(motifs: [Motif], cost: fn(Int) -> Int) -> Int {
 // Weighs the scenes that would be on the wrong side of this one. A staple below it counts least,
 // since those wander downhill. She may have added land above the sky, but new land stays under it.
 fn misplacement(scene: Motif, below: [Motif], above: [Motif]) -> Int {
-  too_high = below.filter(motif => not is_border(motif) and Int(motif.zone) > Int(scene.zone))
-  too_low = above.count(motif => not is_border(motif) and Int(motif.zone) < Int(scene.zone))
+  too_high = below.filter(motif => not motif.is_border() and Int(motif.zone) > Int(scene.zone))
+  too_low = above.count(motif => not motif.is_border() and Int(motif.zone) < Int(scene.zone))
   strays = 3 * (too_high.size + too_low) - 2 * too_high.count(motif => staples.has(motif))
   if is_sky(scene) { return strays }
   strays + below.count(is_sky) * if above.any(is_sky) { 12 } else { 1000 }
@@ -92,11 +92,11 @@ fn misplacement(scene: Motif, below: [Motif], above: [Motif]) -> Int {
 
 // How far a valley is from starting with a border, having two scenes after each, and never showing
 // a motif twice running.
-fn unevenness(motifs: [Motif]) -> Int {
+fn rhythm_faults(motifs: [Motif]) -> Int {
   var total = 0, missing = 0
   for at, motif in motifs {
     if at > 0 and motif == motifs[at - 1] { total += 1 }
-    if is_border(motif) {
+    if motif.is_border() {
       total += missing * missing
       missing = 2
     } else {
@@ -106,7 +106,5 @@ fn unevenness(motifs: [Motif]) -> Int {
 
   total + missing * missing
 }
-
-fn is_border(motif: Motif) -> Bool { motif.zone == :border }
 
 fn is_sky(motif: Motif) -> Bool { motif.zone is :sky | :night }

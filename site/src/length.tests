@@ -19,6 +19,7 @@ fn knitted_rounds(design: Design) -> Int { count_rounds(knit_bands(design)) }
 
 fn motifs_of(bands: [Band]) -> List<Motif> { bands.map(band => band.look.motif) }
 
+// These judge the valleys that climb.stet and thinning.stet make, so they share no code with them.
 fn is_border(motif: Motif) -> Bool { motif.zone == :border }
 
 fn is_land(motif: Motif) -> Bool { motif.zone is not :sky | :night | :border }

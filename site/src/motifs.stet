@@ -28,6 +28,8 @@ pub table Motif | label: Str  | zone: Zone | is_grounded: Bool {
   path          | "Path"      | :border    | false
 }
 
+pub fn Motif.is_border(self) -> Bool { @zone == :border }
+
 pub type Shape = respaced(List<Text>) | stretched(Contour)
 
 // One way to draw a motif.
@@ -113,7 +115,7 @@ fn Shape.height(self) -> Int {
 }
 
 fn Motif.margin(self) -> Int {
-  if @zone == :border { 1 } else { 2 }
+  if @is_border() { 1 } else { 2 }
 }
 
 // Draws one repeat, with plain rounds below and above it.

@@ -26,13 +26,13 @@ pub fn choose(bands: [Band], target: Target) -> List<Int> {
   for at, band in bands {
     // This is how high an evenly thinned valley would be by now.
     even = F64(heights[..=at].sum() * target.most) / F64(heights.sum())
-    (missed, is_border) = (loss(bands, at), band.look.motif.zone == :border)
+    (missed, is_border) = (loss(bands, at), band.look.motif.is_border())
     var next = Map<Stage, Plan>()
     for stage, plan in plans {
       scenes = if is_border { 0 } else { min(stage.scenes + 1, longest_run) }
       if_kept = Stage { rounds: stage.rounds + heights[at], scenes }
       if if_kept.rounds <= target.most {
-        harm = plan.harm + if is_border { unevenness(stage) } else { 0.0 }
+        harm = plan.harm + if is_border { harm_of_a_run(stage) } else { 0.0 }
         offer(edit next, if_kept, even, plan.dropped, harm)
       }
 
@@ -46,7 +46,7 @@ pub fn choose(bands: [Band], target: Target) -> List<Int> {
 
   best = plans.keys().min_by(stage => {
     missing = max(target.least - stage.rounds, 0)
-    plans[stage].harm + unevenness(stage) + harm_of_a_new_band * F64(missing)
+    plans[stage].harm + harm_of_a_run(stage) + harm_of_a_new_band * F64(missing)
   }) else panic("the locked bands aren't too long")
 
   plans[best].dropped
@@ -60,8 +60,9 @@ fn offer(edit plans: Map<Stage, Plan>, stage: Stage, even: F64, dropped: [Int], 
   if harm < (plans.get(stage)?.harm else F64.infinity()) { plans[stage] = Plan { dropped, harm } }
 }
 
-// A grown valley has two scenes between its borders, and never has none.
-fn unevenness(stage: Stage) -> F64 {
+// For a run of scenes that ends at this stage. A grown valley has two scenes between its borders,
+// and never has none.
+fn harm_of_a_run(stage: Stage) -> F64 {
   if stage.scenes == 0 { 20.0 } else { F64((stage.scenes - 2) * (stage.scenes - 2)) }
 }
 
@@ -69,7 +70,7 @@ fn unevenness(stage: Stage) -> F64 {
 fn loss(bands: [Band], at: Int) -> F64 {
   (motif, above) = (bands[at].look.motif, bands[at + 1..].map(band => band.look.motif))
   if at == 0 { return 2.0 * harm_of_losing_an_end }
-  if motif.zone == :border or above.has(motif) { return 0.0 }
-  if above.all(other => other.zone == :border) { return harm_of_losing_an_end }
+  if motif.is_border() or above.has(motif) { return 0.0 }
+  if above.all(other => other.is_border()) { return harm_of_losing_an_end }
   if motif == :stars { 30.0 } else if staples.has(motif) { 4.0 } else { 1.0 }
 }

@@ -23,8 +23,8 @@ pub fn Look.shape(self) -> Shape {
 pub fn Look.rounds(self) -> Int { @motif.rounds(@shape()) }
 
 pub const staples: List<Motif> = [:sheep, :firs, :hills]
-const borders = Motif.all.filter(motif => motif.zone == :border)
-const scenes = Motif.all.filter(motif => motif.zone != :border)
+const borders = Motif.all.filter(motif => motif.is_border())
+const scenes = Motif.all.filter(motif => not motif.is_border())
 
 pub fn is_border_at(position: Int) -> Bool { position % 3 == 0 }
 
