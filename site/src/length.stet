@@ -138,7 +138,7 @@ fn Design.lengthened(self, kept: [Band], target: Target) -> List<Band> {
     every earlier in 0..later { result[earlier].id != result[later].id }
   }
 
-  var bands = kept.list(), rng = valley.dice(@seed, 2), id = 0
+  var bands = kept.list(), rng = valley.dice(@seed, :lengthening), id = 0
   while rounds_in(bands) < target.least {
     (rounds, free) = (rounds_in(bands), most_bands - bands.size)
     missing = target.least - rounds

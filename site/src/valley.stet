@@ -32,7 +32,7 @@ pub fn is_border_at(position: Int) -> Bool { position % 3 == 0 }
 pub fn grow(seed: Str, count: Size, basket: Basket) -> List<Look> {
   claim result.size == count and every look in result { look.yarns.is_in(basket) }
 
-  var rng = dice(seed, 0), paint = dice(seed, 1), looks = List<Look>()
+  var rng = dice(seed, :motifs), paint = dice(seed, :yarns), looks = List<Look>()
   climb = choose_scenes(count - count.ceil_div(3), edit rng)
   first_styles = Motif.all.map(_ => rng.below(12))
   for at in 0..count {
@@ -59,13 +59,7 @@ pub fn recolor(seed: Str, looks: [Look], basket: Basket) -> List<Look> {
     result[at].motif == look.motif and result[at].style == look.style
   }
 
-  var paint = dice(seed, 1), painted = List<Look>()
-  for look in looks {
-    yarns = coloring.pick(look.motif, basket, painted.map(below => below.yarns), edit paint)
-    painted.push(Look { ..look, yarns })
-  }
-
-  painted
+  repaint(seed, looks, basket, keeps_yarns: false)
 }
 
 // Recolors just the looks that have a yarn that isn't in this basket.
@@ -79,9 +73,14 @@ pub fn replace_missing_yarns(seed: Str, looks: [Look], basket: Basket) -> List<L
     if look.yarns.is_in(basket) { result[at] == look }
   }
 
-  var paint = dice(seed, 1), painted = List<Look>()
+  repaint(seed, looks, basket, keeps_yarns: true)
+}
+
+// Picks yarns from the bottom up. With `keeps_yarns`, a look keeps its own if the basket has both.
+fn repaint(seed: Str, looks: [Look], basket: Basket, keeps_yarns: Bool) -> List<Look> {
+  var paint = dice(seed, :yarns), painted = List<Look>()
   for look in looks {
-    yarns = if look.yarns.is_in(basket) {
+    yarns = if keeps_yarns and look.yarns.is_in(basket) {
       look.yarns
     } else {
       coloring.pick(look.motif, basket, painted.map(below => below.yarns), edit paint)
@@ -93,9 +92,16 @@ pub fn replace_missing_yarns(seed: Str, looks: [Look], basket: Basket) -> List<L
   painted
 }
 
-// Motifs and yarns have their own streams, so that a new basket doesn't change the landscape.
-pub fn dice(seed: Str, stream: Int) -> Rng {
-  random.stream(fnv.hash_32(unicode.trim(seed)), stream)
+// Each kind of choice has its own stream, so that a new basket doesn't change the landscape.
+// Another number here would change what every seed gives.
+pub table Stream | number: Int {
+  motifs         | 0
+  yarns          | 1
+  lengthening    | 2
+}
+
+pub fn dice(seed: Str, stream: Stream) -> Rng {
+  random.stream(fnv.hash_32(unicode.trim(seed)), stream.number)
 }
 
 // Every valley has its sheep, firs and hills, and climbs roughly from the river to the stars.
