@@ -20,8 +20,11 @@ claim every weight: Weight {
     <= 25 * weight.stitches * weight.stitches
 }
 
+pub const fewest_in_10_cm = 10
+pub const most_in_10_cm = 50
+
 // The stitches or the rounds in 10 cm. It goes in halves, so it's a whole number in 20 cm.
-pub data Density { in_20_cm: Int } where 20 <= in_20_cm <= 100
+pub data Density { in_20_cm: Int } where 2 * fewest_in_10_cm <= in_20_cm <= 2 * most_in_10_cm
 
 pub Density is Shown {
   fn text(self) -> Text {
@@ -34,11 +37,17 @@ pub Density is FromText {
   fn read(text: Str) -> Density? {
     doubled = 2.0 * (try text.to_float())
     in_20_cm = try doubled.to_int()
-    if F64(in_20_cm) == doubled and 20 <= in_20_cm <= 100 { Density { in_20_cm } } else { none }
+    is_in_range = 2 * fewest_in_10_cm <= in_20_cm <= 2 * most_in_10_cm
+    if F64(in_20_cm) == doubled and is_in_range { Density { in_20_cm } } else { none }
   }
 }
 
-pub type BallMeters = Int where 10 <= it <= 2000, "A ball has from 10 to 2,000 meters."
+// A type's message has to be a literal, so each gives its range again.
+pub const shortest_ball = 10
+pub const longest_ball = 2000
+
+pub type BallMeters = Int
+  where shortest_ball <= it <= longest_ball, "A ball has from 10 to 2,000 meters."
 
 // What every size and yarn figure is worked out from.
 pub data Gauge { stitches: Density, rounds: Density, ball_meters: BallMeters }
@@ -84,7 +93,10 @@ pub fn Gauge.length_mm(self, rounds_in_half: Int) -> Int {
   halves * rounds_in_half * 200 / @rounds.in_20_cm
 }
 
-pub type LengthCm = Int where 60 <= it <= 250, "Give a length from 60 to 250 cm."
+pub const shortest_cm = 60
+pub const longest_cm = 250
+
+pub type LengthCm = Int where shortest_cm <= it <= longest_cm, "Give a length from 60 to 250 cm."
 
 // The rounds that a half may have.
 pub data Target { least: Int, most: Int }

@@ -4,9 +4,12 @@
 // it's followed by the row above, since knitting in the round is a spiral. Both count.
 import ./stitches { Row, Stitch, is_stranded }
 
-// The most stitches that a float may pass behind. With fewer than four, some drawings can't be
-// mended at the join without moving their outlines.
-pub type FloatLimit = Int where 4 <= it <= 12
+// With a lower limit, some drawings can't be mended at the join without moving their outlines.
+pub const lowest_limit = 4
+pub const highest_limit = 12
+
+// The most stitches that a float may pass behind.
+pub type FloatLimit = Int where lowest_limit <= it <= highest_limit
 
 // Whether the stitch at this position takes the motif's yarn, when `second` follows `first`.
 pub fn yarn_at(first: [Stitch], second: [Stitch], at: Int) -> Bool {

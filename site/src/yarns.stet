@@ -7,7 +7,10 @@ import palette
 pub type Letter = a | b | c | d | e | f | g | h
 pub Letter is Json
 
-pub type Amount = Int where 0 <= it <= 9999, "Give from 0 to 9,999 meters."
+pub const least_amount = 0
+pub const most_amount = 9999
+
+pub type Amount = Int where least_amount <= it <= most_amount, "Give from 0 to 9,999 meters."
 
 // `amount` is the meters that she has. If she gives none, she'll buy it all.
 pub data Yarn { name: Text, color: Color, amount: Amount? = none }

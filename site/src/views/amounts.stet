@@ -2,7 +2,7 @@
 import widgets/toasts
 import ../current_scarf
 import ../workbench
-import ../yarns { Amount, Letter, Yarn, letters_in }
+import ../yarns { Amount, Letter, Yarn, least_amount, letters_in, most_amount }
 import ./fold { Fold }
 import ./number_field { NumberField }
 import ./refusals { follows_refusal }
@@ -39,8 +39,8 @@ view AmountRow(letter: Letter, yarn: Yarn) {
     <span class="name"><b>{letter.capital()}</b>" {yarn.name}"</span>
     <NumberField
       aria-label="Meters you have of yarn {letter.capital()}"
-      min="0"
-      max="9999"
+      min={least_amount}
+      max={most_amount}
       value={yarn.amount}
       on.change={give(value)}
     />

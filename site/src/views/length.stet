@@ -1,8 +1,8 @@
 // The length that she wants, and the button that fits the scarf to it.
 import widgets/toasts
 import ../current_scarf
-import ../design { Obstacle }
-import ../gauge { show_size }
+import ../design { Obstacle, most_bands }
+import ../gauge { longest_cm, shortest_cm, show_size }
 import ../workbench
 import ./fold { Fold }
 import ./number_field { NumberField }
@@ -16,8 +16,8 @@ pub view LengthSettings() {
       <label>
         "Length in cm"
         <NumberField
-          min="60"
-          max="250"
+          min={shortest_cm}
+          max={longest_cm}
           value={@length_cm}
           on.change={workbench.change(it => it.set_length(value))}
         />
@@ -27,7 +27,7 @@ pub view LengthSettings() {
         "Fit to length"
       </button>
     </div>
-    <small class="muted">"From 60 to 250, without the fringe."</small>
+    <small class="muted">"From {shortest_cm} to {longest_cm}, without the fringe."</small>
   </Fold>
 }
 
@@ -51,8 +51,8 @@ fn fit_to_length() {
   }
 }
 
-table explain(obstacle: Obstacle) -> Str {
+table explain(obstacle: Obstacle) -> Text {
   :no_length       => "Give a length first."
   :locked_too_long => "Your locked bands alone are too long for that length, so no band has changed."
-  :too_many_locked => "Your locked bands leave too few of the 60 places to reach that length, so no band has changed."
+  :too_many_locked => "Your locked bands leave too few of the {most_bands} places to reach that length, so no band has changed."
 }

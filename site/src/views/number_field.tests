@@ -4,6 +4,23 @@ import ../helpers/designs { unusual_design }
 
 with test_tabs
 
+test "each field offers its number's range" {
+  tab = open_design(unusual_design())
+  for (field, least, most) in [
+    ("Stitches around", "32", "240"),
+    ("Longest float", "4", "12"),
+    ("Stitches to 10 cm", "10", "50"),
+    ("Rounds to 10 cm", "10", "50"),
+    ("Meters in a ball", "10", "2000"),
+    ("Length in cm", "60", "250"),
+    ("Meters you have of yarn B", "0", "9999"),
+  ] {
+    expect tab.attribute(field, "min") == least and tab.attribute(field, "max") == most
+  }
+
+  expect tab.is_visible("From 60 to 250, without the fringe.")
+}
+
 test "a stitch count that can't be used leaves the scarf alone" {
   tab = open_tab("/")
   before = pictures(tab)

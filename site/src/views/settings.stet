@@ -3,6 +3,7 @@ import icons { Icon }
 import ../fit
 import ../gauge { Density, OwnGauge, Weight }
 import ../names
+import ../snags
 import ../workbench
 import ./fold { Fold }
 import ./length { LengthSettings }
@@ -81,8 +82,8 @@ view LimitSlider() {
     <input
       type="range"
       aria-label="Longest float"
-      min="4"
-      max="12"
+      min={snags.lowest_limit}
+      max={snags.highest_limit}
       value={limit}
       on.input={workbench.change(it => it.set_limit(value), field: "limit")}
     />
@@ -115,8 +116,8 @@ view SwatchSettings() {
       <label>
         "Meters in a ball"
         <NumberField
-          min="10"
-          max="2000"
+          min={gauge.shortest_ball}
+          max={gauge.longest_ball}
           placeholder="{@weight.ball_meters}"
           value={@own.ball_meters}
           on.change={give(OwnGauge { ..@own, ball_meters: value })}
@@ -131,8 +132,8 @@ view DensityField(label: Str, given: Density?, typical: Int, on.give: Density?) 
   <label>
     {label}
     <NumberField
-      min="10"
-      max="50"
+      min={gauge.fewest_in_10_cm}
+      max={gauge.most_in_10_cm}
       step="0.5"
       placeholder="{typical}"
       value={given}
