@@ -1,15 +1,22 @@
 // Works out how much of each yarn the whole scarf takes.
 import ./fabric { Fabric }
-import ./gauge { Gauge, halves }
+import ./gauge { Gauge, halves, mm_in_20_cm }
 import ./scarf { KnitBand }
 import ./stitches { is_stranded }
 import ./yarns { Amount, Basket, Letter, Pair, amount_of }
 
 // A knitted loop takes about four times its own width in yarn. A float takes just its width.
 const widths_in_a_loop = 4
-const tails_mm = 300
-const tassel_mm = 1000
+
+// The pattern prints these too.
+pub const tail_cm = 15
+pub const strands_in_a_tassel = 4
+pub const strand_cm = 25
 pub const spare_percent = 10
+
+// A yarn has one tail where it's joined, and another where it's cut.
+const tails_mm = 2 * tail_cm * 10
+const tassel_mm = strands_in_a_tassel * strand_cm * 10
 
 // The scarf needs `meters`, she has `amount`, and `balls` make up the rest.
 pub data Estimate { letter: Letter, stitches: Int, meters: Int, amount: Amount? = none, balls: Int }
@@ -36,7 +43,8 @@ pub fn estimate_yarns(bands: [KnitBand], gauge: Gauge, basket: Basket) -> List<E
 }
 
 // She isn't sent home short: what she has and the balls hold the meters, and those are enough for a
-// loop of four widths in each of the stitches, with a tenth to spare.
+// loop of four widths in each of the stitches, with a tenth to spare. The claims here give their
+// figures outright: a stitch is 200 mm over `in_20_cm` wide, and 220 is that with its tenth.
 spec fn is_enough(line: Estimate, gauge: Gauge) -> Bool {
   (line.amount else 0) + line.balls * gauge.ball_meters >= line.meters
     and line.meters * 1000 * gauge.stitches.in_20_cm >= line.stitches * 4 * 220
@@ -139,7 +147,7 @@ fn band_mm(fabric: Fabric, is_motif_yarn: Bool, gauge: Gauge) -> Int {
 
   widths =
     widths_in_a_loop * stitches_in(fabric, is_motif_yarn) + stitches_passed(fabric, is_motif_yarn)
-  (widths * 200).ceil_div(gauge.stitches.in_20_cm) + tails_mm
+  (widths * mm_in_20_cm).ceil_div(gauge.stitches.in_20_cm) + tails_mm
 }
 
 fn stitches_in(fabric: Fabric, is_motif_yarn: Bool) -> Int {
@@ -167,7 +175,7 @@ fn graft_mm(last: Fabric, is_motif_yarn: Bool, gauge: Gauge) -> Int {
 
 // Casting on and grafting each make a round of loops that's on no chart.
 fn round_mm(fabric: Fabric, gauge: Gauge) -> Int {
-  (widths_in_a_loop * fabric.stitch_count * 200).ceil_div(gauge.stitches.in_20_cm)
+  (widths_in_a_loop * fabric.stitch_count * mm_in_20_cm).ceil_div(gauge.stitches.in_20_cm)
 }
 
 // How many tassels close each end.

@@ -26,6 +26,9 @@ pub const most_in_10_cm = 50
 // The stitches or the rounds in 10 cm. It goes in halves, so it's a whole number in 20 cm.
 pub data Density { in_20_cm: Int } where 2 * fewest_in_10_cm <= in_20_cm <= 2 * most_in_10_cm
 
+// Divided by a density, this is the width of one stitch, or the height of one round.
+pub const mm_in_20_cm = 200
+
 pub Density is Shown {
   fn text(self) -> Text {
     "{@in_20_cm / 2}{if @in_20_cm % 2 == 0 { "" } else { ".5" }}"
@@ -86,11 +89,11 @@ pub fn OwnGauge.or_typical(self, weight: Weight) -> Gauge {
 pub const halves = 2
 
 pub fn Gauge.flat_width_mm(self, stitch_count: Int) -> Int {
-  stitch_count * 200 / @stitches.in_20_cm / 2
+  stitch_count * mm_in_20_cm / @stitches.in_20_cm / 2
 }
 
 pub fn Gauge.length_mm(self, rounds_in_half: Int) -> Int {
-  halves * rounds_in_half * 200 / @rounds.in_20_cm
+  halves * rounds_in_half * mm_in_20_cm / @rounds.in_20_cm
 }
 
 pub const shortest_cm = 60

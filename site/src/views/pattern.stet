@@ -1,6 +1,6 @@
 // The pattern, as it's printed.
 import ../current_scarf
-import ../estimate { tassels }
+import ../estimate { strand_cm, strands_in_a_tassel, tail_cm, tassels }
 import ../gauge { show_size }
 import ../scarf { yarns_to_cut }
 import ../workbench
@@ -77,10 +77,14 @@ table gauge_source(has_stitches: Bool, has_rounds: Bool) -> Str {
   false | false => ""
 }
 
+// A count that stands next to a length is spelled out.
+const number_words = ["no", "one", "two", "three", "four", "five", "six"]
+
 view Steps() {
   design = workbench.current
   first = current_scarf.bands[0].first_yarn().capital()
   last = current_scarf.bands[current_scarf.bands.size - 1].last_yarn().capital()
+  strands = number_words[strands_in_a_tassel]
 
   <ol class="steps">
     <li>
@@ -90,13 +94,13 @@ view Steps() {
       "Knit the charts in order, as rounds 1 to {current_scarf.rounds}. Carry the resting yarn loosely behind. It never passes more than {design.limit} stitches."
     </li>
     <li>
-      "Don't carry a yarn behind a round in one color. Leave it at the marker, and twist it in there on every round until you take it up. Leave a 15 cm tail when you join a yarn, and when a chart says to cut one."
+      "Don't carry a yarn behind a round in one color. Leave it at the marker, and twist it in there on every round until you take it up. Leave a {tail_cm} cm tail when you join a yarn, and when a chart says to cut one."
     </li>
     <li>
       "Put the stitches on a holder, weave in the ends, and knit a second half just the same. Graft the two together with {last}, so that the valley stands upright on both ends."
     </li>
     <li>
-      "Block it flat. Close each end with {tassels(design.stitch_count)} tassels of {first}, each of four 25 cm strands, knotted through both layers."
+      "Block it flat. Close each end with {tassels(design.stitch_count)} tassels of {first}, each of {strands} {strand_cm} cm strands, knotted through both layers."
     </li>
   </ol>
 }

@@ -35,6 +35,7 @@ test "the pattern's figures match those worked out by hand" {
   expect tab.texts(css(".sizes dd")) == ["5 cm (2 in)", "60 cm (24 in)", "about 145 m"]
   expect tab.has_text(css(".steps"), "With A, cast on 240 stitches")
   expect tab.has_text(css(".steps"), "rounds 1 to 5.")
+  expect tab.has_text(css(".steps"), "Leave a 15 cm tail")
   expect tab.has_text(css(".steps"), "with 30 tassels of A, each of four 25 cm strands")
   expect tab.attribute(css(".materials tbody tr:last-child rect"), "fill") == "#2d5c46ff"
 }
