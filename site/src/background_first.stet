@@ -2,7 +2,7 @@
 import ./fabric { Fabric }
 import ./knitting { spares_drawing }
 import ./snags { FloatLimit, is_in_snag, never_snags, snags_at, snags_over, yarn_at }
-import ./stitches { Row, Stitch, is_drawing, is_stranded }
+import ./stitches { Row, Stitch, is_stranded }
 
 // If some rival chart changes only the background, and has no long float behind a stitch of the
 // motif, then that stitch isn't an accent. `knit_bands` claims the first condition for each band.

@@ -1,21 +1,23 @@
-// Proves what turning a band does to the whole scarf. Nothing calls this.
+// Proves what turning a band does to the whole scarf. None of this file is compiled.
 import ./design { Design }
 import ./scarf { knit_bands }
 
 // Turning a band changes no other band's stitches, and turning it back restores its own.
-pub fn turning_is_harmless(design: Design, id: Int) -> ProofOnly<Bool> {
-  claim result
-
-  var once = copy design
-  once.toggle_turn(id)
-  var twice = copy once
-  twice.toggle_turn(id)
-  (before, turned, back) = (knit_bands(design), knit_bands(once), knit_bands(twice))
-  proof_only(
-    every at,
-    band in before {
+pub proof fn turning_is_harmless(design: Design, id: Int) {
+  spec once = after_turning(design, id)
+  spec twice = after_turning(once, id)
+  claim if knit_bands(design) returns before
+      and knit_bands(once) returns turned
+      and knit_bands(twice) returns back {
+    every at, band in before {
       identical(back[at].fabric, band.fabric)
         and if band.id != id or band.is_locked { identical(turned[at].fabric, band.fabric) }
-    },
-  )
+    }
+  }
+}
+
+spec fn after_turning(design: Design, id: Int) -> Design {
+  var edited = copy design
+  edited.toggle_turn(id)
+  edited
 }
