@@ -1,8 +1,23 @@
 import test_tabs { css, open_tab }
 import ./design { Design }
-import ./helpers/browsing { enter, picture_of, pictures, saved_design }
+import ./helpers/browsing { column, enter, picture_of, pictures, saved_design }
 
 with test_tabs
+
+test "README.md's example runs as shown" {
+  set_time_limit(120s)
+  tab = open_tab("/")
+  tab.type("Seed", "Wasdale")
+  tab.type("Stitches around", "120")
+  tab.click("Your length")
+  tab.type("Length in cm", "180")
+  tab.click("Fit to length")
+  expect tab.is_visible("The scarf is now 178 cm (70 in), with 22 bands.")
+  tab.click("Pattern")
+  expect tab.has_text(css(".steps"), "With B, cast on 120 stitches.")
+  expect ["Yarn", "Meters", "Balls"].map(heading => column(tab, heading)[1])
+    == ["B Midnight", "287", "3"]
+}
 
 test "the same seed brings back the same valley" {
   tab = open_tab("/")
